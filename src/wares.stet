@@ -1,0 +1,38 @@
+// What can be bought and sold.
+
+// Money is counted in cowrie shells.
+pub type Cowries = Int where it >= 0
+pub type Count = Int where it >= 0
+
+// A `fair_price` is paid in a town that has just what it needs. A camel uses one skin of water and
+// one bundle of fodder for each day on the road.
+pub table Ware | title: Str | unit: Str | kilos: Int | fair_price: Int {
+  salt         | "Salt"     | "slab"    | 30         | 600
+  grain        | "Grain"    | "sack"    | 30         | 400
+  dates        | "Dates"    | "basket"  | 25         | 400
+  cloth        | "Cloth"    | "bale"    | 20         | 900
+  water        | "Water"    | "skin"    | 3          | 12
+  fodder       | "Fodder"   | "bundle"  | 2          | 16
+  camels       | "Camels"   | "camel"   | 0          | 3000
+}
+
+// The wares that are carried for profit.
+pub const goods: [Ware; 4] = [:salt, :grain, :dates, :cloth]
+
+// Returns words such as "3 slabs of salt".
+pub fn Ware.describe(self, count: Int) -> Text {
+  amount = count.with_noun(@unit, "{@unit}s")
+  if self is :camels { amount } else { "{amount} of {@name}" }
+}
+
+expect Ware.salt.describe(1) == "1 slab of salt"
+expect Ware.camels.describe(3) == "3 camels"
+
+// How much there is of each ware.
+pub type Tally { counts: [Count; 7] = [0; 7] }
+
+pub fn Tally.new() -> Tally { Tally {} }
+
+pub fn Tally.of(self, ware: Ware) -> Count { @counts[Int(ware)] }
+
+pub fn Tally.set(edit self, ware: Ware, count: Count) { @counts[Int(ware)] = count }
