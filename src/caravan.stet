@@ -1,0 +1,168 @@
+// A merchant's purse, camels and load. The player and every rival have one each, so they all trade
+// by the same rules.
+import ./market { Market, Stall, worth }
+import ./wares { Count, Cowries, Tally, Ware }
+
+pub const kilos_per_camel = 200
+
+pub type Caravan { pub readonly purse: Cowries, pub readonly load: Tally }
+  // The camels never carry more than they can.
+  claim weight(@load) <= @load.of(:camels) * kilos_per_camel
+
+pub table Refusal | message: Str {
+  sold_out        | "The town has no more to sell."
+  too_poor        | "You haven't the cowries."
+  overloaded      | "Your camels couldn't carry the load."
+  none_to_sell    | "You have none."
+}
+
+spec fn weight(load: Tally) -> Int {
+  Ware.salt.kilos * load.of(:salt)
+    + Ware.grain.kilos * load.of(:grain)
+    + Ware.dates.kilos * load.of(:dates)
+    + Ware.cloth.kilos * load.of(:cloth)
+    + Ware.water.kilos * load.of(:water)
+    + Ware.fodder.kilos * load.of(:fodder)
+}
+
+spec fn has_room(caravan: Caravan, kilos: Int) -> Bool {
+  weight(caravan.load) + kilos <= caravan.load.of(:camels) * kilos_per_camel
+}
+
+// Returns how much more the camels could carry, which is negative if they're overloaded.
+fn spare_kilos(load: Tally) -> Int {
+  claim result == load.of(:camels) * kilos_per_camel - weight(load)
+
+  load.of(:camels) * kilos_per_camel - Ware.all.sum(ware => ware.kilos * load.of(ware))
+}
+
+pub fn Caravan.new(purse: Cowries, camels: Count) -> Caravan {
+  var load = Tally.new()
+  load.set(:camels, camels)
+  Caravan { purse, load }
+}
+
+pub fn Caravan.count(self, ware: Ware) -> Count { @load.of(ware) }
+
+pub fn Caravan.room(self) -> Count { spare_kilos(@load) }
+
+pub fn Caravan.earn(edit self, amount: Cowries) { @purse += amount }
+
+pub fn Caravan.pay(edit self, amount: Cowries) {
+  if amount > @purse { fail Refusal.too_poor }
+  @purse -= amount
+}
+
+// Every change to the load goes through here.
+pub fn Caravan.add(edit self, ware: Ware, change: Int) {
+  spec needed = change * if ware is :camels { -kilos_per_camel } else { ware.kilos }
+  claim succeeds == ((old self).count(ware) + change >= 0 and has_room(old self, needed)) by {
+    cases ware
+  }
+
+  if @count(ware) + change < 0 { fail Refusal.none_to_sell }
+
+  var load = @load
+  load.set(ware, @count(ware) + change)
+  if spare_kilos(load) < 0 { fail Refusal.overloaded }
+  @load = load
+}
+
+// One unit is bought or sold.
+pub type Trade = buy(Ware) | sell(Ware)
+
+pub fn Caravan.trade(edit self, edit market: Market, trade: Trade) {
+  claim if fails { self == old self and market == old market }
+
+  // A purchase costs the asking price, and goes through if there's money and room for it.
+  claim if trade is :buy(ware) {
+    if (old market).stall(ware).ask(ware) is some(price)
+        and price <= old @purse
+        and has_room(old self, ware.kilos) {
+      succeeds and @purse == old @purse - price and @count(ware) == (old self).count(ware) + 1
+    } else {
+      fails
+    }
+  }
+
+  // A sale earns the bid, and goes through unless it's of a camel that's needed for the load.
+  claim if trade is :sell(ware) and succeeds {
+    @purse == old @purse + (old market).stall(ware).bid(ware)
+      and @count(ware) == (old self).count(ware) - 1
+  }
+
+  claim if trade is :sell(ware) and fails {
+    (old self).count(ware) == 0 or (ware is :camels and not has_room(old self, kilos_per_camel))
+  }
+
+  claim is_fair_exchange(old self, old market, self, market)
+
+  match trade {
+    :buy(ware) => {
+      price = market.stall(ware).ask(ware) else fail Refusal.sold_out
+      if price > @purse { fail Refusal.too_poor }
+      @add(ware, 1)
+      @purse -= price
+      market.stall(ware).stock -= 1
+    }
+    :sell(ware) => {
+      @add(ware, -1)
+      @purse += market.stall(ware).bid(ware)
+      market.stall(ware).stock += 1
+    }
+  }
+}
+
+// Returns what a town's whole stock of a ware is worth to it, one unit after another.
+spec fn stock_worth(ware: Ware, stock: Int, need: Int) -> Int {
+  if stock <= 0 or need <= 0 { return 0 }
+  stock_worth(ware, stock - 1, need) + 3 * ware.fair_price * need / (need + 2 * (stock - 1))
+}
+
+spec fn stall_worth(market: Market, ware: Ware) -> Int {
+  stock_worth(ware, market.stall(ware).stock, market.stall(ware).need)
+}
+
+spec fn market_worth(market: Market) -> Int {
+  stall_worth(market, :salt)
+    + stall_worth(market, :grain)
+    + stall_worth(market, :dates)
+    + stall_worth(market, :cloth)
+    + stall_worth(market, :water)
+    + stall_worth(market, :fodder)
+    + stall_worth(market, :camels)
+}
+
+// Wares only change hands, and the purse gains no more than the town's stock gains in worth.
+spec fn is_fair_exchange(was: Caravan, market_was: Market, now: Caravan, market: Market) -> Bool {
+  now.purse - was.purse <= market_worth(market) - market_worth(market_was) and every ware: Ware {
+    market.stall(ware).need == market_was.stall(ware).need
+      and now.count(ware) + market.stall(ware).stock
+        == was.count(ware) + market_was.stall(ware).stock
+  }
+}
+
+// Makes each of these trades that's allowed, in order.
+pub fn Caravan.trade_all(edit self, edit market: Market, trades: [Trade]) {
+  // **No profit on the spot.** Whoever ends up with the load that they began with is no richer.
+  claim if @load == old @load { @purse <= old @purse }
+
+  for trade in trades {
+    invariant is_fair_exchange(old self, old market, self, market)
+
+    @trade(edit market, trade) catch _ {}
+  }
+}
+
+// Repeats a trade up to `limit` times, and returns how often it went through. It fails only if it
+// couldn't be made even once.
+pub fn Caravan.trade_up_to(edit self, edit market: Market, trade: Trade, limit: Count) -> Count {
+  for done in 0..limit {
+    @trade(edit market, trade) catch refusal {
+      if done == 0 { fail refusal }
+      return done
+    }
+  }
+
+  limit
+}
