@@ -14,6 +14,7 @@ pub table Refusal | message: Str {
   too_poor        | "You haven't the cowries."
   overloaded      | "Your camels couldn't carry the load."
   none_to_sell    | "You have none."
+  no_camels       | "You need a camel to cross the desert."
 }
 
 spec fn weight(load: Tally) -> Int {
@@ -53,7 +54,7 @@ pub fn Caravan.pay(edit self, amount: Cowries) {
   @purse -= amount
 }
 
-// Every change to the load goes through here.
+// Loads or unloads a ware, unless the camels couldn't carry what's left.
 pub fn Caravan.add(edit self, ware: Ware, change: Int) {
   spec needed = change * if ware is :camels { -kilos_per_camel } else { ware.kilos }
   claim succeeds == ((old self).count(ware) + change >= 0 and has_room(old self, needed)) by {
@@ -66,6 +67,27 @@ pub fn Caravan.add(edit self, ware: Ware, change: Int) {
   load.set(ware, @count(ware) + change)
   if spare_kilos(load) < 0 { fail Refusal.overloaded }
   @load = load
+}
+
+// Takes away goods or supplies.
+pub fn Caravan.lose(edit self, ware: Ware, count: Count) {
+  require ware is not :camels, count <= @count(ware)
+
+  @load.set(ware, @count(ware) - count)
+}
+
+// Whatever the remaining camels can't carry is left in the sand, starting with what's worth least
+// for its weight, and ending with the supplies.
+pub fn Caravan.lose_camels(edit self, count: Count) {
+  require count <= @count(:camels)
+
+  var left = Caravan.new(@purse, @count(:camels) - count)
+  for ware in [Ware.water, :fodder, :cloth, :salt, :dates, :grain] {
+    kept = min(@count(ware), left.room() / ware.kilos)
+    left.add(ware, kept) catch _ { panic("there's room for what's kept") }
+  }
+
+  self = left
 }
 
 // One unit is bought or sold.

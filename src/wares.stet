@@ -19,6 +19,9 @@ pub table Ware | title: Str | unit: Str | kilos: Int | fair_price: Int {
 // The wares that are carried for profit.
 pub const goods: [Ware; 4] = [:salt, :grain, :dates, :cloth]
 
+// The wares that are used up on the road.
+pub const supplies: [Ware; 2] = [:water, :fodder]
+
 // Returns words such as "3 slabs of salt".
 pub fn Ware.describe(self, count: Int) -> Text {
   amount = count.with_noun(@unit, "{@unit}s")

@@ -1,0 +1,165 @@
+// Crossing the desert: guides, supplies, hazards, and the warning before departure. The player and
+// the rivals all travel through this module.
+import random { Rng }
+import ./atlas { Danger, Road }
+import ./calendar { Season }
+import ./caravan { Caravan, Refusal }
+import ./market { Market }
+import ./wares { Count, Cowries, Ware }
+
+// `delay` is the most days that hazards can add to a guided journey. The odds are per thousand
+// days.
+data Hazards { delay: Int, storm_odds: Int, raid_odds: Int, guide_wage: Int }
+
+table hazards(danger: Danger) -> Hazards {
+  :calm  => Hazards { delay: 1, storm_odds: 30, raid_odds: 8, guide_wage: 60 }
+  :wild  => Hazards { delay: 2, storm_odds: 50, raid_odds: 20, guide_wage: 90 }
+  :harsh => Hazards { delay: 3, storm_odds: 70, raid_odds: 30, guide_wage: 120 }
+}
+
+// Without a guide a caravan can also stray, so it needs this many more days in reserve.
+const unguided_delay = 3
+const stray_odds = 100
+
+// Raiders take one in this many of each trade good.
+const raid_share = 4
+
+pub data Route { road: Road, has_guide: Bool }
+
+pub fn Route.fee(self) -> Cowries {
+  if @has_guide { @road.days * hazards(@road.danger).guide_wage } else { 0 }
+}
+
+// Returns how many days the journey takes with the worst of luck.
+pub fn Route.longest(self) -> Count {
+  @road.days + hazards(@road.danger).delay + if @has_guide { 0 } else { unguided_delay }
+}
+
+// Returns how many days the water and fodder will last. It's 0 for a caravan with no camels.
+pub fn supply_days(caravan: Caravan) -> Count {
+  camels = caravan.count(:camels)
+  if camels == 0 { 0 } else { min(caravan.count(:water), caravan.count(:fodder)) / camels }
+}
+
+// The warning before departure. `tight` supplies last only if delays don't outrun them.
+pub type Outlook = enough | tight | short
+
+pub fn Route.outlook(self, caravan: Caravan) -> Outlook {
+  days = supply_days(caravan)
+  if days >= @longest() { :enough } else if days >= @road.days { :tight } else { :short }
+}
+
+// Buys water and fodder a day's worth at a time, so that neither crowds out the other, until
+// there's enough for the worst of luck. If it fails partway, the caravan keeps what it has bought.
+pub fn Route.provision(self, edit caravan: Caravan, edit market: Market) {
+  for days in 1..=@longest() {
+    for ware in wares.supplies {
+      while caravan.count(ware) < days * caravan.count(:camels) {
+        caravan.trade(edit market, :buy(ware))
+      }
+    }
+  }
+}
+
+// What the desert does on one day.
+pub type Luck = fair | sandstorm | astray | raiders
+
+pub fn Route.draw_luck(self, season: Season, edit rng: Rng) -> Luck {
+  odds = hazards(@road.danger)
+  storm = if season is :hot { 2 * odds.storm_odds } else { odds.storm_odds }
+  raid = if @has_guide { odds.raid_odds / 3 } else { odds.raid_odds }
+  stray = if @has_guide { 0 } else { stray_odds }
+
+  roll = rng.below(1000)
+  if roll < storm { return :sandstorm }
+  if roll < storm + raid { return :raiders }
+  if roll < storm + raid + stray { :astray } else { :fair }
+}
+
+// `covered` counts the days of progress, and `delayed` the days that were lost.
+pub type Journey {
+  pub readonly route: Route,
+  pub readonly covered: Count = 0,
+  pub readonly delayed: Count = 0,
+}
+
+// What happened on one day. `luck` is fair if the hazard that was drawn had no effect.
+pub data Stage { luck: Luck, camels_lost: Count }
+
+// Pays the guide, if there is one.
+pub fn set_out(edit caravan: Caravan, route: Route) -> Journey {
+  if caravan.count(:camels) == 0 { fail Refusal.no_camels }
+  caravan.pay(route.fee())
+  Journey { route }
+}
+
+pub fn Journey.has_arrived(self) -> Bool { @covered >= @route.road.days }
+
+// Returns how many camels died for want of water or fodder.
+fn feed(edit caravan: Caravan) -> Count {
+  camels = caravan.count(:camels)
+  is_short = caravan.count(:water) < camels or caravan.count(:fodder) < camels
+  caravan.lose(:water, min(camels, caravan.count(:water)))
+  caravan.lose(:fodder, min(camels, caravan.count(:fodder)))
+  if not is_short { return 0 }
+
+  dead = (camels + 3) / 4
+  caravan.lose_camels(dead)
+  dead
+}
+
+// Raiders leave the camels and their supplies, or no warning could promise that those will last.
+fn plunder(edit caravan: Caravan) {
+  caravan.lose(:salt, caravan.count(:salt) / raid_share)
+  caravan.lose(:grain, caravan.count(:grain) / raid_share)
+  caravan.lose(:dates, caravan.count(:dates) / raid_share)
+  caravan.lose(:cloth, caravan.count(:cloth) / raid_share)
+}
+
+pub fn Journey.pass_day(edit self, edit caravan: Caravan, luck: Luck) -> Stage {
+  camels_lost = feed(edit caravan)
+  if luck is :sandstorm | :astray {
+    if @route.road.days + @delayed < @route.longest() {
+      @delayed += 1
+      return Stage { luck, camels_lost }
+    }
+  }
+
+  @covered += 1
+  if luck is not :raiders { return Stage { luck: :fair, camels_lost } }
+  plunder(edit caravan)
+  Stage { luck, camels_lost }
+}
+
+// Makes a whole journey with this luck, and fair days once that runs out. It returns whether the
+// warning was honest, and is here so that the prover can show that it always is.
+pub fn is_warning_honest(start: Caravan, route: Route, luck: [Luck]) -> Bool {
+  require start.count(:camels) > 0
+
+  claim result
+
+  spec camels = start.count(:camels)
+  var caravan = start, journey = Journey { route }, days = 0, has_run_short = false
+  while not journey.has_arrived() {
+    invariant journey.route == route and days == journey.covered + journey.delayed
+    invariant journey.covered <= route.road.days
+      and route.road.days + journey.delayed <= route.longest()
+    invariant has_run_short == (days > supply_days(start))
+    invariant has_run_short
+      or (caravan.count(:camels) == camels
+        and caravan.count(:water) == start.count(:water) - days * camels
+        and caravan.count(:fodder) == start.count(:fodder) - days * camels)
+
+    stage = journey.pass_day(edit caravan, luck.get(days) else :fair)
+    if stage.camels_lost > 0 { has_run_short = true }
+    days += 1
+  }
+
+  is_as_foretold = match route.outlook(start) {
+    :enough => not has_run_short and caravan.count(:camels) == start.count(:camels)
+    :tight => has_run_short == (days > supply_days(start))
+    :short => has_run_short
+  }
+
+  is_as_foretold and route.road.days <= days <= route.longest()
+}
