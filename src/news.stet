@@ -1,12 +1,22 @@
-// What someone has heard about each town.
-import ./atlas { Town }
+// What someone has heard about each town, and about the rivals.
+import ./atlas { Road, Town }
 import ./calendar { Day }
 import ./economy { Economy }
+import ./rivals
+import ./wares { Count, Ware }
 
 // How a town stood when its market closed on `day`.
 pub data Report { day: Day, economy: Economy }
 
-pub type News { reports: [Report?; 12] = [none; 12] }
+pub data Cargo { ware: Ware, count: Count }
+
+// A rival was seen setting out. `cargo` is the bulk of their load.
+pub data Sighting { day: Day, road: Road, cargo: Cargo? }
+
+// Returns the day that they'll arrive if nothing delays them.
+pub fn Sighting.due(self) -> Day { @day + @road.days }
+
+pub type News { reports: [Report?; 12] = [none; 12], sightings: [Sighting?; 7] = [none; 7] }
 
 pub fn News.new() -> News { News {} }
 
@@ -14,11 +24,17 @@ pub fn News.about(self, town: Town) -> Report? { @reports[Int(town)] }
 
 pub fn News.record(edit self, town: Town, report: Report) { @reports[Int(town)] = report }
 
+pub fn News.sighting(self, name: rivals.Name) -> Sighting? { @sightings[Int(name)] }
+
+pub fn News.note(edit self, name: rivals.Name, sighting: Sighting) {
+  @sightings[Int(name)] = sighting
+}
+
 spec fn day_of(report: Report?) -> Int {
   if report is some(heard) { heard.day } else { -1 }
 }
 
-// Listens to someone else, and keeps the later word of each town.
+// Listens to someone else, and keeps the later word of each town and each rival.
 pub fn News.hear(edit self, other: News) {
   // Nothing is made up in the telling, and old news never replaces newer.
   claim every town: Town {
@@ -29,6 +45,12 @@ pub fn News.hear(edit self, other: News) {
   for at in 0..@reports.size {
     if (other.reports[at]?.day else -1) > (@reports[at]?.day else -1) {
       @reports[at] = other.reports[at]
+    }
+  }
+
+  for at in 0..@sightings.size {
+    if (other.sightings[at]?.day else -1) > (@sightings[at]?.day else -1) {
+      @sightings[at] = other.sightings[at]
     }
   }
 }

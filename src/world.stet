@@ -6,13 +6,16 @@ import ./calendar { Day }
 import ./economy { Economy }
 import ./journey { Stage }
 import ./merchant { Merchant }
-import ./news { News, Report }
+import ./news { Cargo, News, Report }
+import ./rivals { Rival }
 
 // A traveler sets out each way along a road about once in this many days.
 const traveler_odds = 6
 
-// `news` is the talk of the town.
-pub data Place { economy: Economy, news: News = News.new() }
+pub data Sale { seller: rivals.Name, cargo: Cargo, day: Day }
+
+// `news` is the talk of the town, and `last_sale` is the latest that a rival made there.
+pub data Place { economy: Economy, news: News = News.new(), last_sale: Sale? = none }
 
 // A pilgrim or a courier, who carries the news but no cargo.
 pub data Traveler { to: Town, arrival: Day, news: News }
@@ -22,11 +25,17 @@ pub data World {
   day: Day = 0,
   places: [Place; 12],
   travelers: List<Traveler> = [],
+  rivals: [Rival; 7],
   player: Merchant,
 }
 
 pub fn World.new(seed: Int, player: Merchant) -> World {
-  World { seed, places: arrays.map(Town.all, town => Place { economy: Economy.new(town) }), player }
+  World {
+    seed,
+    places: arrays.map(Town.all, town => Place { economy: Economy.new(town) }),
+    rivals: arrays.map(rivals.Name.all, name => Rival.new(name)),
+    player,
+  }
 }
 
 pub fn World.place(self, town: Town) -> edit Place { @places[Int(town)] }
@@ -38,7 +47,13 @@ fn swap_news(edit merchant: Merchant, edit places: [Place; 12]) {
   merchant.news.hear(talk)
 }
 
-fn World.gossip(edit self) { swap_news(edit @player, edit @places) }
+// The second round lets those who spoke first hear what the others brought.
+fn World.gossip(edit self) {
+  for _ in 0..2 {
+    swap_news(edit @player, edit @places)
+    for edit rival in @rivals { swap_news(edit rival.merchant, edit @places) }
+  }
+}
 
 // The markets close, and travelers leave with the day's news.
 fn World.dusk(edit self, edit rng: Rng) {
@@ -66,6 +81,21 @@ fn World.welcome_travelers(edit self) {
   @travelers.retain(traveler => traveler.arrival > today)
 }
 
+fn World.move_rivals(edit self, edit rng: Rng) {
+  for edit rival in @rivals {
+    has_traveled = rival.merchant.travel_a_day(calendar.season(@day), edit rng) is not none
+    town = rival.merchant.town() else continue
+    edit place = @places[Int(town)]
+    if has_traveled {
+      cargo = rival.sell_up(edit place.economy.market, @day) else continue
+      place.last_sale = Sale { seller: rival.name, cargo, day: @day }
+    } else {
+      sighting = rival.try_to_leave(town, edit place.economy.market, @day, edit rng) else continue
+      place.news.note(rival.name, sighting)
+    }
+  }
+}
+
 // Moves on to tomorrow, and returns what befell the player on the road. Luck comes from the seed
 // and the date, so loading a game again doesn't change it.
 pub fn World.pass_day(edit self) -> Stage? {
@@ -76,6 +106,7 @@ pub fn World.pass_day(edit self) -> Stage? {
   for town in Town.all { @places[Int(town)].economy.pass_day(town, @day, edit rng) }
   @welcome_travelers()
   stage = @player.travel_a_day(calendar.season(@day), edit rng)
+  @move_rivals(edit rng)
   @gossip()
   stage
 }

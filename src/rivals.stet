@@ -1,0 +1,149 @@
+// The rival merchants, and how they decide where to go.
+import random { Rng }
+import ./atlas { Town }
+import ./calendar { Day }
+import ./caravan { Caravan, Trade }
+import ./journey { Route }
+import ./market { Market }
+import ./merchant { Merchant }
+import ./news { Cargo, News, Sighting }
+import ./wares { Count, Ware }
+
+// `herd` is how many camels they like to keep.
+pub table Name | title: Str | home: Town | herd: Count {
+  musa         | "Musa"     | :taoudenni | 10
+  zaynab       | "Zaynab"   | :sijilmasa | 12
+  idris        | "Idris"    | :bilma     | 9
+  fatima       | "Fatima"   | :ghadames  | 8
+  bakary       | "Bakary"   | :timbuktu  | 11
+  yusuf        | "Yusuf"    | :tuat      | 7
+  hadiza       | "Hadiza"   | :kano      | 10
+}
+
+const starting_purse = 40_000
+const days_of_rest = 2
+
+// A rival buys a camel when they have this much, and sells one when they're down to that much.
+const comfortable_purse = 40_000
+const desperate_purse = 5_000
+
+// They stay in town until `ready`.
+pub data Rival { name: Name, merchant: Merchant, ready: Day = 0 }
+
+pub fn Rival.new(name: Name) -> Rival {
+  caravan = Caravan.new(starting_purse, name.herd)
+  Rival { name, merchant: Merchant { caravan, position: :in_town(name.home) } }
+}
+
+// What to buy here, and where to take it.
+pub data Plan { route: Route, purchases: List<Trade>, expected_profit: Int }
+
+// Returns the stalls that a rival expects to find in a town: as they were last reported, plus any
+// cargo that's known to have been on its way there since.
+fn expected_market(heard: News, town: Town) -> Market? {
+  report = try heard.about(town)
+  var market = report.economy.market
+  for name in Name.all {
+    seen = heard.sighting(name) else continue
+    if seen.road.to == town and seen.due() > report.day and seen.cargo is some(cargo) {
+      market.stall(cargo.ware).stock += cargo.count
+    }
+  }
+
+  market
+}
+
+// Returns the good whose next unit earns the most for its weight, if any earns anything.
+fn best_buy(here: Market, there: Market) -> Ware? {
+  var best: Ware? = none, best_gain = 0
+  for ware in wares.goods {
+    cost = here.stall(ware).ask(ware) else continue
+    gain = (there.stall(ware).bid(ware) - cost) * 100 / ware.kilos
+    if gain > best_gain { (best, best_gain) = (ware, gain) }
+  }
+
+  best
+}
+
+// Tries a trip out on copies of the caravan and the market. It returns none if the rival couldn't
+// set out with enough supplies.
+fn plan_trip(start: Caravan, market: Market, heard: News, route: Route) -> Plan? {
+  var caravan = copy start, here = copy market, purchases = List<Trade>()
+  _ = journey.set_out(edit caravan, route) catch _ { return none }
+  route.provision(edit caravan, edit here) catch _ { return none }
+  for ware in wares.supplies {
+    purchases.grow_by(caravan.count(ware) - start.count(ware), :buy(ware))
+  }
+
+  // Nobody takes cargo to a town that they've heard nothing of.
+  var takings = 0
+  if expected_market(heard, route.road.to) is some(expected) {
+    var there = copy expected
+    while best_buy(here, there) is some(ware) {
+      caravan.trade(edit here, :buy(ware)) catch _ { break }
+      purchases.push(:buy(ware))
+      takings += there.stall(ware).bid(ware)
+      there.stall(ware).stock += 1
+    }
+  }
+
+  Plan { route, purchases, expected_profit: caravan.purse + takings - start.purse }
+}
+
+// Chooses the trip that promises most for each day, give or take a hunch. This sees only the market
+// at hand and what the merchant has heard, and can change neither.
+pub fn plan(trader: Merchant, town: Town, market: Market, edit rng: Rng) -> Plan? {
+  var best: Plan? = none, best_score = Int.min_value()
+  for road in town.roads() {
+    trip = plan_trip(trader.caravan, market, trader.news, Route { road, has_guide: true })
+      else plan_trip(trader.caravan, market, trader.news, Route { road, has_guide: false })
+      else continue
+    score = trip.expected_profit * rng.between(75, 125) / road.days
+    if score > best_score { (best, best_score) = (trip, score) }
+  }
+
+  best
+}
+
+// Returns the good that there's most of in the load.
+fn main_cargo(caravan: Caravan) -> Cargo? {
+  ware = try wares.goods.max_by(good => caravan.count(good))
+  if caravan.count(ware) == 0 { none } else { Cargo { ware, count: caravan.count(ware) } }
+}
+
+// Sells all of the goods on the day of arrival, and returns the bulk of them.
+pub fn Rival.sell_up(edit self, edit market: Market, day: Day) -> Cargo? {
+  cargo = main_cargo(@merchant.caravan)
+  var sales = List<Trade>()
+  for ware in wares.goods { sales.grow_by(@merchant.caravan.count(ware), :sell(ware)) }
+  @merchant.caravan.trade_all(edit market, sales)
+  @ready = day + days_of_rest
+  cargo
+}
+
+fn Rival.herd_trades(self) -> List<Trade> {
+  caravan = @merchant.caravan
+  if caravan.purse >= comfortable_purse and caravan.count(:camels) < @name.herd {
+    return [:buy(:camels)]
+  }
+
+  if caravan.purse < desperate_purse and caravan.count(:camels) > 1 { return [:sell(:camels)] }
+  []
+}
+
+// Loads up and leaves, if the rival has rested and can afford to.
+pub fn Rival.try_to_leave(
+  edit self,
+  town: Town,
+  edit market: Market,
+  day: Day,
+  edit rng: Rng,
+) -> Sighting? {
+  if day < @ready { return none }
+
+  @merchant.caravan.trade_all(edit market, @herd_trades())
+  chosen = try plan(@merchant, town, market, edit rng)
+  @merchant.caravan.trade_all(edit market, chosen.purchases)
+  @merchant.depart(chosen.route) catch _ { panic("the plan left enough for the guide") }
+  Sighting { day, road: chosen.route.road, cargo: main_cargo(@merchant.caravan) }
+}
