@@ -17,18 +17,18 @@ const fortune_odds = 150
 // The units of each ware, in Ware's order, that come in during an average month. Small amounts are
 // brought by peddlers.
 table monthly_output(town: Town) -> [Int; 7] {
-  :taoudenni => [520, 14, 10, 4, 1500, 1100, 16]
-  :timbuktu  => [40, 330, 25, 45, 4000, 3200, 40]
-  :walata    => [22, 150, 16, 8, 2400, 2600, 60]
-  :ouadane   => [110, 16, 220, 6, 2200, 2000, 50]
-  :sijilmasa => [25, 140, 120, 240, 3400, 2600, 30]
-  :tuat      => [25, 24, 420, 12, 3000, 2200, 34]
-  :ghadames  => [14, 20, 130, 190, 2800, 2000, 34]
-  :ghat      => [14, 16, 170, 12, 2200, 1800, 56]
-  :bilma     => [400, 12, 150, 4, 2400, 1400, 20]
-  :agadez    => [30, 40, 18, 12, 2400, 2800, 70]
-  :kano      => [35, 400, 16, 220, 3800, 4000, 24]
-  :gao       => [28, 300, 18, 12, 4000, 3400, 36]
+  :taoudenni => [360, 35, 22, 10, 1500, 1100, 27]
+  :timbuktu  => [90, 260, 45, 60, 4000, 3200, 35]
+  :walata    => [55, 130, 32, 24, 2400, 2600, 42]
+  :ouadane   => [90, 34, 160, 18, 2200, 2000, 38]
+  :sijilmasa => [45, 140, 110, 150, 3400, 2600, 31]
+  :tuat      => [40, 50, 290, 32, 3000, 2200, 33]
+  :ghadames  => [36, 46, 120, 120, 2800, 2000, 33]
+  :ghat      => [30, 38, 130, 28, 2200, 1800, 40]
+  :bilma     => [280, 38, 120, 13, 2400, 1400, 28]
+  :agadez    => [55, 55, 36, 30, 2400, 2800, 44]
+  :kano      => [85, 290, 44, 150, 3800, 4000, 29]
+  :gao       => [70, 230, 38, 32, 4000, 3400, 34]
 }
 
 // The units of each ware that the town's people would like to use in a month.

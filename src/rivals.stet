@@ -11,21 +11,22 @@ import ./wares { Count, Ware }
 
 // `herd` is how many camels they like to keep.
 pub table Name | title: Str | home: Town | herd: Count {
-  musa         | "Musa"     | :taoudenni | 10
-  zaynab       | "Zaynab"   | :sijilmasa | 12
-  idris        | "Idris"    | :bilma     | 9
-  fatima       | "Fatima"   | :ghadames  | 8
-  bakary       | "Bakary"   | :timbuktu  | 11
-  yusuf        | "Yusuf"    | :tuat      | 7
-  hadiza       | "Hadiza"   | :kano      | 10
+  musa         | "Musa"     | :taoudenni | 15
+  zaynab       | "Zaynab"   | :sijilmasa | 17
+  idris        | "Idris"    | :bilma     | 14
+  fatima       | "Fatima"   | :ghadames  | 13
+  bakary       | "Bakary"   | :timbuktu  | 16
+  yusuf        | "Yusuf"    | :tuat      | 12
+  hadiza       | "Hadiza"   | :kano      | 15
 }
 
-const starting_purse = 40_000
+const starting_purse = 60_000
 const days_of_rest = 2
 
-// A rival buys a camel when they have this much, and sells one when they're down to that much.
-const comfortable_purse = 40_000
-const desperate_purse = 5_000
+// Cowries for each camel. A rival buys another with this much, and sells one with too little to
+// feed the herd on a long road and load it.
+const comfortable_purse = 5000
+const desperate_purse = 2000
 
 // They stay in town until `ready`.
 pub data Rival { name: Name, merchant: Merchant, ready: Day = 0 }
@@ -123,11 +124,10 @@ pub fn Rival.sell_up(edit self, edit market: Market, day: Day) -> Cargo? {
 
 fn Rival.herd_trades(self) -> List<Trade> {
   caravan = @merchant.caravan
-  if caravan.purse >= comfortable_purse and caravan.count(:camels) < @name.herd {
-    return [:buy(:camels)]
-  }
+  camels = caravan.count(:camels)
+  if caravan.purse >= comfortable_purse * camels and camels < @name.herd { return [:buy(:camels)] }
 
-  if caravan.purse < desperate_purse and caravan.count(:camels) > 1 { return [:sell(:camels)] }
+  if caravan.purse < desperate_purse * camels and camels > 1 { return [:sell(:camels)] }
   []
 }
 

@@ -73,3 +73,10 @@ test "a rival waits when the wells are dry" {
   expect musa.try_to_leave(:taoudenni, edit market, 0, edit rng) is none
   expect musa == Rival.new(:musa)
 }
+
+test "a rival who can't afford to feed the herd sells camels, and gets away" {
+  var musa = musa_hearing_of(:timbuktu), market = mine(), rng = random.new(1)
+  musa.merchant.caravan.pay(starting_purse - 5000)
+  expect musa.try_to_leave(:taoudenni, edit market, 0, edit rng) is not none
+  expect musa.merchant.caravan.count(:camels) < Name.musa.herd
+}

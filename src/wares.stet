@@ -10,10 +10,10 @@ pub table Ware | title: Str | unit: Str | kilos: Int | fair_price: Int {
   salt         | "Salt"     | "slab"    | 30         | 600
   grain        | "Grain"    | "sack"    | 30         | 400
   dates        | "Dates"    | "basket"  | 25         | 400
-  cloth        | "Cloth"    | "bale"    | 20         | 900
-  water        | "Water"    | "skin"    | 3          | 12
-  fodder       | "Fodder"   | "bundle"  | 2          | 16
-  camels       | "Camels"   | "camel"   | 0          | 3000
+  cloth        | "Cloth"    | "bale"    | 20         | 800
+  water        | "Water"    | "skin"    | 3          | 24
+  fodder       | "Fodder"   | "bundle"  | 2          | 30
+  camels       | "Camels"   | "camel"   | 0          | 6000
 }
 
 // The wares that are carried for profit.
