@@ -1,4 +1,63 @@
 // The state of the interface, and what the player can do to it.
-import ./atlas { Town }
+import ./caravan { Refusal, Trade }
+import ./game { Game }
+import ./wares { Count, Ware }
 
-pub data App { town: Town = :taoudenni }
+// What's open below the map.
+pub type Panel = closed | market
+
+// A key buys or sells this many at once.
+const lots = [1, 5, 25]
+
+// The answer to the last key.
+pub data Notice { text: Text, is_refusal: Bool = false }
+
+pub data App {
+  game: Game,
+  panel: Panel = :closed,
+  ware: Ware = :salt,
+  lot_index: Size = 0,
+  notice: Notice? = none,
+}
+
+pub fn App.open(edit self, panel: Panel) {
+  @panel = panel
+  @notice = none
+}
+
+fn App.refuse(edit self, refusal: Refusal) {
+  @notice = Notice { text: refusal.message, is_refusal: true }
+}
+
+pub fn App.lot(self) -> Count { lots[@lot_index] }
+
+pub fn App.next_lot(edit self) { @lot_index = (@lot_index + 1) % lots.size }
+
+// Water and fodder go by the day, which is one unit for each camel.
+fn App.units_per_lot(self, ware: Ware) -> Count {
+  if wares.supplies.has(ware) { max(@game.caravan().count(:camels), 1) } else { 1 }
+}
+
+fn App.trade(edit self, trade: Trade, limit: Count) {
+  purse = @game.caravan().purse
+  count = @game.trade(trade, limit) catch refusal { return @refuse(refusal) }
+  amount = (@game.caravan().purse - purse).abs().with_commas()
+  @notice = Notice {
+    text: match trade {
+      :buy(ware) => "Bought {ware.describe(count)} for {amount}."
+      :sell(ware) => "Sold {ware.describe(count)} for {amount}."
+    },
+  }
+}
+
+pub fn App.buy_lot(edit self) { @trade(:buy(@ware), @lot() * @units_per_lot(@ware)) }
+
+pub fn App.sell_lot(edit self) { @trade(:sell(@ware), @lot() * @units_per_lot(@ware)) }
+
+pub fn App.sell_all(edit self) {
+  count = @game.caravan().count(@ware)
+  if count == 0 { @refuse(:none_to_sell) } else { @trade(:sell(@ware), count) }
+}
+
+// Buys one day's water or fodder.
+pub fn App.buy_a_day_of(edit self, ware: Ware) { @trade(:buy(ware), @units_per_lot(ware)) }

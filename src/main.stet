@@ -7,6 +7,7 @@ import screen_io { ScreenIo }
 import terminal
 import extra/term_ui as ui
 import ./app { App }
+import ./game { Game }
 import ./view
 
 // Lead camel caravans across the Sahara, and build a trading house.
@@ -30,7 +31,7 @@ fn run_on_screen(edit app: App) -> ui.Ending {
 
 fn main() -> u8 {
   _ = cli.read<Options>("caravan") catch e { return cli.report(e) }
-  var app = App {}
+  var app = App { game: Game.new(Random.below(1 << 62)) }
   ending = run_on_screen(edit app) catch e {
     return io.report(1, "caravan: can't use the terminal: {e}")
   }

@@ -1,7 +1,58 @@
 // A Session runs the view with no terminal.
 
-test "the screen shows the map and the keys" {
-  var app = App {}, session = ui.Session.new((80, 24))
-  frame = session.render((edit provider) => with ui.View = edit provider { show(edit app) })
-  expect frame.text().contains("Taoudenni") and frame.text().contains("quit")
+const down = "\x1b[B"
+const escape = "\x1b"
+
+const new_game = Game.new(1)
+
+type Player { app: App, session: ui.Session }
+
+fn Player.new() -> Player {
+  Player { app: App { game: new_game }, session: ui.Session.new((80, 24)) }
+}
+
+// Types the keys, and returns the text on the screen.
+fn Player.press(edit self, keys: Str) -> Text {
+  @session.send_keys(keys, uses_alt: false)
+  edit state = @app
+  @session.render((edit provider) => with ui.View = edit provider { show(edit state) }).text()
+}
+
+fn Player.count(self, ware: Ware) -> Int { @app.game.caravan().count(ware) }
+
+test "the game starts in Taoudenni, with camels and salt" {
+  var player = Player()
+  screen = player.press("")
+  for text in ["Taoudenni", "1 Nov 1352", "4 camels", "17 salt", "m market", "Ghat"] {
+    expect screen.contains(text)
+  }
+}
+
+test "the market buys and sells by the lot" {
+  var player = Player()
+  expect player.press("mb").contains("Bought 1 slab of salt")
+  expect player.press("xs").contains("Sold 5 slabs of salt") and player.count(:salt) == 13
+  expect player.press("{down}s").contains("You have none.")
+  expect not player.press(escape).contains("Town has")
+}
+
+test "the quote for selling everything is what's paid" {
+  var player = Player()
+  total = new_game.market().stall(:salt).proceeds(:salt, 17)
+  expect player.press("m").contains("would fetch {total.with_commas()},")
+  _ = player.press("S")
+  expect player.app.game.caravan().purse == new_game.caravan().purse + total
+}
+
+test "w and f buy a day's water and fodder" {
+  var player = Player()
+  expect player.press("wwf").contains("water 2d  fodder 1d")
+  expect (player.count(:water), player.count(:fodder)) == (8, 4)
+}
+
+test "a terminal that's too small takes no key but q" {
+  var player = Player()
+  player.session.resize((79, 24))
+  expect player.press("wq").contains("at least 80 by 24")
+  expect player.count(:water) == 0 and player.session.has_quit()
 }

@@ -1,0 +1,83 @@
+// The market of the town that the player is in.
+import extra/term_ui as ui
+import ./app { App }
+import ./caravan
+import ./styles { number_cell, number_column }
+import ./wares { Ware }
+
+const columns = [
+  ui.TableColumn { title: "Ware", width: :fixed(7) },
+  number_column("Kg", 2),
+  number_column("Town has", 8),
+  number_column("Needs", 6),
+  number_column("Buy at", 7),
+  number_column("Sell at", 7),
+  number_column("Yours", 6),
+]
+
+pub fn show(edit app: App) {
+  town = app.game.here()
+  fortune = app.game.world.place(town).economy.fortune
+  title = if fortune is some(spell) {
+    "{town.title} market: {spell.headline()}"
+  } else {
+    "{town.title} market"
+  }
+
+  styles.panel(title, () => {
+    row = ui.table_list(
+      "wares",
+      columns,
+      Ware.all.size,
+      Int(app.ware),
+      height: :fixed(Ware.all.size + 1),
+      cell: (row, column) => cell(app, Ware.all[row], column),
+    )
+    app.ware = Ware.all[row]
+    ui.label(quote(app), style: styles.faint)
+  })
+
+  if ui.is_pressed(:char('b'), help: "buy {app.lot()}") { app.buy_lot() }
+  if ui.is_pressed(:char('s'), help: "sell {app.lot()}") { app.sell_lot() }
+  if ui.is_pressed(:char('S'), help: "sell all") { app.sell_all() }
+  if ui.is_pressed(:char('x'), help: "1/5/25") { app.next_lot() }
+}
+
+fn cell(app: App, ware: Ware, column: Size) {
+  stall = app.game.market().stall(ware)
+  match column {
+    0 => ui.label(ware.title)
+    1 => if ware is :camels { ui.label("") } else { number_cell(ware.kilos, styles.faint) }
+    2 => number_cell(
+      stall.stock,
+      if stall.stock * 2 < stall.need { styles.caution } else { styles.plain },
+    )
+    3 => number_cell(stall.need)
+    4 => if stall.ask(ware) is some(price) {
+      number_cell(price)
+    } else {
+      ui.label("none", align: :right)
+    }
+    5 => number_cell(stall.bid(ware))
+    else => number_cell(app.game.caravan().count(ware))
+  }
+}
+
+// Says what the price will do before the player finds out by selling.
+fn quote(app: App) -> Text {
+  if app.ware is :camels {
+    return "A camel carries {caravan.kilos_per_camel} kg, including its own water and fodder."
+  }
+
+  if wares.supplies.has(app.ware) {
+    return "Traded by the day: each camel uses a {app.ware.unit} a day on the road."
+  }
+
+  count = app.game.caravan().count(app.ware)
+  if count == 0 {
+    return "Each {app.ware.unit} that you buy raises the price of the next."
+  }
+
+  total = app.game.market().stall(app.ware).proceeds(app.ware, count)
+  "Your {app.ware.describe(count)} would fetch {total.with_commas()}, or {(total / count).with_commas()} each."
+}
