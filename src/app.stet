@@ -1,10 +1,11 @@
 // The state of the interface, and what the player can do to it.
 import ./caravan { Refusal, Trade }
 import ./game { Game }
+import ./journey { Route }
 import ./wares { Count, Ware }
 
 // What's open below the map.
-pub type Panel = closed | market
+pub type Panel = closed | market | roads
 
 // A key buys or sells this many at once.
 const lots = [1, 5, 25]
@@ -17,6 +18,8 @@ pub data App {
   panel: Panel = :closed,
   ware: Ware = :salt,
   lot_index: Size = 0,
+  // Which of this town's roads the player means to take.
+  road_index: Size = 0,
   notice: Notice? = none,
 }
 
@@ -61,3 +64,45 @@ pub fn App.sell_all(edit self) {
 
 // Buys one day's water or fodder.
 pub fn App.buy_a_day_of(edit self, ware: Ware) { @trade(:buy(ware), @units_per_lot(ware)) }
+
+pub fn App.route(self) -> Route { @game.route(@game.here().roads()[@road_index]) }
+
+pub fn App.turn_to_road(edit self, step: Int) {
+  @road_index = (@road_index + step).floor_mod(@game.here().roads().size)
+}
+
+pub fn App.toggle_guide(edit self) {
+  @game.has_guide = not @game.has_guide
+  @notice = Notice {
+    text: if @game.has_guide {
+      "You hire a guide, to be paid for each journey as you leave."
+    } else {
+      "You dismiss your guide."
+    },
+  }
+}
+
+pub fn App.provision(edit self) {
+  purse = @game.caravan().purse
+  @game.provision(@route()) catch refusal { return @refuse(refusal) }
+  cost = purse - @game.caravan().purse
+  @notice = Notice {
+    text: if cost == 0 {
+      "You have enough already."
+    } else {
+      "Bought water and fodder for {cost.with_commas()}."
+    },
+  }
+}
+
+// Fills the camels with a good, but leaves enough for the supplies and the guide.
+pub fn App.fill_up(edit self) {
+  if not wares.goods.has(@ware) { return @buy_lot() }
+
+  count = @game.most_to_spare(@ware, @route())
+  if count > 0 { return @trade(:buy(@ware), count) }
+  @notice = Notice {
+    text: "You can't buy any and still afford and carry supplies for {@route().road.to.title}.",
+    is_refusal: true,
+  }
+}

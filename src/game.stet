@@ -1,20 +1,22 @@
 // One player's game: the world, and what they can do in it.
-import ./atlas { Town }
+import ./atlas { Road, Town }
 import ./calendar { Day }
 import ./caravan { Caravan, Trade }
+import ./journey { Route }
 import ./market { Market }
 import ./merchant { Merchant }
-import ./wares { Count }
+import ./wares { Count, Ware }
 import ./world { World }
 
 // The world runs for a year first, so that prices have settled and the news is as old as usual.
 pub const first_day = calendar.days_per_year
 
-const starting_purse = 4000
+const starting_purse = 7000
 const starting_camels = 4
 const starting_salt = 17
 
-pub type Game { pub readonly world: World }
+// A guide is paid for each journey, and stays on until dismissed.
+pub type Game { pub readonly world: World, pub has_guide: Bool = false }
 
 pub fn Game.new(seed: Int) -> Game {
   var caravan = Caravan.new(starting_purse, starting_camels)
@@ -41,4 +43,23 @@ pub fn Game.market(self) -> Market { @world.place(@here()).economy.market }
 pub fn Game.trade(edit self, trade: Trade, limit: Count) -> Count {
   town = @here()
   @world.player.caravan.trade_up_to(edit @world.places[Int(town)].economy.market, trade, limit)
+}
+
+pub fn Game.route(self, road: Road) -> Route { Route { road, has_guide: @has_guide } }
+
+pub fn Game.provision(edit self, route: Route) {
+  town = @here()
+  route.provision(edit @world.player.caravan, edit @world.places[Int(town)].economy.market)
+}
+
+// Returns how much of a good can be bought, while leaving the room and the cowries for this route.
+pub fn Game.most_to_spare(self, ware: Ware, route: Route) -> Count {
+  var caravan = copy @caravan(), market = copy @market()
+  {
+    caravan.pay(route.fee())
+    route.provision(edit caravan, edit market)
+    caravan.trade_up_to(edit market, :buy(ware), market.stall(ware).stock)
+  } catch _ {
+    0
+  }
 }

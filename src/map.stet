@@ -1,7 +1,7 @@
 // Draws the Sahara, stretched to the size of the terminal.
 import random
 import extra/tui { Frame, Style }
-import ./atlas { Point, Town }
+import ./atlas { Point, Road, Town }
 import ./terrain
 
 // The edges of the map, in tenths of a degree.
@@ -16,8 +16,8 @@ const road_ink: u8 = 95
 const town_ink: u8 = 16
 const player_ink: u8 = 124
 
-// What the map shows besides the land.
-pub data Scene { player: Point }
+// What the map shows besides the land. `road` is one to highlight.
+pub data Scene { player: Point, road: Road? = none }
 
 // The whole map's size in cells. `top` is its first visible row, since a panel may cover part.
 data Sheet { columns: Int, rows: Int, top: Int = 0 }
@@ -100,16 +100,28 @@ fn Sheet.draw_town(self, edit frame: Frame, town: Town) {
   @write(edit frame, (column + across, row + down), town.title, town_ink, bold: true)
 }
 
-// Draws as much of a map `full_rows` high as fits in the frame, around the player.
+// Centers the view on the road or the player, but never so that the player is out of sight.
+fn top_row(sheet: Sheet, scene: Scene, visible_rows: Int) -> Int {
+  player = sheet.cell(scene.player).1
+  goal = if scene.road is some(road) { sheet.cell(road.to.point()).1 } else { player }
+  centered = (player + goal + 1 - visible_rows) / 2
+  centered.clamp(player - visible_rows + 1, player).clamp(0, sheet.rows - visible_rows)
+}
+
+// Draws as much of a map `full_rows` high as fits in the frame.
 pub fn draw(edit frame: Frame, scene: Scene, full_rows: Int) {
   if frame.columns == 0 or frame.rows == 0 { return }
 
   var sheet = Sheet { columns: frame.columns, rows: max(full_rows, frame.rows) }
-  sheet.top = (sheet.cell(scene.player).1 - frame.rows / 2).clamp(0, sheet.rows - frame.rows)
+  sheet.top = top_row(sheet, scene, frame.rows)
 
   sheet.draw_land(edit frame)
   for road in atlas.roads {
     sheet.line(edit frame, road.from.point(), road.to.point(), "·", road_ink)
+  }
+
+  if scene.road is some(road) {
+    sheet.line(edit frame, road.from.point(), road.to.point(), "•", player_ink)
   }
 
   for town in Town.all { sheet.draw_town(edit frame, town) }

@@ -2,10 +2,11 @@
 import extra/term_ui as ui
 import ./app { App }
 import ./caravan
+import ./roads_panel
 import ./styles { number_cell, number_column }
 import ./wares { Ware }
 
-const columns = [
+const local_columns = [
   ui.TableColumn { title: "Ware", width: :fixed(7) },
   number_column("Kg", 2),
   number_column("Town has", 8),
@@ -18,12 +19,14 @@ const columns = [
 pub fn show(edit app: App) {
   town = app.game.here()
   fortune = app.game.world.place(town).economy.fortune
+  heading = distant_heading(app)
   title = if fortune is some(spell) {
     "{town.title} market: {spell.headline()}"
   } else {
     "{town.title} market"
   }
 
+  columns = local_columns[..] + [ui.TableColumn { title: heading[..], align: :right }]
   styles.panel(title, () => {
     row = ui.table_list(
       "wares",
@@ -35,12 +38,40 @@ pub fn show(edit app: App) {
     )
     app.ware = Ware.all[row]
     ui.label(quote(app), style: styles.faint)
+    roads_panel.warning(app.route(), app.game.caravan())
   })
 
   if ui.is_pressed(:char('b'), help: "buy {app.lot()}") { app.buy_lot() }
   if ui.is_pressed(:char('s'), help: "sell {app.lot()}") { app.sell_lot() }
-  if ui.is_pressed(:char('S'), help: "sell all") { app.sell_all() }
-  if ui.is_pressed(:char('x'), help: "1/5/25") { app.next_lot() }
+  if ui.is_pressed(:char('x'), help: "lot") { app.next_lot() }
+  if ui.is_pressed(:char('a'), help: "sell all") { app.sell_all() }
+  if ui.is_pressed(:char('c'), help: "fill up") { app.fill_up() }
+  if ui.is_pressed(:char('p'), help: "provision") { app.provision() }
+  if ui.is_pressed(:left) { app.turn_to_road(-1) }
+  if ui.is_pressed(:right) { app.turn_to_road(1) }
+}
+
+fn distant_heading(app: App) -> Text {
+  town = app.route().road.to
+  report = app.game.world.player.news.about(town) else return "← {town.title}, unheard →"
+  "← {town.title}, {app.game.day() - report.day}d ago →"
+}
+
+// Shows what the next town was paying, and for a good, how that compares with the cost here.
+fn distant_cell(app: App, ware: Ware) {
+  report = app.game.world.player.news.about(app.route().road.to) else return ui.label("")
+  price = report.economy.market.stall(ware).bid(ware)
+  if wares.goods.has(ware)
+      and app.game.market().stall(ware).ask(ware) is some(cost)
+      and price > cost {
+    ui.label(
+      "(+{(price - cost).with_commas()}) paid {price.with_commas().pad_start(6)}",
+      style: styles.good,
+      align: :right,
+    )
+  } else {
+    ui.label("paid {price.with_commas().pad_start(6)}", style: styles.faint, align: :right)
+  }
 }
 
 fn cell(app: App, ware: Ware, column: Size) {
@@ -59,7 +90,8 @@ fn cell(app: App, ware: Ware, column: Size) {
       ui.label("none", align: :right)
     }
     5 => number_cell(stall.bid(ware))
-    else => number_cell(app.game.caravan().count(ware))
+    6 => number_cell(app.game.caravan().count(ware))
+    else => distant_cell(app, ware)
   }
 }
 

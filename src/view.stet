@@ -6,6 +6,7 @@ import ./calendar
 import ./game { Game }
 import ./map
 import ./market_panel
+import ./roads_panel
 import ./styles
 import ./wares { Ware }
 
@@ -33,11 +34,16 @@ pub fn show(edit app: App) {
 
 fn screen(edit app: App, rows: Size) {
   status(app.game)
-  scene = map.Scene { player: app.game.here().point() }
+  scene = map.Scene {
+    player: app.game.here().point(),
+    road: if app.panel is :market | :roads { app.route().road } else { none },
+  }
+
   ui.canvas((edit frame) => map.draw(edit frame, scene, rows - rows_around_map))
   match app.panel {
     :closed => {}
     :market => market_panel.show(edit app)
+    :roads => roads_panel.show(edit app)
   }
 
   notice(app)
@@ -83,6 +89,8 @@ fn notice(app: App) {
 // These work whichever panel is open, but there's only room to list them when none is.
 fn town_keys(edit app: App) {
   if is_town_key(app, 'm', "market") { toggle(edit app, :market) }
+  if is_town_key(app, 't', "travel") { toggle(edit app, :roads) }
+  if is_town_key(app, 'g', "guide") { app.toggle_guide() }
   if is_town_key(app, 'w', "water") { app.buy_a_day_of(:water) }
   if is_town_key(app, 'f', "fodder") { app.buy_a_day_of(:fodder) }
   if is_town_key(app, 'q', "quit") { ui.quit() }

@@ -1,6 +1,7 @@
 // A Session runs the view with no terminal.
 
 const down = "\x1b[B"
+const right = "\x1b[C"
 const escape = "\x1b"
 
 const new_game = Game.new(1)
@@ -40,7 +41,7 @@ test "the quote for selling everything is what's paid" {
   var player = Player()
   total = new_game.market().stall(:salt).proceeds(:salt, 17)
   expect player.press("m").contains("would fetch {total.with_commas()},")
-  _ = player.press("S")
+  _ = player.press("a")
   expect player.app.game.caravan().purse == new_game.caravan().purse + total
 }
 
@@ -55,4 +56,33 @@ test "a terminal that's too small takes no key but q" {
   player.session.resize((79, 24))
   expect player.press("wq").contains("at least 80 by 24")
   expect player.count(:water) == 0 and player.session.has_quit()
+}
+
+test "the warning follows the supplies, the guide and the road" {
+  var player = Player()
+  expect player.press("t").contains("WON'T last: 0 days, and Timbuktu is 9 away at best.")
+  expect player.press("wf".repeat(8)).contains("WON'T last: 8 days")
+  expect player.press("wf").contains("may not last: 9 days, and Timbuktu is 9 to 14 away.")
+  expect player.press("gp").contains("will last: 11 days, and Timbuktu is 11 away at worst.")
+  expect player.press("g").contains("may not last: 11 days")
+  expect player.press(down.repeat(3)).contains("WON'T last: 11 days, and Sijilmasa is 14 away")
+}
+
+test "the market shows the next town's old price, and not today's" {
+  var player = Player()
+  report = new_game.world.player.news.about(:walata) else panic("a year has passed")
+  screen = player.press("m{right}")
+  expect report.day <= new_game.day() - 10
+  expect screen.contains("Walata, {new_game.day() - report.day}d ago")
+  expect screen.contains(
+    "paid {report.economy.market.stall(:salt).bid(:salt).with_commas().pad_start(6)}"
+  )
+}
+
+test "filling up leaves room and cowries for the road" {
+  var player = Player()
+  expect player.press("gmc").contains("Bought 2 slabs")
+  expect player.press("c").contains("can't buy any")
+  expect player.press("p").contains("Supplies will last")
+  expect player.app.game.caravan().purse >= player.app.route().fee()
 }
