@@ -1,11 +1,15 @@
 // The state of the interface, and what the player can do to it.
+import random
 import ./caravan { Refusal, Trade }
 import ./game { Game }
 import ./journey { Route }
 import ./wares { Count, Ware }
 
 // What's open below the map.
-pub type Panel = closed | market | roads
+pub type Panel = closed | market | roads | journal
+
+// What the player has to say yes to before it's done.
+pub type Question = leave_unready | start_again
 
 // A key buys or sells this many at once.
 const lots = [1, 5, 25]
@@ -21,6 +25,7 @@ pub data App {
   // Which of this town's roads the player means to take.
   road_index: Size = 0,
   notice: Notice? = none,
+  question: Question? = none,
 }
 
 pub fn App.open(edit self, panel: Panel) {
@@ -105,4 +110,33 @@ pub fn App.fill_up(edit self) {
     text: "You can't buy any and still afford and carry supplies for {@route().road.to.title}.",
     is_refusal: true,
   }
+}
+
+// Leaves at once only if the supplies are sure to last.
+pub fn App.set_out(edit self) {
+  var trial = copy @game.caravan()
+  _ = journey.set_out(edit trial, @route()) catch refusal { return @refuse(refusal) }
+  if @route().outlook(trial) is :enough { @depart() } else { @question = :leave_unready }
+}
+
+pub fn App.depart(edit self) {
+  @question = none
+  @game.depart(@route()) catch refusal { return @refuse(refusal) }
+  @open(:closed)
+  @road_index = 0
+}
+
+pub fn App.pass_day(edit self) {
+  @notice = none
+  @game.pass_day()
+}
+
+pub fn App.finish_journey(edit self) {
+  while @game.town() is none and @game.fate is none { @pass_day() }
+}
+
+// The new game's seed follows from the old one, which keeps the interface free of ports.
+pub fn App.start_again(edit self) {
+  var rng = random.stream(@game.world.seed, -1)
+  self = App { game: Game.new(rng.below(Int.max_value())) }
 }

@@ -40,5 +40,9 @@ pub fn date(day: Day) -> Text {
   "{short_date(day)} {first_year + (day / days_per_month + first_month - 1) / 12}"
 }
 
+pub fn ago(day: Day, today: Day) -> Text {
+  if day == today { "today" } else { "{(today - day).with_noun("day", "days")} ago" }
+}
+
 expect date(0) == "1 Nov 1351" and date(59) == "30 Dec 1351" and date(60) == "1 Jan 1352"
 expect [season(119), season(120), season(240), season(360)] == [:cool, :hot, :wet, :cool]

@@ -2,6 +2,7 @@
 import ./atlas { Road, Town }
 import ./calendar { Day }
 import ./caravan { Caravan, Trade }
+import ./journal { Journal }
 import ./journey { Route }
 import ./market { Market }
 import ./merchant { Merchant }
@@ -15,8 +16,19 @@ const starting_purse = 7000
 const starting_camels = 4
 const starting_salt = 17
 
-// A guide is paid for each journey, and stays on until dismissed.
-pub type Game { pub readonly world: World, pub has_guide: Bool = false }
+// A rival's sale is worth a mention for this long.
+const days_of_note = 15
+
+// How a game is lost.
+pub type Fate = perished
+
+pub type Game {
+  pub readonly world: World,
+  // A guide is paid for each journey, and stays on until dismissed.
+  pub has_guide: Bool = false,
+  pub readonly journal: Journal = Journal.new(),
+  pub readonly fate: Fate? = none,
+}
 
 pub fn Game.new(seed: Int) -> Game {
   var caravan = Caravan.new(starting_purse, starting_camels)
@@ -24,8 +36,12 @@ pub fn Game.new(seed: Int) -> Game {
 
   var world = World.new(seed, Merchant { caravan, position: :in_town(:taoudenni) })
   for _ in 0..first_day { _ = world.pass_day() }
-  Game { world }
+  var game = Game { world }
+  game.write("Your uncle has left you four camels and a load of salt.")
+  game
 }
+
+fn Game.write(edit self, text: Str) { @journal.write(@world.day, text) }
 
 pub fn Game.day(self) -> Day { @world.day }
 
@@ -61,5 +77,40 @@ pub fn Game.most_to_spare(self, ware: Ware, route: Route) -> Count {
     caravan.trade_up_to(edit market, :buy(ware), market.stall(ware).stock)
   } catch _ {
     0
+  }
+}
+
+pub fn Game.depart(edit self, route: Route) {
+  @world.player.depart(route)
+  @write("You leave {route.road.from.title} for {route.road.to.title}.")
+}
+
+// Travels for a day, or rests for one in a town.
+pub fn Game.pass_day(edit self) {
+  require @fate is none
+
+  before = @caravan()
+  stage = @world.pass_day() else return
+  @journal.write_stage(@day(), stage, before, @caravan())
+  if @town() is not none {
+    @note_arrival()
+  } else if @caravan().count(:camels) == 0 {
+    @fate = :perished
+  }
+}
+
+fn Game.note_arrival(edit self) {
+  place = @world.place(@here())
+  talk = if place.economy.fortune is some(fortune) {
+    ". The talk is: {fortune.headline()}"
+  } else {
+    ""
+  }
+
+  @write("You reach {@here().title}{talk}.")
+
+  if place.last_sale is some(sale) and @day() - sale.day <= days_of_note {
+    cargo = sale.cargo.ware.describe(sale.cargo.count)
+    @write("{sale.seller.title} got here first, and sold {cargo} {calendar.ago(sale.day, @day())}.")
   }
 }

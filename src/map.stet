@@ -36,11 +36,11 @@ fn Sheet.point(self, column: Int, row: Int) -> Point {
   }
 }
 
-// Returns the point that's `done` steps of `total` along the way.
-pub fn between(from: Point, to: Point, done: Int, total: Int) -> Point {
+// Returns the point that's this many days along a road.
+pub fn along(road: Road, days: Int) -> Point {
   Point {
-    east: from.east + (to.east - from.east) * done / total,
-    north: from.north + (to.north - from.north) * done / total,
+    east: road.from.east + (road.to.east - road.from.east) * days / road.days,
+    north: road.from.north + (road.to.north - road.from.north) * days / road.days,
   }
 }
 

@@ -5,7 +5,7 @@ fn drawn(columns: Int, rows: Int, full_rows: Int, player: Town) -> Text {
 }
 
 test "every town's name and mark can be read, at any size" {
-  rows = each(18, 19, 24, 35, 60)
+  rows = each(17, 18, 19, 24, 35, 60)
   text = drawn(each(80, 81, 100, 132, 240), rows, rows, :taoudenni)
   for town in Town.all { expect text.contains(town.title) }
   expect text.count("●") == Town.all.size - 1 and text.count("@") == 1

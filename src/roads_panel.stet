@@ -38,6 +38,19 @@ pub fn show(edit app: App) {
 
   if ui.is_pressed(:char('g'), help: "guide") { app.toggle_guide() }
   if ui.is_pressed(:char('p'), help: "provision") { app.provision() }
+  if ui.is_pressed(:enter, help: "set out") { app.set_out() }
+}
+
+pub fn confirm_departure(edit app: App) {
+  ui.dialog("leave", "Leave anyway?", width: :fixed(76), children: () => {
+    warning(app.route(), app.game.caravan())
+    ui.text(
+      "Each day without water or fodder kills a quarter of your camels, and what they carried is left in the sand."
+    )
+    if ui.is_pressed(:char('y'), help: "leave") { app.depart() }
+    if ui.is_pressed(:char('n'), help: "stay") or ui.is_pressed(:escape) { app.question = none }
+    ui.key_help()
+  })
 }
 
 fn cell(game: Game, road: Road, column: Size) {

@@ -4,6 +4,7 @@ import extra/tui { Style }
 import ./app { App, Panel }
 import ./calendar
 import ./game { Game }
+import ./journal_panel
 import ./map
 import ./market_panel
 import ./roads_panel
@@ -15,7 +16,10 @@ const min_columns = 80
 const min_rows = 24
 
 // The rows above and below the map when no panel is open.
-const rows_around_map = 4
+const rows_around_map = 7
+const journal_rows = 3
+
+const day_on_screen = 300ms
 
 const bar = Style { color: :numbered(230), background: :numbered(94) }
 
@@ -34,28 +38,96 @@ pub fn show(edit app: App) {
 
 fn screen(edit app: App, rows: Size) {
   status(app.game)
-  scene = map.Scene {
-    player: app.game.here().point(),
-    road: if app.panel is :market | :roads { app.route().road } else { none },
+  ui.canvas((edit frame) => map.draw(edit frame, scene(app), rows - rows_around_map))
+  if app.game.fate is some(fate) {
+    journal_panel.latest(app.game, journal_rows + 2)
+    the_end(edit app, fate)
+  } else if app.game.town() is none {
+    on_the_road(edit app)
+  } else {
+    in_town(edit app)
   }
+}
 
-  ui.canvas((edit frame) => map.draw(edit frame, scene, rows - rows_around_map))
+fn scene(app: App) -> map.Scene {
+  match app.game.world.player.position {
+    :in_town(town) => map.Scene {
+      player: town.point(),
+      road: if app.panel is :market | :roads { app.route().road } else { none },
+    }
+    :on_road(trip) => map.Scene {
+      player: map.along(trip.route.road, trip.covered),
+      road: trip.route.road,
+    }
+  }
+}
+
+fn on_the_road(edit app: App) {
+  journal_panel.latest(app.game, journal_rows + 1)
+  if ui.is_pressed(:char(' '), help: "hurry on") { app.finish_journey() }
+  if ui.is_pressed(:char('q'), help: "quit") { ui.quit() }
+  ui.key_help()
+  if ui.every("travel", day_on_screen) { app.pass_day() }
+}
+
+fn in_town(edit app: App) {
   match app.panel {
-    :closed => {}
+    :closed => journal_panel.latest(
+      app.game,
+      if app.notice is none { journal_rows } else { journal_rows - 1 },
+    )
     :market => market_panel.show(edit app)
     :roads => roads_panel.show(edit app)
+    :journal => journal_panel.show(app.game)
   }
+
+  // A handler above may have just started a journey.
+  if app.game.town() is none { return }
 
   notice(app)
   town_keys(edit app)
-  ui.key_help()
+  ui.column(height: :fixed(if app.panel is :closed { 2 } else { 1 }), () => ui.key_help())
+  match app.question {
+    some(:leave_unready) => roads_panel.confirm_departure(edit app)
+    some(:start_again) => confirm_new_game(edit app)
+    none => {}
+  }
+}
+
+table epitaph(fate: game.Fate) -> Str {
+  :perished => "Your last camel is dead, and the sand soon covers your tracks."
+}
+
+fn the_end(edit app: App, fate: game.Fate) {
+  ui.dialog("end", "The end", () => {
+    ui.text(epitaph(fate))
+    if ui.is_pressed(:char('n'), help: "new game") { app.start_again() }
+    if ui.is_pressed(:char('q'), help: "quit") { ui.quit() }
+    ui.key_help()
+  })
+}
+
+fn confirm_new_game(edit app: App) {
+  ui.dialog("again", "Start again?", () => {
+    ui.text("This game will be gone for good.")
+    if ui.is_pressed(:char('y'), help: "start again") { app.start_again() }
+    if ui.is_pressed(:char('n'), help: "play on") or ui.is_pressed(:escape) { app.question = none }
+    ui.key_help()
+  })
+}
+
+fn whereabouts(game: Game) -> Text {
+  match game.world.player.position {
+    :in_town(town) => town.title
+    :on_road(trip) => "To {trip.route.road.to.title}, {trip.route.road.days - trip.covered}d"
+  }
 }
 
 fn status(game: Game) {
   caravan = game.caravan()
   ui.column(padding: (1, 0), style: bar, () => {
     ui.row(gap: 3, () => {
-      ui.label(game.here().title, style: Style { ..bar, bold: true })
+      ui.label(whereabouts(game), style: Style { ..bar, bold: true })
       ui.label("{calendar.date(game.day())}, {calendar.season(game.day()).title}", style: bar)
       ui.spacer()
       ui.label("{caravan.purse.with_commas()} cowries", style: Style { ..bar, bold: true })
@@ -82,6 +154,7 @@ fn days_of(game: Game, supply: Ware) -> Int {
 }
 
 fn notice(app: App) {
+  if app.notice is none and app.panel is :closed { return }
   shown = app.notice else return ui.label("")
   ui.label(" {shown.text}", style: if shown.is_refusal { styles.danger } else { styles.good })
 }
@@ -93,6 +166,9 @@ fn town_keys(edit app: App) {
   if is_town_key(app, 'g', "guide") { app.toggle_guide() }
   if is_town_key(app, 'w', "water") { app.buy_a_day_of(:water) }
   if is_town_key(app, 'f', "fodder") { app.buy_a_day_of(:fodder) }
+  if is_town_key(app, 'r', "rest a day") { app.pass_day() }
+  if is_town_key(app, 'j', "journal") { toggle(edit app, :journal) }
+  if is_town_key(app, 'N', "new game") { app.question = :start_again }
   if is_town_key(app, 'q', "quit") { ui.quit() }
   if app.panel is not :closed and ui.is_pressed(:escape, help: "close") { app.open(:closed) }
 }

@@ -86,3 +86,42 @@ test "filling up leaves room and cowries for the road" {
   expect player.press("p").contains("Supplies will last")
   expect player.app.game.caravan().purse >= player.app.route().fee()
 }
+
+test "a provisioned caravan leaves at once, and the days go by" {
+  var player = Player()
+  expect player.press("tgp\r").contains("To Timbuktu, 9d")
+  player.session.advance(day_on_screen)
+  expect player.press("mwb").contains("2 Nov") and player.count(:water) == 40
+  expect player.press(" ").contains("You reach Timbuktu")
+}
+
+test "nobody leaves short of supplies without a warning and a yes" {
+  var player = Player()
+  screen = player.press("t" + "wf".repeat(each(0, 8, 9, 13)) + "\r\r")
+  expect screen.contains("Leave anyway?") and player.app.game.town() == :taoudenni
+  expect not player.press("n").contains("Leave anyway?") and player.app.game.town() == :taoudenni
+  expect player.press("\ry").contains("To Timbuktu")
+}
+
+test "after the end, n starts a different game" {
+  var player = Player()
+  expect player.press("t\ry ").contains("Your last camel is dead")
+  expect player.press("n").contains("4 camels") and player.app.game != new_game
+}
+
+test "resting passes a day, and starting again asks first" {
+  var player = Player()
+  expect player.press("rrNn").contains("3 Nov 1352")
+  expect player.press("Ny").contains("1 Nov 1352, ")
+}
+
+test "whatever is pressed, the screen shows the purse and nothing panics" (choices: List<u8>) {
+  var player = Player()
+  _ = player.press(if choices.size % 2 == 0 { "" } else { "tgp" })
+  for choice in choices.first_items(60) {
+    events = player.session.active_events().filter(event => event is not :key(:char('q'), _))
+    player.session.send_event(events[choice % events.size])
+    player.session.advance(day_on_screen)
+    expect player.press("").contains("cowries")
+  }
+}

@@ -1,0 +1,42 @@
+import ./news
+
+const new_game = Game.new(1)
+
+fn Game.road_to(self, town: Town) -> Route {
+  @route(@here().roads().first_where(road => road.to == town) else panic("there's no such road"))
+}
+
+fn Game.finish_journey(edit self) {
+  while @town() is none and @fate is none { @pass_day() }
+}
+
+fn Game.has_written(self, text: Str) -> Bool {
+  @journal.entries.any(entry => entry.text.contains(text))
+}
+
+test "in any new game, the first load can be taken safely to Timbuktu" {
+  var game = Game.new(each(0..20))
+  game.has_guide = true
+  route = game.road_to(:timbuktu)
+  game.provision(route)
+  game.depart(route)
+  game.finish_journey()
+  expect game.town() == :timbuktu and game.caravan().count(:camels) == 4
+  expect 9 <= game.day() - first_day <= 11 and game.has_written("You reach Timbuktu")
+}
+
+test "setting out with nothing is the end of the caravan" {
+  var game = copy new_game
+  game.depart(game.road_to(:timbuktu))
+  game.finish_journey()
+  expect game.fate == :perished and game.day() == first_day + 4
+  expect game.has_written("1 camel dies") and game.has_written("You lose")
+}
+
+test "the journal says when a rival got there first" {
+  var game = copy new_game
+  cargo = news.Cargo { ware: :salt, count: 70 }
+  game.world.place(:taoudenni).last_sale = world.Sale { seller: :musa, cargo, day: first_day - 3 }
+  game.note_arrival()
+  expect game.has_written("Musa got here first, and sold 70 slabs of salt 3 days ago.")
+}
