@@ -6,7 +6,7 @@ import ./journey { Route }
 import ./wares { Count, Ware }
 
 // What's open below the map.
-pub type Panel = closed | market | roads | journal
+pub type Panel = closed | market | roads | news | rivals | journal
 
 // What the player has to say yes to before it's done.
 pub type Question = leave_unready | start_again

@@ -6,6 +6,7 @@ import ./journal { Journal }
 import ./journey { Route }
 import ./market { Market }
 import ./merchant { Merchant }
+import ./news { Report }
 import ./wares { Count, Ware }
 import ./world { World }
 
@@ -54,6 +55,15 @@ pub fn Game.town(self) -> Town? { @world.player.town() }
 pub fn Game.here(self) -> Town { @town() else panic("the player is on the road") }
 
 pub fn Game.market(self) -> Market { @world.place(@here()).economy.market }
+
+// Returns the latest that the player knows of a town, which is today's if they're standing in it.
+pub fn Game.report(self, town: Town) -> Report? {
+  if @town() == some(town) {
+    return Report { day: @day(), economy: @world.place(town).economy }
+  }
+
+  @world.player.news.about(town)
+}
 
 // Returns how many of the trades went through.
 pub fn Game.trade(edit self, trade: Trade, limit: Count) -> Count {

@@ -15,9 +15,12 @@ const river_ink: u8 = 32
 const road_ink: u8 = 95
 const town_ink: u8 = 16
 const player_ink: u8 = 124
+const rival_ink: u8 = 25
 
 // What the map shows besides the land. `road` is one to highlight.
-pub data Scene { player: Point, road: Road? = none }
+pub data Scene { player: Point, road: Road? = none, rivals: List<Marker> = [] }
+
+pub data Marker { initial: Text, point: Point }
 
 // The whole map's size in cells. `top` is its first visible row, since a panel may cover part.
 data Sheet { columns: Int, rows: Int, top: Int = 0 }
@@ -100,6 +103,15 @@ fn Sheet.draw_town(self, edit frame: Frame, town: Town) {
   @write(edit frame, (column + across, row + down), town.title, town_ink, bold: true)
 }
 
+fn Sheet.badge(self, edit frame: Frame, point: Point, mark: Str, paper: u8) {
+  (column, row) = @cell(point)
+  frame.put(column, row, mark, Style {
+    color: :numbered(231),
+    background: :numbered(paper),
+    bold: true,
+  })
+}
+
 // Centers the view on the road or the player, but never so that the player is out of sight.
 fn top_row(sheet: Sheet, scene: Scene, visible_rows: Int) -> Int {
   player = sheet.cell(scene.player).1
@@ -124,12 +136,10 @@ pub fn draw(edit frame: Frame, scene: Scene, full_rows: Int) {
     sheet.line(edit frame, road.from.point(), road.to.point(), "•", player_ink)
   }
 
-  for town in Town.all { sheet.draw_town(edit frame, town) }
+  for rival in scene.rivals {
+    sheet.badge(edit frame, rival.point, rival.initial, rival_ink)
+  }
 
-  (column, row) = sheet.cell(scene.player)
-  frame.put(column, row, "@", Style {
-    color: :numbered(231),
-    background: :numbered(player_ink),
-    bold: true,
-  })
+  for town in Town.all { sheet.draw_town(edit frame, town) }
+  sheet.badge(edit frame, scene.player, "@", player_ink)
 }

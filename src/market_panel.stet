@@ -53,13 +53,13 @@ pub fn show(edit app: App) {
 
 fn distant_heading(app: App) -> Text {
   town = app.route().road.to
-  report = app.game.world.player.news.about(town) else return "← {town.title}, unheard →"
+  report = app.game.report(town) else return "← {town.title}, unheard →"
   "← {town.title}, {app.game.day() - report.day}d ago →"
 }
 
 // Shows what the next town was paying, and for a good, how that compares with the cost here.
 fn distant_cell(app: App, ware: Ware) {
-  report = app.game.world.player.news.about(app.route().road.to) else return ui.label("")
+  report = app.game.report(app.route().road.to) else return ui.label("")
   price = report.economy.market.stall(ware).bid(ware)
   if wares.goods.has(ware)
       and app.game.market().stall(ware).ask(ware) is some(cost)

@@ -54,7 +54,7 @@ pub fn confirm_departure(edit app: App) {
 }
 
 fn cell(game: Game, road: Road, column: Size) {
-  report = game.world.player.news.about(road.to)
+  report = game.report(road.to)
   match column {
     0 => ui.label(road.to.title)
     1 => ui.label("{road.days}-{game.route(road).longest()}", align: :right)

@@ -4,6 +4,8 @@ import extra/tui { Style }
 
 pub const plain = Style {}
 pub const faint = Style { dim: true }
+pub const heading = Style { bold: true }
+pub const bargain = Style { color: :cyan }
 pub const good = Style { color: :green }
 pub const caution = Style { color: :yellow }
 pub const danger = Style { color: :red, bold: true }

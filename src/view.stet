@@ -7,6 +7,8 @@ import ./game { Game }
 import ./journal_panel
 import ./map
 import ./market_panel
+import ./news_panel
+import ./rivals
 import ./roads_panel
 import ./styles
 import ./wares { Ware }
@@ -50,16 +52,28 @@ fn screen(edit app: App, rows: Size) {
 }
 
 fn scene(app: App) -> map.Scene {
+  markers = rival_markers(app.game)
   match app.game.world.player.position {
     :in_town(town) => map.Scene {
       player: town.point(),
       road: if app.panel is :market | :roads { app.route().road } else { none },
+      rivals: markers,
     }
     :on_road(trip) => map.Scene {
       player: map.along(trip.route.road, trip.covered),
       road: trip.route.road,
+      rivals: markers,
     }
   }
+}
+
+// Puts each rival where the news says that they should be by now, and not where they really are.
+fn rival_markers(game: Game) -> List<map.Marker> {
+  rivals.Name.all.filter_map(name => {
+    seen = try game.world.player.news.sighting(name)
+    if game.day() >= seen.due() { return none }
+    map.Marker { initial: name.title[..1], point: map.along(seen.road, game.day() - seen.day) }
+  })
 }
 
 fn on_the_road(edit app: App) {
@@ -78,6 +92,8 @@ fn in_town(edit app: App) {
     )
     :market => market_panel.show(edit app)
     :roads => roads_panel.show(edit app)
+    :news => news_panel.prices(app.game)
+    :rivals => news_panel.rival_list(app.game)
     :journal => journal_panel.show(app.game)
   }
 
@@ -166,6 +182,8 @@ fn town_keys(edit app: App) {
   if is_town_key(app, 'g', "guide") { app.toggle_guide() }
   if is_town_key(app, 'w', "water") { app.buy_a_day_of(:water) }
   if is_town_key(app, 'f', "fodder") { app.buy_a_day_of(:fodder) }
+  if is_town_key(app, 'n', "news") { toggle(edit app, :news) }
+  if is_town_key(app, 'v', "rivals") { toggle(edit app, :rivals) }
   if is_town_key(app, 'r', "rest a day") { app.pass_day() }
   if is_town_key(app, 'j', "journal") { toggle(edit app, :journal) }
   if is_town_key(app, 'N', "new game") { app.question = :start_again }

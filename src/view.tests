@@ -125,3 +125,25 @@ test "whatever is pressed, the screen shows the purse and nothing panics" (choic
     expect player.press("").contains("cowries")
   }
 }
+
+test "the news lists every town, with the age of its prices" {
+  var player = Player()
+  screen = player.press("n")
+  expect screen.count("d old") == 11 and screen.count("today's") == 1
+  report = new_game.report(:kano) else panic("a year has passed")
+  row = screen.lines().first_where(line => line.starts_with("│ Kano")) else panic("no row for Kano")
+  expect row.contains(" {new_game.day() - report.day}d old")
+  expect row.contains(" {report.economy.market.stall(:grain).bid(:grain)} ")
+}
+
+test "a rival who leaves the player's town is seen to go" {
+  var player = Player()
+  for _ in 0..60 {
+    if player.press("v").contains(" today, with ") { break }
+    _ = player.press("vr")
+  }
+
+  expect player.press("").contains("left Taoudenni for ")
+  expect rival_markers(player.app.game)
+    .any(marker => marker.point == player.app.game.here().point())
+}
