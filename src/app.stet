@@ -3,10 +3,10 @@ import random
 import ./caravan { Refusal, Trade }
 import ./game { Game }
 import ./journey { Route }
-import ./wares { Count, Ware }
+import ./wares { Count, Cowries, Ware }
 
 // What's open below the map.
-pub type Panel = closed | market | roads | news | rivals | journal
+pub type Panel = closed | market | roads | news | rivals | lender | journal
 
 // What the player has to say yes to before it's done.
 pub type Question = leave_unready | start_again
@@ -139,4 +139,23 @@ pub fn App.finish_journey(edit self) {
 pub fn App.start_again(edit self) {
   var rng = random.stream(@game.world.seed, -1)
   self = App { game: Game.new(rng.below(Int.max_value())) }
+}
+
+pub fn App.borrow(edit self, wanted: Cowries) {
+  amount = @game.borrow(wanted)
+  @notice = if amount == 0 {
+    Notice { text: "They won't lend you any more.", is_refusal: true }
+  } else {
+    Notice { text: "Borrowed {amount.with_commas()}." }
+  }
+}
+
+pub fn App.repay(edit self, offered: Cowries) {
+  if @game.debt.owed == 0 { return }
+  amount = @game.repay(offered)
+  if amount == 0 {
+    @refuse(:too_poor)
+  } else {
+    @notice = Notice { text: "Paid {amount.with_commas()}." }
+  }
 }

@@ -2,12 +2,13 @@
 import ./atlas { Road, Town }
 import ./calendar { Day }
 import ./caravan { Caravan, Trade }
+import ./debt { Debt }
 import ./journal { Journal }
 import ./journey { Route }
 import ./market { Market }
 import ./merchant { Merchant }
 import ./news { Report }
-import ./wares { Count, Ware }
+import ./wares { Count, Cowries, Ware }
 import ./world { World }
 
 // The world runs for a year first, so that prices have settled and the news is as old as usual.
@@ -21,12 +22,13 @@ const starting_salt = 17
 const days_of_note = 15
 
 // How a game is lost.
-pub type Fate = perished
+pub type Fate = perished | ruined
 
 pub type Game {
   pub readonly world: World,
   // A guide is paid for each journey, and stays on until dismissed.
   pub has_guide: Bool = false,
+  pub readonly debt: Debt = Debt.new(),
   pub readonly journal: Journal = Journal.new(),
   pub readonly fate: Fate? = none,
 }
@@ -38,7 +40,7 @@ pub fn Game.new(seed: Int) -> Game {
   var world = World.new(seed, Merchant { caravan, position: :in_town(:taoudenni) })
   for _ in 0..first_day { _ = world.pass_day() }
   var game = Game { world }
-  game.write("Your uncle has left you four camels and a load of salt.")
+  game.write("Your uncle has left you four camels, a load of salt and his debts.")
   game
 }
 
@@ -100,13 +102,44 @@ pub fn Game.pass_day(edit self) {
   require @fate is none
 
   before = @caravan()
-  stage = @world.pass_day() else return
-  @journal.write_stage(@day(), stage, before, @caravan())
-  if @town() is not none {
-    @note_arrival()
-  } else if @caravan().count(:camels) == 0 {
-    @fate = :perished
+  if @world.pass_day() is some(stage) {
+    @journal.write_stage(@day(), stage, before, @caravan())
+    if @town() is not none {
+      @note_arrival()
+    } else if @caravan().count(:camels) == 0 {
+      @fate = :perished
+      return
+    }
   }
+
+  @charge_interest()
+}
+
+fn Game.charge_interest(edit self) {
+  was_warned = @debt.owed >= debt.warning_level
+  @debt.pass_day()
+  if not was_warned and @debt.owed >= debt.warning_level {
+    @journal.write(
+      @world.day,
+      "The lenders are losing patience, and will soon call in your debt.",
+      is_bad: true,
+    )
+  }
+
+  if not @debt.is_called_in() { return }
+  @journal.write(@world.day, "The lenders call in your debt.", is_bad: true)
+  if @caravan().purse >= @debt.owed { _ = @repay(@debt.owed) } else { @fate = :ruined }
+}
+
+// These return how much changed hands.
+pub fn Game.borrow(edit self, wanted: Cowries) -> Cowries {
+  @debt.borrow(edit @world.player.caravan, wanted)
+}
+
+pub fn Game.repay(edit self, offered: Cowries) -> Cowries {
+  paid = @debt.repay(edit @world.player.caravan, offered)
+  if paid > 0 and @debt.owed == 0 { @write("You are free of debt.") }
+  paid
 }
 
 fn Game.note_arrival(edit self) {

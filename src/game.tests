@@ -40,3 +40,18 @@ test "the journal says when a rival got there first" {
   game.note_arrival()
   expect game.has_written("Musa got here first, and sold 70 slabs of salt 3 days ago.")
 }
+
+test "a debt that's left alone ruins the player on the day that was foretold" {
+  var game = copy new_game
+  grace = game.debt.days_of_grace() else panic("there's a debt")
+  while game.fate is none { game.pass_day() }
+  expect game.fate == :ruined and game.day() == first_day + grace
+  expect game.has_written("losing patience")
+}
+
+test "a player who can pay isn't ruined" {
+  var game = copy new_game
+  game.world.player.caravan.earn(40_000)
+  for _ in 0..600 { game.pass_day() }
+  expect game.fate is none and game.debt.owed == 0 and 6900 < game.caravan().purse <= 7000
+}

@@ -3,8 +3,10 @@ import extra/term_ui as ui
 import extra/tui { Style }
 import ./app { App, Panel }
 import ./calendar
+import ./debt
 import ./game { Game }
 import ./journal_panel
+import ./lender_panel
 import ./map
 import ./market_panel
 import ./news_panel
@@ -94,6 +96,7 @@ fn in_town(edit app: App) {
     :roads => roads_panel.show(edit app)
     :news => news_panel.prices(app.game)
     :rivals => news_panel.rival_list(app.game)
+    :lender => lender_panel.show(edit app)
     :journal => journal_panel.show(app.game)
   }
 
@@ -112,6 +115,7 @@ fn in_town(edit app: App) {
 
 table epitaph(fate: game.Fate) -> Str {
   :perished => "Your last camel is dead, and the sand soon covers your tracks."
+  :ruined   => "The lenders take your camels, and all else that you own."
 }
 
 fn the_end(edit app: App, fate: game.Fate) {
@@ -142,10 +146,17 @@ fn whereabouts(game: Game) -> Text {
 fn status(game: Game) {
   caravan = game.caravan()
   ui.column(padding: (1, 0), style: bar, () => {
-    ui.row(gap: 3, () => {
+    ui.row(gap: 2, () => {
       ui.label(whereabouts(game), style: Style { ..bar, bold: true })
       ui.label("{calendar.date(game.day())}, {calendar.season(game.day()).title}", style: bar)
       ui.spacer()
+      if game.debt.owed > 0 {
+        ui.label("owe {game.debt.owed.with_commas()}", style: Style {
+          ..bar,
+          reverse: game.debt.owed >= debt.warning_level,
+        })
+      }
+
       ui.label("{caravan.purse.with_commas()} cowries", style: Style { ..bar, bold: true })
     })
 
@@ -183,6 +194,7 @@ fn town_keys(edit app: App) {
   if is_town_key(app, 'w', "water") { app.buy_a_day_of(:water) }
   if is_town_key(app, 'f', "fodder") { app.buy_a_day_of(:fodder) }
   if is_town_key(app, 'n', "news") { toggle(edit app, :news) }
+  if is_town_key(app, 'l', "moneylender") { toggle(edit app, :lender) }
   if is_town_key(app, 'v', "rivals") { toggle(edit app, :rivals) }
   if is_town_key(app, 'r', "rest a day") { app.pass_day() }
   if is_town_key(app, 'j', "journal") { toggle(edit app, :journal) }

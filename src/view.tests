@@ -147,3 +147,11 @@ test "a rival who leaves the player's town is seen to go" {
   expect rival_markers(player.app.game)
     .any(marker => marker.point == player.app.game.here().point())
 }
+
+test "the moneylender lends up to the limit, and takes repayments" {
+  var player = Player()
+  expect player.press("lb").contains("owe 22,000  9,000 cowries")
+  expect player.press("bbbbb").contains("won't lend you any more")
+  expect player.press("p").contains("owe 28,000  15,000 cowries")
+  expect player.press("a").contains("owe 13,000  0 cowries")
+}

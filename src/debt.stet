@@ -1,0 +1,67 @@
+// What the player owes the moneylenders, who have an agent in every town.
+import ./caravan { Caravan }
+import ./wares { Count, Cowries }
+
+pub const starting_debt = 20_000
+pub const credit_limit = 30_000
+
+// The lenders write when the debt reaches the first of these, and call it in at the second.
+pub const warning_level = 35_000
+pub const foreclosure_level = 40_000
+
+// Each day adds one part in this many, rounded up, which is about 4% a month.
+const interest_divisor = 750
+
+pub type Debt { pub readonly owed: Cowries = starting_debt }
+
+pub fn Debt.new() -> Debt { Debt {} }
+
+// Borrows as much of `wanted` as the lenders allow, and returns that amount.
+pub fn Debt.borrow(edit self, edit caravan: Caravan, wanted: Cowries) -> Cowries {
+  claim caravan.purse == old caravan.purse + result and @owed == old @owed + result
+  claim result == 0 or @owed <= credit_limit
+
+  amount = min(wanted, max(credit_limit - @owed, 0))
+  caravan.earn(amount)
+  @owed += amount
+  amount
+}
+
+// Pays as much of `offered` as is owed and is in the purse, and returns that amount.
+pub fn Debt.repay(edit self, edit caravan: Caravan, offered: Cowries) -> Cowries {
+  claim caravan.purse == old caravan.purse - result and @owed == old @owed - result
+
+  amount = min(offered, min(@owed, caravan.purse))
+  caravan.pay(amount) catch _ { panic("it's no more than the purse holds") }
+  @owed -= amount
+  amount
+}
+
+pub fn Debt.pass_day(edit self) { @owed += @owed.ceil_div(interest_divisor) }
+
+pub fn Debt.is_called_in(self) -> Bool { @owed >= foreclosure_level }
+
+// Returns how long the debt can be left alone, or none if there is none.
+pub fn Debt.days_of_grace(self) -> Count? {
+  if @owed == 0 { return none }
+
+  var future = copy self, days = 0
+  while not future.is_called_in() {
+    future.pass_day()
+    days += 1
+  }
+
+  days
+}
+
+test "loans stop at the limit, and repayments at the purse or the debt" {
+  var debt = Debt.new(), caravan = Caravan.new(0, 1)
+  expect debt.borrow(edit caravan, 50_000) == 10_000
+  debt.pass_day()
+  expect debt.owed == 30_040 and debt.borrow(edit caravan, 1) == 0
+  expect debt.repay(edit caravan, 50_000) == 10_000
+  caravan.earn(25_000)
+  expect debt.repay(edit caravan, 50_000) == 20_040
+  debt.pass_day()
+  expect debt.owed == 0 and debt.days_of_grace() is none
+}
