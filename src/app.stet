@@ -6,7 +6,7 @@ import ./journey { Route }
 import ./wares { Count, Cowries, Ware }
 
 // What's open below the map.
-pub type Panel = closed | market | roads | news | rivals | lender | journal
+pub type Panel = closed | market | roads | news | rivals | lender | house | journal
 
 // What the player has to say yes to before it's done.
 pub type Question = leave_unready | start_again
@@ -22,6 +22,7 @@ pub data App {
   panel: Panel = :closed,
   ware: Ware = :salt,
   lot_index: Size = 0,
+  store_row: Size = 0,
   // Which of this town's roads the player means to take.
   road_index: Size = 0,
   notice: Notice? = none,
@@ -157,5 +158,25 @@ pub fn App.repay(edit self, offered: Cowries) {
     @refuse(:too_poor)
   } else {
     @notice = Notice { text: "Paid {amount.with_commas()}." }
+  }
+}
+
+pub fn App.found_branch(edit self) {
+  @game.found_branch() catch refusal { return @refuse(refusal) }
+  @notice = Notice { text: "Your house now has a branch in {@game.here().title}." }
+}
+
+pub fn App.store(edit self, ware: Ware, limit: Count) { @move_goods(ware, 1, limit) }
+
+pub fn App.bring_out(edit self, ware: Ware, limit: Count) { @move_goods(ware, -1, limit) }
+
+// Like a trade, this is refused only if not even one unit can be moved.
+fn App.move_goods(edit self, ware: Ware, step: Int, limit: Count) {
+  @notice = none
+  for moved in 0..limit {
+    @game.put_away(ware, step) catch refusal {
+      if moved == 0 { @refuse(refusal) }
+      return
+    }
   }
 }

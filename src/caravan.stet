@@ -14,6 +14,7 @@ pub table Refusal | message: Str {
   too_poor        | "You haven't the cowries."
   overloaded      | "Your camels couldn't carry the load."
   none_to_sell    | "You have none."
+  none_in_store   | "There's none in the store."
   no_camels       | "You need a camel to cross the desert."
 }
 

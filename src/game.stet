@@ -3,6 +3,7 @@ import ./atlas { Road, Town }
 import ./calendar { Day }
 import ./caravan { Caravan, Trade }
 import ./debt { Debt }
+import ./house { Branch }
 import ./journal { Journal }
 import ./journey { Route }
 import ./market { Market }
@@ -29,12 +30,14 @@ pub type Game {
   // A guide is paid for each journey, and stays on until dismissed.
   pub has_guide: Bool = false,
   pub readonly debt: Debt = Debt.new(),
+  pub readonly branches: List<Branch> = [],
+  pub has_celebrated: Bool = false,
   pub readonly journal: Journal = Journal.new(),
   pub readonly fate: Fate? = none,
 }
 
-pub fn Game.new(seed: Int) -> Game {
-  var caravan = Caravan.new(starting_purse, starting_camels)
+pub fn Game.new(seed: Int, purse: Cowries = starting_purse) -> Game {
+  var caravan = Caravan.new(purse, starting_camels)
   caravan.add(:salt, starting_salt) catch _ { panic("the first load fits") }
 
   var world = World.new(seed, Merchant { caravan, position: :in_town(:taoudenni) })
@@ -102,6 +105,7 @@ pub fn Game.pass_day(edit self) {
   require @fate is none
 
   before = @caravan()
+  has_traveled = @town() is none
   if @world.pass_day() is some(stage) {
     @journal.write_stage(@day(), stage, before, @caravan())
     if @town() is not none {
@@ -112,7 +116,16 @@ pub fn Game.pass_day(edit self) {
     }
   }
 
+  @collect_rent(is_noted: has_traveled)
   @charge_interest()
+}
+
+fn Game.collect_rent(edit self, is_noted: Bool) {
+  at = @branch_index() else return
+  rent = @branches[at].collect_rent(edit @world.player.caravan, @world.day)
+  if is_noted {
+    @write("Your steward hands you {rent.with_commas()} in rent.")
+  }
 }
 
 fn Game.charge_interest(edit self) {
@@ -157,3 +170,24 @@ fn Game.note_arrival(edit self) {
     @write("{sale.seller.title} got here first, and sold {cargo} {calendar.ago(sale.day, @day())}.")
   }
 }
+
+// Returns none on the road, and in a town where the player has no branch.
+fn Game.branch_index(self) -> Size? { @branches.find_where(branch => @town() == some(branch.town)) }
+
+pub fn Game.branch_here(self) -> Branch? { @branches[try @branch_index()] }
+
+pub fn Game.found_branch(edit self) {
+  require @branch_here() is none
+
+  @world.player.caravan.pay(house.price(@branches.size))
+  @branches.push(Branch.new(@here(), @day()))
+  @write("You open a branch of your house in {@here().title}.")
+}
+
+// Moves goods into this town's storeroom, or out of it if `count` is negative.
+pub fn Game.put_away(edit self, ware: Ware, count: Int) {
+  at = @branch_index() else panic("there's no branch here")
+  @branches[at].put_away(edit @world.player.caravan, ware, count)
+}
+
+pub fn Game.has_won(self) -> Bool { @branches.size >= house.branches_to_win and @debt.owed == 0 }

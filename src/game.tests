@@ -55,3 +55,21 @@ test "a player who can pay isn't ruined" {
   for _ in 0..600 { game.pass_day() }
   expect game.fate is none and game.debt.owed == 0 and 6900 < game.caravan().purse <= 7000
 }
+
+test "rent builds up while the player is away, and is paid once" {
+  var game = copy new_game
+  game.world.player.caravan.earn(house.price(0) + 20_000)
+  game.found_branch()
+  for town in [Town.timbuktu, :taoudenni] {
+    game.provision(game.road_to(town))
+    game.depart(game.road_to(town))
+    purse = game.caravan().purse
+    game.finish_journey()
+    days_paid = if town is :taoudenni { game.day() - first_day } else { 0 }
+    expect game.caravan().purse == purse + days_paid * house.daily_rent
+  }
+
+  purse = game.caravan().purse
+  game.pass_day()
+  expect game.caravan().purse == purse + house.daily_rent
+}

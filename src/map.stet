@@ -15,10 +15,16 @@ const river_ink: u8 = 32
 const road_ink: u8 = 95
 const town_ink: u8 = 16
 const player_ink: u8 = 124
+const branch_ink: u8 = 28
 const rival_ink: u8 = 25
 
 // What the map shows besides the land. `road` is one to highlight.
-pub data Scene { player: Point, road: Road? = none, rivals: List<Marker> = [] }
+pub data Scene {
+  player: Point,
+  road: Road? = none,
+  rivals: List<Marker> = [],
+  branches: List<Town> = [],
+}
 
 pub data Marker { initial: Text, point: Point }
 
@@ -141,5 +147,6 @@ pub fn draw(edit frame: Frame, scene: Scene, full_rows: Int) {
   }
 
   for town in Town.all { sheet.draw_town(edit frame, town) }
+  for town in scene.branches { sheet.badge(edit frame, town.point(), "⌂", branch_ink) }
   sheet.badge(edit frame, scene.player, "@", player_ink)
 }

@@ -5,6 +5,7 @@ import ./app { App, Panel }
 import ./calendar
 import ./debt
 import ./game { Game }
+import ./house_panel
 import ./journal_panel
 import ./lender_panel
 import ./map
@@ -54,18 +55,17 @@ fn screen(edit app: App, rows: Size) {
 }
 
 fn scene(app: App) -> map.Scene {
-  markers = rival_markers(app.game)
-  match app.game.world.player.position {
-    :in_town(town) => map.Scene {
-      player: town.point(),
-      road: if app.panel is :market | :roads { app.route().road } else { none },
-      rivals: markers,
-    }
-    :on_road(trip) => map.Scene {
-      player: map.along(trip.route.road, trip.covered),
-      road: trip.route.road,
-      rivals: markers,
-    }
+  (player, road) = match app.game.world.player.position {
+    :in_town(town) =>
+      (town.point(), if app.panel is :market | :roads { some(app.route().road) } else { none })
+    :on_road(trip) => (map.along(trip.route.road, trip.covered), some(trip.route.road))
+  }
+
+  map.Scene {
+    player,
+    road,
+    rivals: rival_markers(app.game),
+    branches: app.game.branches.map(branch => branch.town),
   }
 }
 
@@ -97,6 +97,7 @@ fn in_town(edit app: App) {
     :news => news_panel.prices(app.game)
     :rivals => news_panel.rival_list(app.game)
     :lender => lender_panel.show(edit app)
+    :house => house_panel.show(edit app)
     :journal => journal_panel.show(app.game)
   }
 
@@ -109,7 +110,7 @@ fn in_town(edit app: App) {
   match app.question {
     some(:leave_unready) => roads_panel.confirm_departure(edit app)
     some(:start_again) => confirm_new_game(edit app)
-    none => {}
+    none => if app.game.has_won() and not app.game.has_celebrated { house_panel.triumph(edit app) }
   }
 }
 
@@ -195,6 +196,7 @@ fn town_keys(edit app: App) {
   if is_town_key(app, 'f', "fodder") { app.buy_a_day_of(:fodder) }
   if is_town_key(app, 'n', "news") { toggle(edit app, :news) }
   if is_town_key(app, 'l', "moneylender") { toggle(edit app, :lender) }
+  if is_town_key(app, 'h', "house") { toggle(edit app, :house) }
   if is_town_key(app, 'v', "rivals") { toggle(edit app, :rivals) }
   if is_town_key(app, 'r', "rest a day") { app.pass_day() }
   if is_town_key(app, 'j', "journal") { toggle(edit app, :journal) }
