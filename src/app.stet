@@ -27,6 +27,8 @@ pub data App {
   road_index: Size = 0,
   notice: Notice? = none,
   question: Question? = none,
+  // Why the game couldn't be saved, for as long as it can't.
+  save_failure: Text? = none,
 }
 
 pub fn App.open(edit self, panel: Panel) {

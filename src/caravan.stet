@@ -1,5 +1,6 @@
 // A merchant's purse, camels and load. The player and every rival have one each, so they all trade
 // by the same rules.
+import bytes { Bytes }
 import ./market { Market, Stall, worth }
 import ./wares { Count, Cowries, Tally, Ware }
 
@@ -8,6 +9,8 @@ pub const kilos_per_camel = 200
 pub type Caravan { pub readonly purse: Cowries, pub readonly load: Tally }
   // The camels never carry more than they can.
   claim weight(@load) <= @load.of(:camels) * kilos_per_camel
+
+pub Caravan is Bytes
 
 pub table Refusal | message: Str {
   sold_out        | "The town has no more to sell."

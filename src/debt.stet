@@ -1,4 +1,5 @@
 // What the player owes the moneylenders, who have an agent in every town.
+import bytes { Bytes }
 import ./caravan { Caravan }
 import ./wares { Count, Cowries }
 
@@ -13,6 +14,8 @@ pub const foreclosure_level = 40_000
 const interest_divisor = 750
 
 pub type Debt { pub readonly owed: Cowries = starting_debt }
+
+pub Debt is Bytes
 
 pub fn Debt.new() -> Debt { Debt {} }
 

@@ -1,4 +1,5 @@
 // One player's game: the world, and what they can do in it.
+import bytes { Bytes }
 import ./atlas { Road, Town }
 import ./calendar { Day }
 import ./caravan { Caravan, Trade }
@@ -35,6 +36,8 @@ pub type Game {
   pub readonly journal: Journal = Journal.new(),
   pub readonly fate: Fate? = none,
 }
+
+pub Game is Bytes { is_saved = true }
 
 pub fn Game.new(seed: Int, purse: Cowries = starting_purse) -> Game {
   var caravan = Caravan.new(purse, starting_camels)

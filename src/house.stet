@@ -1,4 +1,5 @@
 // A branch of the player's trading house: a storeroom, and lodgings that earn rent.
+import bytes { Bytes }
 import ./atlas { Town }
 import ./calendar { Day }
 import ./caravan { Caravan, Refusal }
@@ -14,6 +15,8 @@ pub const branches_to_win = 5
 
 // `rent_day` is when the rent was last collected.
 pub type Branch { pub readonly town: Town, pub readonly store: Tally, rent_day: Day }
+
+pub Branch is Bytes
 
 pub fn price(branches_owned: Count) -> Cowries { price_step * (branches_owned + 1) }
 

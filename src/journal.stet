@@ -1,4 +1,5 @@
 // The player's diary of the road.
+import bytes { Bytes }
 import ./calendar { Day }
 import ./caravan { Caravan }
 import ./journey { Stage }
@@ -10,6 +11,8 @@ const max_entries = 12
 pub data Entry { day: Day, text: Text, is_bad: Bool = false }
 
 pub type Journal { pub readonly entries: List<Entry> = [] }
+
+pub Journal is Bytes
 
 pub fn Journal.new() -> Journal { Journal {} }
 

@@ -1,5 +1,6 @@
 // Crossing the desert: guides, supplies, hazards, and the warning before departure. The player and
 // the rivals all travel through this module.
+import bytes { Bytes }
 import random { Rng }
 import ./atlas { Danger, Road }
 import ./calendar { Season }
@@ -82,6 +83,8 @@ pub type Journey {
   pub readonly covered: Count = 0,
   pub readonly delayed: Count = 0,
 }
+
+pub Journey is Bytes
 
 // What happened on one day. `luck` is fair if the hazard that was drawn had no effect.
 pub data Stage { luck: Luck, camels_lost: Count }

@@ -1,6 +1,6 @@
-// caravan
+// caravan [--dir FOLDER] [--seed N]
 //
-// Plays Saharan Salt Caravan on the terminal.
+// Plays Saharan Salt Caravan on the terminal. The game is saved as it goes, and resumed next time.
 import cli
 import io
 import screen_io { ScreenIo }
@@ -8,35 +8,94 @@ import terminal
 import extra/term_ui as ui
 import ./app { App }
 import ./game { Game }
+import ./saves
 import ./view
 
 // Lead camel caravans across the Sahara, and build a trading house.
-data Options is cli.Cli {}
+data Options {
+  dir: cli.File?,  // keep the saved game in this folder
+  seed: Int?,      // if there's no saved game, start the one with this number
+}
+
+Options is cli.Cli { dir as "--dir FOLDER", seed as "--seed N" }
 
 // How long the program has to finish after a signal such as SIGTERM.
 const time_to_stop = 5s
 
+const save_interval = 1s
+
+type Failure { message: LogLine }
+
+// `saved` is the game that the file holds.
+type State { app: App, saved: Game? }
+
+fn load(folder: Path) -> Game? {
+  saves.load(folder) catch e {
+    fail Failure {
+      message: match e {
+        io.Error(problem) => "can't read the saved game: {problem}"
+        saves.Unreadable(_) => "game.save in {folder} is damaged. Move it away to start again."
+      },
+    }
+  }
+}
+
+fn save_changes(folder: Path, edit state: State) {
+  if state.saved == some(state.app.game) { return }
+  saves.save(folder, state.app.game)
+  state.saved = state.app.game
+}
+
+// Play goes on after a failure, and the save is tried again.
+fn autosave(folder: Path, edit state: State) {
+  if ui.every("save", save_interval) {
+    state.app.save_failure = none
+    save_changes(folder, edit state) catch e { state.app.save_failure = "{e}" }
+  }
+}
+
 // Takes over the terminal, runs the view until it ends, and then puts the terminal back.
-fn run_on_screen(edit app: App) -> ui.Ending {
+fn run_on_screen(folder: Path, edit state: State) -> ui.Ending {
+  // Esc closes a panel, and mustn't be joined to the key that follows it.
+  options = ui.Options { uses_alt: false, uses_mouse: false }
   (ending, received) = terminal.full_screen(time_to_stop, screen => with ScreenIo = screen.io() {
-    ui.run(edit app, (edit draft, edit provider) => with ui.View = edit provider {
-      view.show(edit draft)
+    ui.run(edit state, options, (edit draft, edit provider) => with ui.View = edit provider {
+      view.show(edit draft.app)
+      autosave(folder, edit draft)
     })
-  })
+  }) catch e {
+    fail Failure { message: "can't use the terminal: {e}" }
+  }
 
   // If a signal stopped the program, it exits by that signal once main has returned.
   if received is some(signal) { Signals.exit_with_signal(signal) }
   ending
 }
 
-fn main() -> u8 {
-  _ = cli.read<Options>("caravan") catch e { return cli.report(e) }
-  var app = App { game: Game.new(Random.below(1 << 62)) }
-  ending = run_on_screen(edit app) catch e {
-    return io.report(1, "caravan: can't use the terminal: {e}")
+fn play(options: Options) -> ui.Ending {
+  folder = (options.dir?.path() else saves.usual_folder()) catch e {
+    fail Failure { message: "there's nowhere to save the game: {e}" }
   }
 
-  // Save the user's work however it ended, but act on what they chose only after a quit.
+  _lock = saves.claim_folder(folder) catch e {
+    if e.reason is :busy {
+      fail Failure { message: "this game is already open in another terminal" }
+    }
+
+    fail Failure { message: "there's nowhere to save the game: {e}" }
+  }
+
+  saved = load(folder)
+  start = saved else Game.new(options.seed else Random.below(1 << 62))
+  var state = State { app: App { game: start }, saved }
+  ending = run_on_screen(folder, edit state)
+  save_changes(folder, edit state) catch e { fail Failure { message: "can't save the game: {e}" } }
+  ending
+}
+
+fn main() -> u8 {
+  options = cli.read<Options>("caravan") catch e { return cli.report(e) }
+  ending = play(options) catch failure { return io.report(1, "caravan: {failure.message}") }
   match ending {
     :quit => 0
     :interrupted => 130  // as a shell reports Ctrl-C

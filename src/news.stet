@@ -1,4 +1,5 @@
 // What someone has heard about each town, and about the rivals.
+import bytes { Bytes }
 import ./atlas { Road, Town }
 import ./calendar { Day }
 import ./economy { Economy }
@@ -17,6 +18,8 @@ pub data Sighting { day: Day, road: Road, cargo: Cargo? }
 pub fn Sighting.due(self) -> Day { @day + @road.days }
 
 pub type News { reports: [Report?; 12] = [none; 12], sightings: [Sighting?; 7] = [none; 7] }
+
+pub News is Bytes
 
 pub fn News.new() -> News { News {} }
 

@@ -43,6 +43,7 @@ pub fn show(edit app: App) {
 
 fn screen(edit app: App, rows: Size) {
   status(app.game)
+  if app.save_failure is some(reason) { ui.label(" Not saved: {reason}", style: styles.danger) }
   ui.canvas((edit frame) => map.draw(edit frame, scene(app), rows - rows_around_map))
   if app.game.fate is some(fate) {
     journal_panel.latest(app.game, journal_rows + 2)

@@ -1,4 +1,5 @@
 // What can be bought and sold.
+import bytes { Bytes }
 
 // Money is counted in cowrie shells.
 pub type Cowries = Int where it >= 0
@@ -33,6 +34,8 @@ expect Ware.camels.describe(3) == "3 camels"
 
 // How much there is of each ware.
 pub type Tally { counts: [Count; 7] = [0; 7] }
+
+pub Tally is Bytes
 
 pub fn Tally.new() -> Tally { Tally {} }
 
