@@ -6,7 +6,7 @@ import ./journey { Route }
 import ./wares { Count, Cowries, Ware }
 
 // What's open below the map.
-pub type Panel = closed | market | roads | news | rivals | lender | house | journal
+pub type Panel = closed | market | roads | news | rivals | lender | house | journal | help
 
 // What the player has to say yes to before it's done.
 pub type Question = leave_unready | start_again
@@ -164,6 +164,7 @@ pub fn App.repay(edit self, offered: Cowries) {
 }
 
 pub fn App.found_branch(edit self) {
+  // allow(slow-guard): there's at most one branch in each of the twelve towns.
   @game.found_branch() catch refusal { return @refuse(refusal) }
   @notice = Notice { text: "Your house now has a branch in {@game.here().title}." }
 }

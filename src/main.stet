@@ -87,7 +87,11 @@ fn play(options: Options) -> ui.Ending {
 
   saved = load(folder)
   start = saved else Game.new(options.seed else Random.below(1 << 62))
-  var state = State { app: App { game: start }, saved }
+  var state = State {
+    app: App { game: start, panel: if saved is none { :help } else { :closed } },
+    saved,
+  }
+
   ending = run_on_screen(folder, edit state)
   save_changes(folder, edit state) catch e { fail Failure { message: "can't save the game: {e}" } }
   ending

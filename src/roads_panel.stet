@@ -79,7 +79,7 @@ fn cell(game: Game, road: Road, column: Size) {
 
 fn guide_line(route: Route) -> Text {
   if route.has_guide {
-    "Your guide takes {route.fee().with_commas()} when you leave, keeps to the track and avoids raiders."
+    "Your guide takes {route.fee().with_commas()} as you leave, knows the way and dodges most raids."
   } else {
     "You have no guide. You may lose the track, and raiders will find you sooner."
   }

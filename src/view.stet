@@ -5,6 +5,7 @@ import ./app { App, Panel }
 import ./calendar
 import ./debt
 import ./game { Game }
+import ./help_panel
 import ./house_panel
 import ./journal_panel
 import ./lender_panel
@@ -99,6 +100,7 @@ fn in_town(edit app: App) {
     :rivals => news_panel.rival_list(app.game)
     :lender => lender_panel.show(edit app)
     :house => house_panel.show(edit app)
+    :help => help_panel.show()
     :journal => journal_panel.show(app.game)
   }
 
@@ -201,6 +203,7 @@ fn town_keys(edit app: App) {
   if is_town_key(app, 'v', "rivals") { toggle(edit app, :rivals) }
   if is_town_key(app, 'r', "rest a day") { app.pass_day() }
   if is_town_key(app, 'j', "journal") { toggle(edit app, :journal) }
+  if is_town_key(app, '?', "help") { toggle(edit app, :help) }
   if is_town_key(app, 'N', "new game") { app.question = :start_again }
   if is_town_key(app, 'q', "quit") { ui.quit() }
   if app.panel is not :closed and ui.is_pressed(:escape, help: "close") { app.open(:closed) }

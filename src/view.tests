@@ -1,5 +1,6 @@
 // A Session runs the view with no terminal.
 
+import ./atlas { Town }
 import ./house
 
 const down = "\x1b[B"
@@ -184,4 +185,30 @@ test "five branches and no debt make a great house, and the game goes on" {
   expect player.press("la").contains("From four camels")
   expect not player.press("\r").contains("From four camels")
     and player.press(escape).count("⌂") == 4
+}
+
+test "every panel fits on the smallest screen, in every town" {
+  var player = Player()
+  player.app.game = Game.new(1, purse: 2_000_000)
+  _ = player.press("gma")
+  tour = [
+    Town.timbuktu,
+    :walata,
+    :ouadane,
+    :sijilmasa,
+    :tuat,
+    :ghadames,
+    :ghat,
+    :bilma,
+    :agadez,
+    :kano,
+    :gao,
+  ]
+  for next in tour {
+    for key in "tmnvlhj?".chars { expect not player.press("{key}").contains("…") }
+    road = player.app.game.here().roads().find_where(each => each.to == next)
+    screen = player.press("hbt" + down.repeat(road else panic("there's no such road")) + "p\r ")
+    expect player.app.game.town() == next and not screen.contains("…")
+    if player.app.game.has_won() { _ = player.press("\r") }
+  }
 }
