@@ -1,4 +1,6 @@
+import random { Rng }
 import ./news
+import ./rivals
 
 const new_game = Game.new(1)
 
@@ -72,4 +74,37 @@ test "rent builds up while the player is away, and is paid once" {
   purse = game.caravan().purse
   game.pass_day()
   expect game.caravan().purse == purse + house.daily_rent
+}
+
+// Makes one trip, as a sensible player might: it sells up, borrows if it's short, spends what it
+// can spare on a camel, the debt or a branch, and then plans as a rival would.
+fn Game.play_a_trip(edit self, herd: Int, edit rng: Rng) {
+  for ware in wares.goods { _ = @trade(:sell(ware), @caravan().count(ware)) }
+
+  reserve = 3000 * @caravan().count(:camels)
+  if @caravan().count(:camels) < herd and @caravan().purse > reserve + 8000 {
+    _ = @trade(:buy(:camels), 1)
+  }
+
+  _ = @borrow(max(reserve - @caravan().purse, 0))
+  _ = @repay(max(@caravan().purse - reserve - 8000, 0))
+  if @branch_here() is none and @caravan().purse > house.price(@branches.size) + reserve {
+    @found_branch()
+  }
+
+  plan = rivals.plan(@world.player, @here(), @market(), edit rng) else return @pass_day()
+  for purchase in plan.purchases { _ = @trade(purchase, 1) }
+  @depart(plan.route)
+  @finish_journey()
+}
+
+test "steady trading makes a great house, in more than one year and fewer than four" {
+  var game = Game.new(each(1..=6)), rng = random.new(1)
+  herd = each(8, 24)
+  while not game.has_won() {
+    expect game.fate is none and game.day() < first_day + 4 * calendar.days_per_year
+    game.play_a_trip(herd, edit rng)
+  }
+
+  expect game.day() > first_day + calendar.days_per_year
 }

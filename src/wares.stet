@@ -12,8 +12,8 @@ pub table Ware | title: Str | unit: Str | kilos: Int | fair_price: Int {
   grain        | "Grain"    | "sack"    | 30         | 400
   dates        | "Dates"    | "basket"  | 25         | 400
   cloth        | "Cloth"    | "bale"    | 20         | 800
-  water        | "Water"    | "skin"    | 3          | 24
-  fodder       | "Fodder"   | "bundle"  | 2          | 30
+  water        | "Water"    | "skin"    | 3          | 18
+  fodder       | "Fodder"   | "bundle"  | 2          | 22
   camels       | "Camels"   | "camel"   | 0          | 6000
 }
 
