@@ -212,3 +212,10 @@ test "every panel fits on the smallest screen, in every town" {
     if player.app.game.has_won() { _ = player.press("\r") }
   }
 }
+
+test "filling up on what's sold out says so" {
+  var player = Player()
+  player.app.game = Game.new(1, purse: 2_000_000)
+  _ = player.press("ma" + down.repeat(3) + "xxbb")
+  expect player.press("c").contains("The town has no more to sell.")
+}
