@@ -26,7 +26,8 @@ pub fn show(edit app: App) {
     "{town.title} market"
   }
 
-  columns = local_columns[..] + [ui.TableColumn { title: heading[..], align: :right }]
+  columns =
+    local_columns[..] + [ui.TableColumn { title: heading[..], width: :fixed(24), align: :right }]
   styles.panel(title, () => {
     row = ui.table_list(
       "wares",

@@ -39,7 +39,12 @@ pub fn show(edit app: App) {
     }
   })
 
-  if ui.is_pressed(:char('q')) { ui.quit() }
+  // The game is always saved, so q quits at once, even from a dialog.
+  ui.intercept_keys(event => {
+    is_quit = event is :key(:char('q'), :plain)
+    if is_quit { ui.quit() }
+    is_quit
+  })
 }
 
 fn screen(edit app: App, rows: Size) {

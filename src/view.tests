@@ -219,3 +219,9 @@ test "filling up on what's sold out says so" {
   _ = player.press("ma" + down.repeat(3) + "xxbb")
   expect player.press("c").contains("The town has no more to sell.")
 }
+
+test "q quits from a town, a dialog, the road and the end" {
+  var player = Player()
+  _ = player.press(each("", "N", "t\r", "tgp\r", "t\ry ") + "q")
+  expect player.session.has_quit()
+}
