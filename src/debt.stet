@@ -23,6 +23,7 @@ pub fn Debt.new() -> Debt { Debt {} }
 pub fn Debt.borrow(edit self, edit caravan: Caravan, wanted: Cowries) -> Cowries {
   claim caravan.purse == old caravan.purse + result and @owed == old @owed + result
   claim result == 0 or @owed <= credit_limit
+  claim result == wanted or (result < wanted and @owed >= credit_limit)
 
   amount = min(wanted, max(credit_limit - @owed, 0))
   caravan.earn(amount)
@@ -33,6 +34,7 @@ pub fn Debt.borrow(edit self, edit caravan: Caravan, wanted: Cowries) -> Cowries
 // Pays as much of `offered` as is owed and is in the purse, and returns that amount.
 pub fn Debt.repay(edit self, edit caravan: Caravan, offered: Cowries) -> Cowries {
   claim caravan.purse == old caravan.purse - result and @owed == old @owed - result
+  claim result == offered or (result < offered and (@owed == 0 or caravan.purse == 0))
 
   amount = min(offered, min(@owed, caravan.purse))
   caravan.pay(amount) catch _ { panic("it's no more than the purse holds") }

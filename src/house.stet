@@ -35,6 +35,8 @@ pub fn Branch.collect_rent(edit self, edit caravan: Caravan, today: Day) -> Cowr
 
 // Moves goods into the store, or out of it if `count` is negative.
 pub fn Branch.put_away(edit self, edit caravan: Caravan, ware: Ware, count: Int) {
+  claim if succeeds { @store.of(ware) == (old @store).of(ware) + count }
+
   // Nothing is gained or lost in the move.
   claim caravan.purse == old caravan.purse
   claim every each: Ware {

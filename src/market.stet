@@ -22,6 +22,7 @@ fn fee(value: Cowries) -> Cowries { value * fee_percent / 100 + 1 }
 // Returns what the town pays for the next unit.
 pub fn Stall.bid(self, ware: Ware) -> Cowries {
   claim result <= worth(ware, @stock, @need)
+  claim 100 * (result + 1) >= 95 * worth(ware, @stock, @need)
 
   value = worth(ware, @stock, @need)
   max(value - fee(value), 0)
