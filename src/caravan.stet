@@ -61,9 +61,7 @@ pub fn Caravan.pay(edit self, amount: Cowries) {
 // Loads or unloads a ware, unless the camels couldn't carry what's left.
 pub fn Caravan.add(edit self, ware: Ware, change: Int) {
   spec needed = change * if ware is :camels { -kilos_per_camel } else { ware.kilos }
-  claim succeeds == ((old self).count(ware) + change >= 0 and has_room(old self, needed)) by {
-    cases ware
-  }
+  claim succeeds == ((old self).count(ware) + change >= 0 and has_room(old self, needed))
 
   if @count(ware) + change < 0 { fail Refusal.none_to_sell }
 

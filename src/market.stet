@@ -102,9 +102,6 @@ proof fn compare_quotients(scale: Int, a: Int, a_divisor: Int, b: Int, b_divisor
 
   spec quotient = scale * b / b_divisor
   prove quotient * b_divisor <= scale * b
-  prove times * quotient * b_divisor * a_divisor <= times * scale * b * a_divisor
-  prove times * scale * b * a_divisor <= scale * a * b_divisor
-  prove times * quotient * a_divisor <= scale * a
 }
 
 pub data Market { stalls: [Stall; 7] }
