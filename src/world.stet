@@ -1,5 +1,4 @@
 // The passing of days: towns, merchants, and the travelers who carry news between them.
-import arrays
 import random { Rng }
 import ./atlas { Town }
 import ./calendar { Day }
@@ -30,12 +29,10 @@ pub data World {
 }
 
 pub fn World.new(seed: Int, player: Merchant) -> World {
-  World {
-    seed,
-    places: arrays.map(Town.all, town => Place { economy: Economy.new(town) }),
-    rivals: arrays.map(rivals.Name.all, name => Rival.new(name)),
-    player,
-  }
+  var places = [Place { economy: Economy.new(:taoudenni) }; 12], traders = [Rival.new(:musa); 7]
+  for town in Town.all { places[Int(town)].economy = Economy.new(town) }
+  for name in rivals.Name.all { traders[Int(name)] = Rival.new(name) }
+  World { seed, places, rivals: traders, player }
 }
 
 pub fn World.place(self, town: Town) -> edit Place { @places[Int(town)] }
