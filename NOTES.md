@@ -17,3 +17,23 @@
 5. Rivals pay what I'd pay, carry what I could carry, and cross the desert as I do.
 6. Nobody spends cowries that they don't have, or loads more than their camels can carry.
 7. My game is there when I come back, and a save that can't be read is never written over.
+
+## Other rules that a player would notice
+- Brokers take 5% of each purchase and sale, and always at least one cowrie.
+- Camels use water and fodder only on the road. Resting in a town costs nothing but interest.
+- Storms and straying add at most 1, 2 or 3 days on a calm, wild or harsh road, and 3 more without a
+  guide. Storms are twice as likely in the hot season.
+- Raiders take a quarter of each trade good, and never cowries, camels or supplies.
+- Leaving with supplies that aren't sure to last needs a yes. Each day without them kills a quarter
+  of the camels, rounded up, and the game is lost if the last one dies short of a town.
+- A guide stays on until dismissed, and is paid at each departure.
+- The debt grows by about 4% a month, and loans stop at 30,000. At 40,000 it's taken from the purse,
+  and the game is lost if the purse can't cover it.
+- Branches cost 30,000, 60,000 and so on, and can't be sold. Stored goods don't spoil. Rent is paid
+  only when the player is in that town. Play goes on after a win.
+- Rivals have no debts or branches. They sell all their goods on arrival, rest two days, and leave
+  only with supplies that are sure to last.
+- The map and the news show rivals as last heard of, and not where they really are.
+- Luck follows from the game's seed and the date, so reloading doesn't change it.
+- There's one saved game in a folder, and only one copy of the program may have it open. It's saved
+  within a second of each change, and on the way out.
