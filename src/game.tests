@@ -2,7 +2,22 @@ import random { Rng }
 import ./news
 import ./rivals
 
-const new_game = Game.new(1)
+pub const new_game = Game.new(1)
+
+pub fn set_caravan(edit game: Game, caravan: Caravan) { game.world.player.caravan = caravan }
+
+// Gives the player a branch in every town, with this much of each good in its store.
+pub fn stock_every_town(edit game: Game, count: Count) {
+  for town in Town.all {
+    var branch = Branch.new(town, game.day()), carrier = Caravan.new(0, count)
+    for ware in wares.goods {
+      carrier.add(ware, count)
+      branch.put_away(edit carrier, ware, count)
+    }
+
+    game.branches.push(branch)
+  }
+}
 
 fn Game.road_to(self, town: Town) -> Route {
   @route(@here().roads().first_where(road => road.to == town) else panic("there's no such road"))

@@ -1,7 +1,6 @@
 import sim
 import system { FakeDisk }
-
-const new_game = Game.new(1)
+import ./game { new_game }
 
 with Fs, Disk, FileInfo, FileControl = FakeDisk.new()
 

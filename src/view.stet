@@ -1,9 +1,6 @@
 // What the screen shows, and the keys that open each panel.
 import extra/term_ui as ui
-import extra/tui { Style }
 import ./app { App, Panel }
-import ./calendar
-import ./debt
 import ./game { Game }
 import ./help_panel
 import ./house_panel
@@ -14,8 +11,8 @@ import ./market_panel
 import ./news_panel
 import ./rivals
 import ./roads_panel
+import ./status_bar
 import ./styles
-import ./wares { Ware }
 
 // With less room than this, a price or a warning could be cut off.
 const min_columns = 80
@@ -27,15 +24,13 @@ const journal_rows = 3
 
 const day_on_screen = 300ms
 
-const bar = Style { color: :numbered(230), background: :numbered(94) }
-
 // This runs again after every key or timer, so change the state only inside a handler.
 pub fn show(edit app: App) {
   ui.with_size((columns, rows) => {
     if columns < min_columns or rows < min_rows {
       ui.text("Please make the terminal at least {min_columns} by {min_rows}, or press q to quit.")
     } else {
-      screen(edit app, rows)
+      screen(edit app, columns, rows)
     }
   })
 
@@ -47,9 +42,9 @@ pub fn show(edit app: App) {
   })
 }
 
-fn screen(edit app: App, rows: Size) {
-  status(app.game)
-  if app.save_failure is some(reason) { ui.label(" Not saved: {reason}", style: styles.danger) }
+fn screen(edit app: App, columns: Size, rows: Size) {
+  status_bar.show(app.game, columns)
+  if app.save_failure is some(reason) { ui.text(" Not saved: {reason}", style: styles.danger) }
   ui.canvas((edit frame) => map.draw(edit frame, scene(app), rows - rows_around_map))
   if app.game.fate is some(fate) {
     journal_panel.latest(app.game, journal_rows + 2)
@@ -143,50 +138,6 @@ fn confirm_new_game(edit app: App) {
     if ui.is_pressed(:char('n'), help: "play on") or ui.is_pressed(:escape) { app.question = none }
     ui.key_help()
   })
-}
-
-fn whereabouts(game: Game) -> Text {
-  match game.world.player.position {
-    :in_town(town) => town.title
-    :on_road(trip) => "To {trip.route.road.to.title}, {trip.route.road.days - trip.covered}d"
-  }
-}
-
-fn status(game: Game) {
-  caravan = game.caravan()
-  ui.column(padding: (1, 0), style: bar, () => {
-    ui.row(gap: 2, () => {
-      ui.label(whereabouts(game), style: Style { ..bar, bold: true })
-      ui.label("{calendar.date(game.day())}, {calendar.season(game.day()).title}", style: bar)
-      ui.spacer()
-      if game.debt.owed > 0 {
-        ui.label("owe {game.debt.owed.with_commas()}", style: Style {
-          ..bar,
-          reverse: game.debt.owed >= debt.warning_level,
-        })
-      }
-
-      ui.label("{caravan.purse.with_commas()} cowries", style: Style { ..bar, bold: true })
-    })
-
-    ui.row(gap: 2, () => {
-      ui.label(Ware.camels.describe(caravan.count(:camels)), style: bar)
-      for ware in wares.goods {
-        if caravan.count(ware) > 0 { ui.label("{caravan.count(ware)} {ware.name}", style: bar) }
-      }
-
-      ui.spacer()
-      ui.label(
-        "water {days_of(game, :water)}d  fodder {days_of(game, :fodder)}d  room {caravan.room()}kg",
-        style: bar,
-      )
-    })
-  })
-}
-
-fn days_of(game: Game, supply: Ware) -> Int {
-  camels = game.caravan().count(:camels)
-  if camels == 0 { 0 } else { game.caravan().count(supply) / camels }
 }
 
 fn notice(app: App) {

@@ -1,13 +1,14 @@
 // A Session runs the view with no terminal.
 
 import ./atlas { Town }
+import ./caravan { Caravan }
+import ./game { new_game, set_caravan, stock_every_town }
 import ./house
+import ./wares { Ware }
 
 const down = "\x1b[B"
 const right = "\x1b[C"
 const escape = "\x1b"
-
-const new_game = Game.new(1)
 
 type Player { app: App, session: ui.Session }
 
@@ -210,6 +211,70 @@ test "every panel fits on the smallest screen, in every town" {
     screen = player.press("hbt" + down.repeat(road else panic("there's no such road")) + "p\r ")
     expect player.app.game.town() == next and not screen.contains("…")
     if player.app.game.has_won() { _ = player.press("\r") }
+  }
+}
+
+// Returns a caravan with as much as fits of these amounts, which are in Ware's order.
+fn caravan_with(purse: Int, camels: Int, amounts: [Int]) -> Caravan {
+  var caravan = Caravan.new(purse, camels)
+  for at, amount in amounts {
+    ware = Ware.all[at]
+    caravan.add(ware, min(amount, caravan.room() / ware.kilos))
+  }
+
+  caravan
+}
+
+fn Player.expect_whole_status(edit self, keys: Str) {
+  screen = @press(keys)
+  caravan = @app.game.caravan()
+  camels = caravan.count(:camels)
+  expect not screen.contains("…")
+  expect screen.contains(" {caravan.purse.with_commas()} cowries")
+  expect screen.contains(" {camels.with_commas()} camel")
+  expect screen.contains(" water {@count(:water) / camels}d  fodder {@count(:fodder) / camels}d")
+  expect screen.contains(" room {caravan.room()}kg")
+  for ware in wares.goods {
+    expect @count(ware) == 0 or screen.contains(" {@count(ware)} {ware.name}")
+  }
+}
+
+test "the status bar shows all of a mixed load on the smallest screen" {
+  var player = Player()
+  set_caravan(edit player.app.game, caravan_with(7000, 16, [10, 10, 10, 10, 192, 192]))
+  player.expect_whole_status("")
+  expect player.press("").lines()[2].contains("water 12d  fodder 12d  room 1190kg")
+
+  // The extra row is taken only when it's needed.
+  player.session.resize((88, 24))
+  player.expect_whole_status("")
+  expect player.press("").lines()[1].contains("10 cloth    water 12d")
+}
+
+test "any load fits the smallest screen, with each panel and on the road" (
+  purse: u32,
+  herd: u8,
+  amounts: [u16; 6],
+) {
+  var player = Player()
+  set_caravan(edit player.app.game, caravan_with(purse, Int(herd) + 2, amounts.map(n => Int(n))))
+  for key in "mnvlhj?t".chars { player.expect_whole_status("{key}") }
+
+  // The longest name makes the longest first row.
+  player.expect_whole_status(down.repeat(3) + "\ry")
+  expect player.press("").contains("To Sijilmasa, 14d")
+}
+
+test "the fullest screen fits: a huge caravan, twelve stores and a failed save" {
+  var player = Player()
+  set_caravan(edit player.app.game, caravan_with(999_999_999, 1000, [
+    1000, 1000, 1000, 1000, 9000, 9000,
+  ]))
+  stock_every_town(edit player.app.game, 100)
+  player.app.save_failure = "\"{"a-long-folder/".repeat(5)}game.save\": the disk is full"
+  for key in "mtnvlhj??".chars {
+    player.expect_whole_status("{key}")
+    expect player.press("").contains("the disk is full")
   }
 }
 
