@@ -91,8 +91,9 @@ test "rent builds up while the player is away, and is paid once" {
   expect game.caravan().purse == purse + house.daily_rent
 }
 
-// Makes one trip, as a sensible player might: it sells up, borrows if it's short, spends what it
-// can spare on a camel, the debt or a branch, and then plans as a rival would.
+// Makes one trip, as a sensible player might: it sells up, borrows if it's short, sells the camels
+// that it still can't feed and load, spends what it can spare on a camel, the debt or a branch, and
+// then plans as a rival would.
 fn Game.play_a_trip(edit self, herd: Int, edit rng: Rng) {
   for ware in wares.goods { _ = @trade(:sell(ware), @caravan().count(ware)) }
 
@@ -102,6 +103,10 @@ fn Game.play_a_trip(edit self, herd: Int, edit rng: Rng) {
   }
 
   _ = @borrow(max(reserve - @caravan().purse, 0))
+  while @caravan().purse < 2000 * @caravan().count(:camels) and @caravan().count(:camels) > 1 {
+    _ = @trade(:sell(:camels), 1)
+  }
+
   _ = @repay(max(@caravan().purse - reserve - 8000, 0))
   if @branch_here() is none and @caravan().purse > house.price(@branches.size) + reserve {
     @found_branch()

@@ -37,6 +37,24 @@ pub fn World.new(seed: Int, player: Merchant) -> World {
 
 pub fn World.place(self, town: Town) -> edit Place { @places[Int(town)] }
 
+// Each town and each merchant has its own luck. If they took turns at one generator, what happened
+// in a distant town would shift the numbers that a rival draws, and so sway their choice.
+type Source = travelers | player | town(Town) | rival(rivals.Name)
+
+const sources_per_day = 2 + Town.all.size + rivals.Name.all.size
+
+// Luck comes from the seed and the date, so loading a game again doesn't change it.
+fn luck(seed: Int, day: Day, source: Source) -> Rng {
+  offset = match source {
+    :travelers => 0
+    :player => 1
+    :town(town) => 2 + Int(town)
+    :rival(name) => 2 + Town.all.size + Int(name)
+  }
+
+  random.stream(seed, day * sources_per_day + offset)
+}
+
 fn swap_news(edit merchant: Merchant, edit places: [Place; 12]) {
   town = merchant.within_earshot() else return
   edit talk = places[Int(town)].news
@@ -53,13 +71,14 @@ fn World.gossip(edit self) {
 }
 
 // The markets close, and travelers leave with the day's news.
-fn World.dusk(edit self, edit rng: Rng) {
+fn World.dusk(edit self) {
   for town in Town.all {
     edit place = @place(town)
     place.news.record(town, Report { day: @day, economy: place.economy })
   }
 
   @gossip()
+  var rng = luck(@seed, @day, :travelers)
   for town in Town.all {
     for road in town.roads() {
       if rng.below(traveler_odds) > 0 { continue }
@@ -78,32 +97,42 @@ fn World.welcome_travelers(edit self) {
   @travelers.retain(traveler => traveler.arrival > today)
 }
 
-fn World.move_rivals(edit self, edit rng: Rng) {
-  for edit rival in @rivals {
-    has_traveled = rival.merchant.travel_a_day(calendar.season(@day), edit rng) is not none
-    town = rival.merchant.town() else continue
-    edit place = @places[Int(town)]
-    if has_traveled {
-      cargo = rival.sell_up(edit place.economy.market, @day) else continue
-      place.last_sale = Sale { seller: rival.name, cargo, day: @day }
-    } else {
-      sighting = rival.try_to_leave(town, edit place.economy.market, @day, edit rng) else continue
-      place.news.note(rival.name, sighting)
-    }
+fn World.work_towns(edit self) {
+  for town in Town.all {
+    var rng = luck(@seed, @day, :town(town))
+    @places[Int(town)].economy.pass_day(town, @day, edit rng)
   }
 }
 
-// Moves on to tomorrow, and returns what befell the player on the road. Luck comes from the seed
-// and the date, so loading a game again doesn't change it.
+fn World.move_player(edit self) -> Stage? {
+  var rng = luck(@seed, @day, :player)
+  @player.travel_a_day(calendar.season(@day), edit rng)
+}
+
+fn World.move_rival(edit self, name: rivals.Name) {
+  var rng = luck(@seed, @day, :rival(name))
+  edit rival = @rivals[Int(name)]
+  has_traveled = rival.merchant.travel_a_day(calendar.season(@day), edit rng) is not none
+  town = rival.merchant.town() else return
+  edit place = @places[Int(town)]
+  if has_traveled {
+    cargo = rival.sell_up(edit place.economy.market, @day) else return
+    place.last_sale = Sale { seller: name, cargo, day: @day }
+  } else {
+    sighting = rival.try_to_leave(town, edit place.economy.market, @day, edit rng) else return
+    place.news.note(name, sighting)
+  }
+}
+
+// Moves on to tomorrow, and returns what befell the player on the road.
 pub fn World.pass_day(edit self) -> Stage? {
-  var rng = random.stream(@seed, @day)
-  @dusk(edit rng)
+  @dusk()
   @day += 1
 
-  for town in Town.all { @places[Int(town)].economy.pass_day(town, @day, edit rng) }
+  @work_towns()
   @welcome_travelers()
-  stage = @player.travel_a_day(calendar.season(@day), edit rng)
-  @move_rivals(edit rng)
+  stage = @move_player()
+  for name in rivals.Name.all { @move_rival(name) }
   @gossip()
   stage
 }

@@ -1,6 +1,8 @@
 import ./caravan { Caravan }
+import ./economy { Fortune }
 import ./journey { Route }
-import ./wares
+import ./market { Stall }
+import ./wares { Ware }
 
 fn new_world(seed: Int) -> World {
   World.new(seed, Merchant { caravan: Caravan.new(1_000_000, 4), position: :in_town(:taoudenni) })
@@ -96,27 +98,60 @@ test "a merchant hears nothing on the road, and brings their own news to town" {
   expect world.place(town).news.about(:taoudenni)?.day == 0
 }
 
-test "a rival's choice doesn't depend on how distant towns really stand" {
-  var world = new_world(8), departures = 0
-  for _ in 0..300 {
-    before = world.rivals[0].merchant.town()
+// Returns whether a merchant is in this town or on one of its roads.
+fn is_near(merchant: Merchant, town: Town) -> Bool {
+  match merchant.position {
+    :in_town(here) => here == town
+    :on_road(trip) => trip.route.road.from == town or trip.route.road.to == town
+  }
+}
 
-    // In this twin, every other town has been emptied since the last travelers left it.
-    var twin = copy world
-    for town in Town.all {
-      if before == some(town) { continue }
-      for ware in wares.goods { twin.place(town).economy.market.stall(ware).stock = 0 }
+// Returns a twin of this world that looks the same from `here`. Every other town has been emptied,
+// has had a turn of fortune and has lost its news, and the rivals who aren't near have been ruined.
+pub fn changed_beyond(here: Town, world: World) -> World {
+  var twin = copy world
+  for town in Town.all {
+    if town == here { continue }
+    edit place = twin.place(town)
+    for ware in Ware.all {
+      place.economy.market.stall(ware) = Stall { stock: 0, need: 1 }
     }
 
+    place.economy.fortune = if place.economy.fortune is none {
+      Fortune { turn: :dearth, ware: :salt, last_day: world.day + 9 }
+    } else {
+      none
+    }
+
+    (place.news, place.last_sale) = (News.new(), none)
+  }
+
+  elsewhere: Town = if here is :bilma { :walata } else { :bilma }
+  for edit rival in twin.rivals {
+    if is_near(rival.merchant, here) { continue }
+    rival.merchant = Merchant { caravan: Caravan.new(0, 1), position: :in_town(elsewhere) }
+  }
+
+  twin.travelers.retain(traveler => traveler.to == here and traveler.arrival <= world.day + 1)
+  twin
+}
+
+test "no rival's choice depends on how distant towns and merchants really stand" {
+  var world = new_world(each(8..12)), departures = Map<rivals.Name, Int>()
+  for _ in 0..300 {
+    before = copy world
     _ = world.pass_day()
-    _ = twin.pass_day()
-    if before is not none and world.rivals[0].merchant.town() is none {
-      departures += 1
-      expect twin.rivals[0] == world.rivals[0]
+    for at, rival in before.rivals {
+      town = rival.merchant.town() else continue
+      var twin = changed_beyond(town, before)
+      _ = twin.pass_day()
+      expect twin.rivals[at].merchant.position == world.rivals[at].merchant.position
+      expect twin.rivals[at] == world.rivals[at]
+      if world.rivals[at].merchant.town() is none { departures.increment(rival.name) }
     }
   }
 
-  expect departures > 15
+  expect rivals.Name.all.all(name => (departures.get(name) else 0) > 15)
 }
 
 test "for ten years the rivals keep trading, by the roads' own days, and lose no camel" {
@@ -147,4 +182,18 @@ test "for ten years the rivals keep trading, by the roads' own days, and lose no
   }
 
   expect world.rivals.all(rival => rival.merchant.caravan.purse > 100_000)
+}
+
+test "no two towns, merchants or days share their luck" {
+  var sources: List<Source> = [:travelers, :player], draws = Set<Int>()
+  for town in Town.all { sources.push(:town(town)) }
+  for name in rivals.Name.all { sources.push(:rival(name)) }
+  for day in 0..3 {
+    for source in sources {
+      var rng = luck(1, day, source)
+      draws.add(rng.below(1 << 62))
+    }
+  }
+
+  expect draws.size == 3 * sources.size
 }
