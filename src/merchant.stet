@@ -15,6 +15,14 @@ pub fn Merchant.town(self) -> Town? {
   if @position is :in_town(town) { town } else { none }
 }
 
+// Returns the town that the merchant is in, or is going to.
+pub spec fn Merchant.destination(self) -> Town {
+  match @position {
+    :in_town(town) => town
+    :on_road(trip) => trip.route.road.to
+  }
+}
+
 // Returns the town where the merchant can talk to people. That includes one that they've set out
 // from today, so they leave knowing its closing prices.
 pub fn Merchant.within_earshot(self) -> Town? {

@@ -136,3 +136,19 @@ pub fn World.pass_day(edit self) -> Stage? {
   @gossip()
   stage
 }
+
+// Moves a rival in two worlds, and returns whether they did the same in both. The worlds may differ
+// in everything but the luck, the rival and the market where they are or are going, so nothing else
+// can sway them. Only the prover uses this.
+pub fn is_rival_unswayed(edit one: World, edit other: World, name: rivals.Name) -> Bool {
+  proved require one.seed == other.seed and one.day == other.day
+  proved require one.rivals[Int(name)] == other.rivals[Int(name)]
+  spec town = (old one).rivals[Int(name)].merchant.destination()
+  proved require one.place(town).economy.market == other.place(town).economy.market
+
+  claim result
+
+  one.move_rival(name)
+  other.move_rival(name)
+  one.rivals[Int(name)] == other.rivals[Int(name)]
+}
