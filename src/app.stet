@@ -80,7 +80,7 @@ pub fn App.turn_to_road(edit self, step: Int) {
 }
 
 pub fn App.toggle_guide(edit self) {
-  @game.has_guide = not @game.has_guide
+  @game.toggle_guide()
   @notice = Notice {
     text: if @game.has_guide {
       "You hire a guide, to be paid for each journey as you leave."

@@ -119,6 +119,8 @@ pub fn Caravan.trade(edit self, edit market: Market, trade: Trade) {
     (old self).count(ware) == 0 or (ware is :camels and not has_room(old self, kilos_per_camel))
   }
 
+  claim succeeds == can_trade(old self, old market, trade)
+  claim if succeeds { has_traded(old self, self, trade, 1) }
   claim is_fair_exchange(old self, old market, self, market)
 
   match trade {
@@ -147,7 +149,7 @@ spec fn stall_worth(market: Market, ware: Ware) -> Int {
   stock_worth(ware, market.stall(ware).stock, market.stall(ware).need)
 }
 
-spec fn market_worth(market: Market) -> Int {
+pub spec fn market_worth(market: Market) -> Int {
   stall_worth(market, :salt)
     + stall_worth(market, :grain)
     + stall_worth(market, :dates)
@@ -158,7 +160,12 @@ spec fn market_worth(market: Market) -> Int {
 }
 
 // Wares only change hands, and the purse gains no more than the town's stock gains in worth.
-spec fn is_fair_exchange(was: Caravan, market_was: Market, now: Caravan, market: Market) -> Bool {
+pub spec fn is_fair_exchange(
+  was: Caravan,
+  market_was: Market,
+  now: Caravan,
+  market: Market,
+) -> Bool {
   now.purse - was.purse <= market_worth(market) - market_worth(market_was) and every ware: Ware {
     market.stall(ware).need == market_was.stall(ware).need
       and now.count(ware) + market.stall(ware).stock
@@ -178,10 +185,48 @@ pub fn Caravan.trade_all(edit self, edit market: Market, trades: [Trade]) {
   }
 }
 
+// A purchase needs the stock, the money and the room. A sale needs something to sell, and not a
+// camel that the load can't do without.
+pub spec fn can_trade(caravan: Caravan, market: Market, trade: Trade) -> Bool {
+  match trade {
+    :buy(ware) => market.stall(ware).ask(ware) is some(price)
+      and price <= caravan.purse
+      and has_room(caravan, ware.kilos)
+    :sell(ware) =>
+      caravan.count(ware) > 0 and (ware is not :camels or has_room(caravan, kilos_per_camel))
+  }
+}
+
+// The load has changed by this many of the trade, and in no other way.
+pub spec fn has_traded(was: Caravan, now: Caravan, trade: Trade, times: Int) -> Bool {
+  every ware: Ware {
+    now.count(ware) - was.count(ware)
+      == if trade == :buy(ware) { times } else if trade == :sell(ware) { -times } else { 0 }
+  }
+}
+
 // Repeats a trade up to `limit` times, and returns how often it went through. It fails only if it
 // couldn't be made even once.
 pub fn Caravan.trade_up_to(edit self, edit market: Market, trade: Trade, limit: Count) -> Count {
+  claim is_fair_exchange(old self, old market, self, market)
+  claim fails == (limit > 0 and not can_trade(old self, old market, trade))
+  claim if fails { self == old self and market == old market }
+
+  // It stops short only when one more would be refused.
+  claim if succeeds {
+    has_traded(old self, self, trade, result)
+      and (result == limit or (result < limit and not can_trade(self, market, trade)))
+  }
+
   for done in 0..limit {
+    invariant is_fair_exchange(old self, old market, self, market)
+    invariant has_traded(old self, self, trade, done)
+    invariant if done == 0 {
+      self == old self and market == old market
+    } else {
+      can_trade(old self, old market, trade)
+    }
+
     @trade(edit market, trade) catch refusal {
       if done == 0 { fail refusal }
       return done

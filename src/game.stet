@@ -2,7 +2,7 @@
 import bytes { Bytes }
 import ./atlas { Road, Town }
 import ./calendar { Day }
-import ./caravan { Caravan, Trade }
+import ./caravan { Caravan, Trade, can_trade, has_traded, market_worth }
 import ./debt { Debt }
 import ./house { Branch }
 import ./journal { Journal }
@@ -29,15 +29,58 @@ pub type Fate = perished | ruined
 pub type Game {
   pub readonly world: World,
   // A guide is paid for each journey, and stays on until dismissed.
-  pub has_guide: Bool = false,
+  pub readonly has_guide: Bool = false,
   pub readonly debt: Debt = Debt.new(),
   pub readonly branches: List<Branch> = [],
-  pub has_celebrated: Bool = false,
+  pub readonly has_celebrated: Bool = false,
   pub readonly journal: Journal = Journal.new(),
   pub readonly fate: Fate? = none,
 }
+  // **No profit on the spot.** Nothing that the player can do gains anything until a day passes.
+  claim every pub method except [pass_day] { gains_nothing(old self, self) }
 
 pub Game is Bytes { is_saved = true }
+
+// Returns what's in the purse, less the debt.
+spec fn Game.cash(self) -> Int { @caravan().purse - @debt.owed }
+
+// Returns how much of a ware is on the camels and in the stores.
+spec fn Game.owned(self, ware: Ware) -> Int {
+  @caravan().count(ware) + @branches.sum(branch => branch.store.of(ware))
+}
+
+// It's the same day, wares have only changed hands with the town, and the player's cash has gained
+// no more than the town's stock has gained in worth.
+spec fn gains_nothing(was: Game, now: Game) -> Bool {
+  if now.day() != was.day() { return false }
+  town = was.town()
+    else return now.town() is none
+      and now.cash() <= was.cash()
+      and every ware: Ware { now.owned(ware) == was.owned(ware) }
+
+  before = was.world.place(town).economy.market
+  after = now.world.place(town).economy.market
+  (now.town() == some(town) or now.town() is none)
+    and now.cash() - was.cash() <= market_worth(after) - market_worth(before)
+    and every ware: Ware {
+      after.stall(ware).need == before.stall(ware).need
+        and now.owned(ware) + after.stall(ware).stock == was.owned(ware) + before.stall(ware).stock
+    }
+}
+
+// One more action in a town adds to a series that gains nothing, so no series gains anything.
+pub proof fn no_series_gains(first: Game, second: Game, third: Game) {
+  require gains_nothing(first, second), second.town() is not none, gains_nothing(second, third)
+
+  claim gains_nothing(first, third)
+}
+
+// A player who ends such a series owning the wares that they began with is no richer.
+pub proof fn no_profit_on_the_spot(was: Game, now: Game) {
+  require gains_nothing(was, now), every ware: Ware { now.owned(ware) == was.owned(ware) }
+
+  claim now.cash() <= was.cash()
+}
 
 pub fn Game.new(seed: Int, purse: Cowries = starting_purse) -> Game {
   var caravan = Caravan.new(purse, starting_camels)
@@ -75,9 +118,17 @@ pub fn Game.report(self, town: Town) -> Report? {
 
 // Returns how many of the trades went through.
 pub fn Game.trade(edit self, trade: Trade, limit: Count) -> Count {
+  claim fails == (limit > 0 and not can_trade((old self).caravan(), (old self).market(), trade))
+  claim if succeeds {
+    has_traded((old self).caravan(), @caravan(), trade, result)
+      and (result == limit or (result < limit and not can_trade(@caravan(), @market(), trade)))
+  }
+
   town = @here()
   @world.player.caravan.trade_up_to(edit @world.places[Int(town)].economy.market, trade, limit)
 }
+
+pub fn Game.toggle_guide(edit self) { @has_guide = not @has_guide }
 
 pub fn Game.route(self, road: Road) -> Route { Route { road, has_guide: @has_guide } }
 
@@ -194,3 +245,5 @@ pub fn Game.put_away(edit self, ware: Ware, count: Int) {
 }
 
 pub fn Game.has_won(self) -> Bool { @branches.size >= house.branches_to_win and @debt.owed == 0 }
+
+pub fn Game.celebrate(edit self) { @has_celebrated = true }

@@ -81,9 +81,7 @@ pub fn triumph(edit app: App) {
     ui.text(
       "From four camels and a debt, in {years.with_noun("year", "years")} and {months.with_noun("month", "months")}, you've built a house whose name is known from Sijilmasa to Kano. The roads are still open."
     )
-    if ui.is_pressed(:enter, help: "trade on") or ui.is_pressed(:escape) {
-      app.game.has_celebrated = true
-    }
+    if ui.is_pressed(:enter, help: "trade on") or ui.is_pressed(:escape) { app.game.celebrate() }
 
     ui.key_help()
   })

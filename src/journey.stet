@@ -4,7 +4,7 @@ import bytes { Bytes }
 import random { Rng }
 import ./atlas { Danger, Road }
 import ./calendar { Season }
-import ./caravan { Caravan, Refusal }
+import ./caravan { Caravan, Refusal, is_fair_exchange }
 import ./market { Market }
 import ./wares { Count, Cowries, Ware }
 
@@ -53,9 +53,17 @@ pub fn Route.outlook(self, caravan: Caravan) -> Outlook {
 // Buys water and fodder a day's worth at a time, so that neither crowds out the other, until
 // there's enough for the worst of luck. If it fails partway, the caravan keeps what it has bought.
 pub fn Route.provision(self, edit caravan: Caravan, edit market: Market) {
+  claim is_fair_exchange(old caravan, old market, caravan, market)
+
   for days in 1..=@longest() {
+    invariant is_fair_exchange(old caravan, old market, caravan, market)
+
     for ware in wares.supplies {
+      invariant is_fair_exchange(old caravan, old market, caravan, market)
+
       while caravan.count(ware) < days * caravan.count(:camels) {
+        invariant is_fair_exchange(old caravan, old market, caravan, market)
+
         caravan.trade(edit market, :buy(ware))
       }
     }
