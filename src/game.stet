@@ -6,9 +6,9 @@ import ./caravan { Caravan, Trade, can_trade, has_traded, market_worth }
 import ./debt { Debt }
 import ./house { Branch }
 import ./journal { Journal }
-import ./journey { Route }
+import ./journey { Route, supply_days }
 import ./market { Market }
-import ./merchant { Merchant }
+import ./merchant { Merchant, has_spent_a_day }
 import ./news { Report }
 import ./wares { Count, Cowries, Ware }
 import ./world { World }
@@ -158,6 +158,9 @@ pub fn Game.depart(edit self, route: Route) {
 pub fn Game.pass_day(edit self) {
   require @fate is none
 
+  claim @day() == (old self).day() + 1 and has_spent_a_day(old @world.player, @world.player)
+  claim if @fate is some(:perished) { @caravan().count(:camels) == 0 }
+
   before = @caravan()
   has_traveled = @town() is none
   if @world.pass_day() is some(stage) {
@@ -247,3 +250,51 @@ pub fn Game.put_away(edit self, ware: Ware, count: Int) {
 pub fn Game.has_won(self) -> Bool { @branches.size >= house.branches_to_win and @debt.owed == 0 }
 
 pub fn Game.celebrate(edit self) { @has_celebrated = true }
+
+// Makes a whole journey by the game's own steps, and returns whether it went as the warning said.
+// The prover shows that it always does, in any game and so with any luck.
+pub fn is_warning_honest(edit game: Game, route: Route) -> Bool {
+  require game.fate is none, game.town() == some(route.road.from)
+
+  claim result
+
+  start = copy game.caravan()
+  camels = start.count(:camels)
+  game.depart(route) catch _ { return camels == 0 or start.purse < route.fee() }
+
+  var days = 0
+  while game.town() is none and game.fate is none {
+    invariant match game.world.player.position {
+      :on_road(trip) => trip.route == route
+        and days == trip.covered + trip.delayed
+        and trip.covered < route.road.days
+        and route.road.days + trip.delayed <= route.longest()
+      :in_town(town) => town == route.road.to and route.road.days <= days <= route.longest()
+    }
+
+    invariant if days > supply_days(start) {
+      game.caravan().count(:camels) < camels
+    } else {
+      game.caravan().count(:camels) == camels
+        and game.caravan().count(:water) == start.count(:water) - days * camels
+        and game.caravan().count(:fodder) == start.count(:fodder) - days * camels
+    }
+
+    invariant if game.fate is some(:perished) { game.caravan().count(:camels) == 0 }
+
+    game.pass_day()
+    days += 1
+  }
+
+  // The lenders may end a journey early, whatever the supplies.
+  is_ruined = game.fate is some(:ruined)
+  has_arrived = game.town() == some(route.road.to) and days >= route.road.days
+  has_run_short = game.caravan().count(:camels) != camels
+  is_as_foretold = match route.outlook(start) {
+    :enough => not has_run_short and (has_arrived or is_ruined)
+    :tight => has_run_short == (days > supply_days(start))
+    :short => has_run_short or (is_ruined and not has_arrived)
+  }
+
+  is_as_foretold and days <= route.longest()
+}

@@ -127,7 +127,34 @@ fn plunder(edit caravan: Caravan) {
   caravan.lose(:cloth, caravan.count(:cloth) / raid_share)
 }
 
+// Each camel has had a skin of water and a bundle of fodder. If there weren't enough of either, a
+// quarter of them have died, rounded up.
+pub spec fn has_been_fed(was: Caravan, now: Caravan) -> Bool {
+  camels = was.count(:camels)
+  if was.count(:water) < camels or was.count(:fodder) < camels {
+    return now.count(:camels) == camels - camels.ceil_div(4)
+  }
+
+  now.count(:camels) == camels
+    and now.count(:water) == was.count(:water) - camels
+    and now.count(:fodder) == was.count(:fodder) - camels
+}
+
+// A day has been either covered or lost, and delays haven't passed the worst that was foretold.
+pub spec fn is_a_day_on(was: Journey, now: Journey) -> Bool {
+  if now.route != was.route { return false }
+  if now.delayed == was.delayed { return now.covered == was.covered + 1 }
+
+  now.covered == was.covered
+    and now.delayed == was.delayed + 1
+    and now.route.road.days + now.delayed <= now.route.longest()
+}
+
 pub fn Journey.pass_day(edit self, edit caravan: Caravan, luck: Luck) -> Stage {
+  claim has_been_fed(old caravan, caravan) and is_a_day_on(old self, self)
+  claim result.camels_lost == (old caravan).count(:camels) - caravan.count(:camels)
+  claim caravan.purse == old caravan.purse
+
   camels_lost = feed(edit caravan)
   if luck is :sandstorm | :astray {
     if @route.road.days + @delayed < @route.longest() {
@@ -140,37 +167,4 @@ pub fn Journey.pass_day(edit self, edit caravan: Caravan, luck: Luck) -> Stage {
   if luck is not :raiders { return Stage { luck: :fair, camels_lost } }
   plunder(edit caravan)
   Stage { luck, camels_lost }
-}
-
-// Makes a whole journey with this luck, and fair days once that runs out. It returns whether the
-// warning was honest, and is here so that the prover can show that it always is.
-pub fn is_warning_honest(start: Caravan, route: Route, luck: [Luck]) -> Bool {
-  require start.count(:camels) > 0
-
-  claim result
-
-  spec camels = start.count(:camels)
-  var caravan = start, journey = Journey { route }, days = 0, has_run_short = false
-  while not journey.has_arrived() {
-    invariant journey.route == route and days == journey.covered + journey.delayed
-    invariant journey.covered <= route.road.days
-      and route.road.days + journey.delayed <= route.longest()
-    invariant has_run_short == (days > supply_days(start))
-    invariant has_run_short
-      or (caravan.count(:camels) == camels
-        and caravan.count(:water) == start.count(:water) - days * camels
-        and caravan.count(:fodder) == start.count(:fodder) - days * camels)
-
-    stage = journey.pass_day(edit caravan, luck.get(days) else :fair)
-    if stage.camels_lost > 0 { has_run_short = true }
-    days += 1
-  }
-
-  is_as_foretold = match route.outlook(start) {
-    :enough => not has_run_short and caravan.count(:camels) == start.count(:camels)
-    :tight => has_run_short == (days > supply_days(start))
-    :short => has_run_short
-  }
-
-  is_as_foretold and route.road.days <= days <= route.longest()
 }

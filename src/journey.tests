@@ -85,8 +85,21 @@ test "the warning is honest on every road" (
   has_guide: Bool,
   luck: List<Luck>,
 ) {
-  caravan = four_camels(water % 100, fodder % 100)
+  start = four_camels(water % 100, fodder % 100)
   for road in atlas.roads {
-    expect is_warning_honest(caravan, Route { road, has_guide }, luck)
+    route = Route { road, has_guide }
+    var caravan = copy start, journey = Journey { route }, days = 0, has_run_short = false
+    while not journey.has_arrived() {
+      stage = journey.pass_day(edit caravan, luck.get(days) else :fair)
+      if stage.camels_lost > 0 { has_run_short = true }
+      days += 1
+    }
+
+    expect road.days <= days <= route.longest()
+    expect match route.outlook(start) {
+      :enough => not has_run_short and caravan.count(:camels) == 4
+      :tight => has_run_short == (days > supply_days(start))
+      :short => has_run_short
+    }
   }
 }

@@ -3,7 +3,7 @@ import random { Rng }
 import ./atlas { Town }
 import ./calendar { Season }
 import ./caravan { Caravan }
-import ./journey { Journey, Route, Stage }
+import ./journey { Journey, Route, Stage, has_been_fed, is_a_day_on }
 import ./news { News }
 
 pub type Position = in_town(Town) | on_road(Journey)
@@ -35,11 +35,37 @@ pub fn Merchant.within_earshot(self) -> Town? {
 pub fn Merchant.depart(edit self, route: Route) {
   require @town() == some(route.road.from)
 
+  claim succeeds == ((old @caravan).count(:camels) > 0 and route.fee() <= old @caravan.purse)
+  claim if fails { self == old self }
+
+  // They leave with the load that the warning was about, and with the whole road ahead.
+  claim if succeeds {
+    @caravan.load == old @caravan.load
+      and @caravan.purse == old @caravan.purse - route.fee()
+      and @position is :on_road(trip)
+      and (trip.route, trip.covered, trip.delayed) == (route, 0, 0)
+  }
+
   @position = :on_road(journey.set_out(edit @caravan, route))
+}
+
+// A day in a town uses nothing. A day on the road uses one day's supplies, and ends in a town only
+// if it was the last of the road.
+pub spec fn has_spent_a_day(was: Merchant, now: Merchant) -> Bool {
+  :on_road(trip) =
+    was.position else return now.position == was.position and now.caravan.load == was.caravan.load
+
+  has_been_fed(was.caravan, now.caravan) and match now.position {
+    :on_road(next) => is_a_day_on(trip, next) and next.covered < trip.route.road.days
+    :in_town(town) => town == trip.route.road.to and trip.covered + 1 >= trip.route.road.days
+  }
 }
 
 // Returns none in a town, where the camels drink and graze for nothing.
 pub fn Merchant.travel_a_day(edit self, season: Season, edit rng: Rng) -> Stage? {
+  claim has_spent_a_day(old self, self) and @caravan.purse == old @caravan.purse
+  claim (result is none) == (old @position is :in_town(_))
+
   :on_road(begun) = @position else return none
   var trip = begun
   stage = trip.pass_day(edit @caravan, trip.route.draw_luck(season, edit rng))

@@ -4,7 +4,7 @@ import ./atlas { Town }
 import ./calendar { Day }
 import ./economy { Economy }
 import ./journey { Stage }
-import ./merchant { Merchant }
+import ./merchant { Merchant, has_spent_a_day }
 import ./news { Cargo, News, Report }
 import ./rivals { Rival }
 
@@ -126,6 +126,8 @@ fn World.move_rival(edit self, name: rivals.Name) {
 
 // Moves on to tomorrow, and returns what befell the player on the road.
 pub fn World.pass_day(edit self) -> Stage? {
+  claim @day == old @day + 1 and has_spent_a_day(old @player, @player)
+
   @dusk()
   @day += 1
 
