@@ -118,6 +118,15 @@ pub fn App.fill_up(edit self) {
 
 // Leaves at once only if the supplies are sure to last.
 pub fn App.set_out(edit self) {
+  spec route = (old self).route()
+  spec start = (old @game).caravan()
+  spec can_leave = start.count(:camels) > 0 and route.fee() <= start.purse
+  claim if can_leave and route.outlook(start) is :enough {
+    @game.world.player.position is :on_road(trip) and trip.route == route
+  } else {
+    identical(@game, old @game) and (@question == some(:leave_unready) or not can_leave)
+  }
+
   var trial = copy @game.caravan()
   _ = journey.set_out(edit trial, @route()) catch refusal { return @refuse(refusal) }
   if @route().outlook(trial) is :enough { @depart() } else { @question = :leave_unready }

@@ -133,6 +133,8 @@ pub fn Game.toggle_guide(edit self) { @has_guide = not @has_guide }
 pub fn Game.route(self, road: Road) -> Route { Route { road, has_guide: @has_guide } }
 
 pub fn Game.provision(edit self, route: Route) {
+  claim if succeeds { route.outlook(@caravan()) is :enough }
+
   town = @here()
   route.provision(edit @world.player.caravan, edit @world.places[Int(town)].economy.market)
 }

@@ -4,7 +4,7 @@ import bytes { Bytes }
 import random { Rng }
 import ./atlas { Danger, Road }
 import ./calendar { Season }
-import ./caravan { Caravan, Refusal, is_fair_exchange }
+import ./caravan { Caravan, Refusal, has_traded, is_fair_exchange }
 import ./market { Market }
 import ./wares { Count, Cowries, Ware }
 
@@ -54,19 +54,31 @@ pub fn Route.outlook(self, caravan: Caravan) -> Outlook {
 // there's enough for the worst of luck. If it fails partway, the caravan keeps what it has bought.
 pub fn Route.provision(self, edit caravan: Caravan, edit market: Market) {
   claim is_fair_exchange(old caravan, old market, caravan, market)
+  claim if succeeds { @outlook(caravan) is :enough }
 
-  for days in 1..=@longest() {
+  camels = caravan.count(:camels)
+  if camels == 0 { fail Refusal.no_camels }
+  for days in 0..@longest() {
     invariant is_fair_exchange(old caravan, old market, caravan, market)
+    invariant caravan.count(:camels) == camels
+    invariant caravan.count(:water) >= days * camels and caravan.count(:fodder) >= days * camels
 
-    for ware in wares.supplies {
-      invariant is_fair_exchange(old caravan, old market, caravan, market)
+    top_up(edit caravan, edit market, :water, (days + 1) * camels)
+    top_up(edit caravan, edit market, :fodder, (days + 1) * camels)
+  }
+}
 
-      while caravan.count(ware) < days * caravan.count(:camels) {
-        invariant is_fair_exchange(old caravan, old market, caravan, market)
+fn top_up(edit caravan: Caravan, edit market: Market, ware: Ware, wanted: Count) {
+  while caravan.count(ware) < wanted {
+    invariant is_fair_exchange(old caravan, old market, caravan, market)
+    invariant has_traded(
+      old caravan,
+      caravan,
+      :buy(ware),
+      caravan.count(ware) - (old caravan).count(ware),
+    )
 
-        caravan.trade(edit market, :buy(ware))
-      }
-    }
+    caravan.trade(edit market, :buy(ware))
   }
 }
 

@@ -77,6 +77,9 @@ test "provisioning buys just enough, or as many whole days as fit" {
   heavy.add(:salt, 22)
   expect guided.provision(edit heavy, edit market) fails :overloaded
   expect supply_days(heavy) == 7
+
+  var walker = Caravan.new(1000, 0)
+  expect guided.provision(edit walker, edit market) fails :no_camels
 }
 
 test "the warning is honest on every road" (

@@ -107,6 +107,48 @@ test "nobody leaves short of supplies without a warning and a yes" {
   expect player.press("\ry").contains("To Timbuktu")
 }
 
+test "a journey goes as the warning on the screen said" (
+  days_waited: u8,
+  road: u8,
+  has_guide: Bool,
+  water: u8,
+  fodder: u8,
+  panel_is_market: Bool,
+) {
+  var player = Player()
+  _ = player.press("r".repeat(days_waited) + if has_guide { "g" } else { "" })
+  _ = player.press("t" + down.repeat(road % 5))
+
+  // The supplies are near the edges of the three warnings, which are 4 units a day apart.
+  least = 4 * player.app.route().road.days - 2
+  load = [0, 0, 0, 0, least + water % 32, least + fodder % 32]
+  set_caravan(edit player.app.game, caravan_with(7000, 4, load))
+  warning = player.press(if panel_is_market { "m" } else { "" })
+  _ = player.press(if panel_is_market { "t" } else { "" })
+
+  left_on = player.app.game.day()
+  was_asked = player.press("\r").contains("Leave anyway?")
+  _ = player.press(if was_asked { "y " } else { " " })
+  has_lost_camels = player.count(:camels) < 4
+
+  expect was_asked != warning.contains("Supplies will last")
+  if warning.contains("Supplies will last") {
+    expect not has_lost_camels and player.app.game.town() is not none
+  } else if warning.contains("Supplies WON'T last") {
+    expect has_lost_camels
+  } else {
+    days_shown = warning.cut_text("Supplies may not last: ").1?.cut(' ').0.to_int()
+    expect days_shown is some(days) and has_lost_camels == (player.app.game.day() - left_on > days)
+  }
+}
+
+test "with no camels, provisioning doesn't say that there's enough" {
+  var player = Player()
+  screen = player.press("ma" + down.repeat(6) + "ap")
+  expect player.count(:camels) == 0 and screen.contains("You need a camel")
+  expect player.press("t\r").contains("You need a camel") and player.app.question is none
+}
+
 test "after the end, n starts a different game" {
   var player = Player()
   expect player.press("t\ry ").contains("Your last camel is dead")
