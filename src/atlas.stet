@@ -54,6 +54,53 @@ pub fn Road.reversed(self) -> Road { Road { ..self, from: @to, to: @from } }
 
 // Returns the roads that lead out of this town.
 pub fn Town.roads(self) -> List<Road> {
+  claim every road in result { road.from == self and is_no_shortcut(road) }
+
+  prove every road in roads { is_no_shortcut(road) and is_no_shortcut(road.reversed()) } by {
+    prove every at in 0..roads.size {
+      is_no_shortcut(roads[at]) and is_no_shortcut(roads[at].reversed())
+    } by {
+      road_is_no_shortcut(at)
+    }
+  }
+
   roads.filter(road => road.from == self)
     + roads.filter(road => road.to == self).map(road => road.reversed())
+}
+
+// The days that the quickest way between each two towns takes. Only claims and tests use these.
+const distances = find_distances()
+
+fn find_distances() -> [[Int; 12]; 12] {
+  var days = [[roads.sum(road => road.days); 12]; 12]
+  for at, edit row in days {
+    row[at] = 0
+    for _ in Town.all {
+      for road in roads {
+        row[Int(road.to)] = min(row[Int(road.to)], row[Int(road.from)] + road.days)
+        row[Int(road.from)] = min(row[Int(road.from)], row[Int(road.to)] + road.days)
+      }
+    }
+  }
+
+  days
+}
+
+pub fn distance(from: Town, to: Town) -> Int {
+  claim if from == to { result == 0 } else { result > 0 }
+
+  distances[Int(from)][Int(to)]
+}
+
+// Nobody gets anywhere by this road sooner than the roads on the map allow.
+pub spec fn is_no_shortcut(road: Road) -> Bool {
+  every town: Town {
+    distance(town, road.to) <= distance(town, road.from) + road.days
+  }
+}
+
+proof fn road_is_no_shortcut(at: Int) {
+  require 0 <= at < roads.size
+
+  claim is_no_shortcut(roads[at]) and is_no_shortcut(roads[at].reversed()) by { cases at }
 }

@@ -1,6 +1,6 @@
 // One player's game: the world, and what they can do in it.
 import bytes { Bytes }
-import ./atlas { Road, Town }
+import ./atlas { Road, Town, is_no_shortcut }
 import ./calendar { Day }
 import ./caravan { Caravan, Trade, can_trade, has_traded, market_worth }
 import ./debt { Debt }
@@ -38,6 +38,10 @@ pub type Game {
 }
   // **No profit on the spot.** Nothing that the player can do gains anything until a day passes.
   claim every pub method except [pass_day] { gains_nothing(old self, self) }
+  // A new game's news is on time, and nothing changes that.
+  claim every pub method {
+    if (old @world).is_news_on_time() { @world.is_news_on_time() }
+  }
 
 pub Game is Bytes { is_saved = true }
 
@@ -83,6 +87,8 @@ pub proof fn no_profit_on_the_spot(was: Game, now: Game) {
 }
 
 pub fn Game.new(seed: Int, purse: Cowries = starting_purse) -> Game {
+  claim result.world.is_news_on_time()
+
   var caravan = Caravan.new(purse, starting_camels)
   caravan.add(:salt, starting_salt) catch _ { panic("the first load fits") }
 
@@ -152,6 +158,8 @@ pub fn Game.most_to_spare(self, ware: Ware, route: Route) -> Count {
 }
 
 pub fn Game.depart(edit self, route: Route) {
+  proved require is_no_shortcut(route.road)
+
   @world.player.depart(route)
   @write("You leave {route.road.from.title} for {route.road.to.title}.")
 }
@@ -257,6 +265,7 @@ pub fn Game.celebrate(edit self) { @has_celebrated = true }
 // The prover shows that it always does, in any game and so with any luck.
 pub fn is_warning_honest(edit game: Game, route: Route) -> Bool {
   require game.fate is none, game.town() == some(route.road.from)
+  proved require is_no_shortcut(route.road)
 
   claim result
 

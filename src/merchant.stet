@@ -1,6 +1,6 @@
 // Someone who leads a caravan, whether that's the player or a rival.
 import random { Rng }
-import ./atlas { Town }
+import ./atlas { Town, is_no_shortcut }
 import ./calendar { Season }
 import ./caravan { Caravan }
 import ./journey { Journey, Route, Stage, has_been_fed, is_a_day_on }
@@ -32,11 +32,22 @@ pub fn Merchant.within_earshot(self) -> Town? {
   }
 }
 
+// On the road, a merchant knows only what could have reached the town that they left.
+pub spec fn Merchant.knows_nothing_early(self, today: Int) -> Bool {
+  match @position {
+    :in_town(town) => @news.could_reach(town, today)
+    :on_road(trip) => is_no_shortcut(trip.route.road)
+      and @news.could_reach(trip.route.road.from, today - trip.covered)
+  }
+}
+
 pub fn Merchant.depart(edit self, route: Route) {
   require @town() == some(route.road.from)
+  proved require is_no_shortcut(route.road)
 
   claim succeeds == ((old @caravan).count(:camels) > 0 and route.fee() <= old @caravan.purse)
   claim if fails { self == old self }
+  claim @news == old @news
 
   // They leave with the load that the warning was about, and with the whole road ahead.
   claim if succeeds {
@@ -65,6 +76,7 @@ pub spec fn has_spent_a_day(was: Merchant, now: Merchant) -> Bool {
 pub fn Merchant.travel_a_day(edit self, season: Season, edit rng: Rng) -> Stage? {
   claim has_spent_a_day(old self, self) and @caravan.purse == old @caravan.purse
   claim (result is none) == (old @position is :in_town(_))
+  claim @news == old @news
 
   :on_road(begun) = @position else return none
   var trip = begun

@@ -1,6 +1,6 @@
 // What someone has heard about each town, and about the rivals.
 import bytes { Bytes }
-import ./atlas { Road, Town }
+import ./atlas { Road, Town, distance }
 import ./calendar { Day }
 import ./economy { Economy }
 import ./rivals
@@ -37,12 +37,26 @@ spec fn day_of(report: Report?) -> Int {
   if report is some(heard) { heard.day } else { -1 }
 }
 
+// There has been time for all of this news to get `here` by `day`, on the quickest roads.
+pub spec fn News.could_reach(self, here: Town, day: Int) -> Bool {
+  every town: Town {
+    if @about(town) is some(report) { report.day + distance(town, here) <= day }
+  }
+    and every name: rivals.Name {
+      if @sighting(name) is some(seen) { seen.day + distance(seen.road.from, here) <= day }
+    }
+}
+
 // Listens to someone else, and keeps the later word of each town and each rival.
 pub fn News.hear(edit self, other: News) {
   // Nothing is made up in the telling, and old news never replaces newer.
   claim every town: Town {
     (@about(town) == (old self).about(town) or @about(town) == other.about(town))
       and day_of(@about(town)) == max(day_of((old self).about(town)), day_of(other.about(town)))
+  }
+
+  claim every name: rivals.Name {
+    @sighting(name) == (old self).sighting(name) or @sighting(name) == other.sighting(name)
   }
 
   for at in 0..@reports.size {

@@ -1,6 +1,6 @@
 // The rival merchants, and how they decide where to go.
 import random { Rng }
-import ./atlas { Town }
+import ./atlas { Town, is_no_shortcut }
 import ./calendar { Day }
 import ./caravan { Caravan, Trade }
 import ./journey { Route }
@@ -69,6 +69,8 @@ fn best_buy(here: Market, there: Market) -> Ware? {
 // Tries a trip out on copies of the caravan and the market. It returns none if the rival couldn't
 // set out with enough supplies.
 fn plan_trip(start: Caravan, market: Market, heard: News, route: Route) -> Plan? {
+  claim if result is some(trip) { trip.route == route }
+
   var caravan = copy start, here = copy market, purchases = List<Trade>()
   _ = journey.set_out(edit caravan, route) catch _ { return none }
   route.provision(edit caravan, edit here) catch _ { return none }
@@ -94,8 +96,16 @@ fn plan_trip(start: Caravan, market: Market, heard: News, route: Route) -> Plan?
 // Chooses the trip that promises most for each day, give or take a hunch. This sees only the market
 // at hand and what the merchant has heard, and can change neither.
 pub fn plan(trader: Merchant, town: Town, market: Market, edit rng: Rng) -> Plan? {
+  claim if result is some(chosen) {
+    chosen.route.road.from == town and is_no_shortcut(chosen.route.road)
+  }
+
   var best: Plan? = none, best_score = Int.min_value()
   for road in town.roads() {
+    invariant if best is some(chosen) {
+      chosen.route.road.from == town and is_no_shortcut(chosen.route.road)
+    }
+
     trip = plan_trip(trader.caravan, market, trader.news, Route { road, has_guide: true })
       else plan_trip(trader.caravan, market, trader.news, Route { road, has_guide: false })
       else continue
@@ -139,6 +149,18 @@ pub fn Rival.try_to_leave(
   day: Day,
   edit rng: Rng,
 ) -> Sighting? {
+  claim @merchant.news == old @merchant.news
+  claim if result is some(seen) {
+    seen.day == day
+      and seen.road.from == town
+      and is_no_shortcut(seen.road)
+      and @merchant.position is :on_road(trip)
+      and trip.route.road == seen.road
+      and trip.covered == 0
+  } else {
+    @merchant.position == old @merchant.position
+  }
+
   if day < @ready { return none }
 
   @merchant.caravan.trade_all(edit market, @herd_trades())

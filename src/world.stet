@@ -28,7 +28,26 @@ pub data World {
   player: Merchant,
 }
 
+// **No news outruns the roads.** That covers the talk of each town, what each traveler will bring,
+// and what each merchant knows.
+pub spec fn World.is_news_on_time(self) -> Bool {
+  is_talk_on_time(@places, @day)
+    and are_travelers_on_time(@travelers)
+    and @player.knows_nothing_early(@day)
+    and every rival in @rivals { rival.merchant.knows_nothing_early(@day) }
+}
+
+spec fn is_talk_on_time(places: [Place; 12], today: Int) -> Bool {
+  every town: Town { places[Int(town)].news.could_reach(town, today) }
+}
+
+spec fn are_travelers_on_time(travelers: [Traveler]) -> Bool {
+  every traveler in travelers { traveler.news.could_reach(traveler.to, traveler.arrival) }
+}
+
 pub fn World.new(seed: Int, player: Merchant) -> World {
+  claim if player.knows_nothing_early(0) { result.is_news_on_time() }
+
   var places = [Place { economy: Economy.new(:taoudenni) }; 12], traders = [Rival.new(:musa); 7]
   for town in Town.all { places[Int(town)].economy = Economy.new(town) }
   for name in rivals.Name.all { traders[Int(name)] = Rival.new(name) }
@@ -56,6 +75,13 @@ fn luck(seed: Int, day: Day, source: Source) -> Rng {
 }
 
 fn swap_news(edit merchant: Merchant, edit places: [Place; 12]) {
+  claim merchant.position == old merchant.position and merchant.caravan == old merchant.caravan
+  claim every today: Day {
+    if is_talk_on_time(old places, today) and (old merchant).knows_nothing_early(today) {
+      is_talk_on_time(places, today) and merchant.knows_nothing_early(today)
+    }
+  }
+
   town = merchant.within_earshot() else return
   edit talk = places[Int(town)].news
   talk.hear(merchant.news)
@@ -64,23 +90,36 @@ fn swap_news(edit merchant: Merchant, edit places: [Place; 12]) {
 
 // The second round lets those who spoke first hear what the others brought.
 fn World.gossip(edit self) {
+  claim if (old self).is_news_on_time() { @is_news_on_time() }
+
   for _ in 0..2 {
     swap_news(edit @player, edit @places)
     for edit rival in @rivals { swap_news(edit rival.merchant, edit @places) }
   }
 }
 
-// The markets close, and travelers leave with the day's news.
-fn World.dusk(edit self) {
+fn World.close_markets(edit self) {
+  claim if is_talk_on_time(old @places, @day) { is_talk_on_time(@places, @day) }
+
   for town in Town.all {
-    edit place = @place(town)
+    invariant if is_talk_on_time(old @places, @day) { is_talk_on_time(@places, @day) }
+
+    edit place = @places[Int(town)]
     place.news.record(town, Report { day: @day, economy: place.economy })
   }
+}
 
-  @gossip()
+fn World.send_travelers(edit self) {
+  spec is_on_time = is_talk_on_time(old @places, old @day) and are_travelers_on_time(old @travelers)
+  claim if is_on_time { are_travelers_on_time(@travelers) }
+
   var rng = luck(@seed, @day, :travelers)
   for town in Town.all {
+    invariant if is_on_time { are_travelers_on_time(@travelers) }
+
     for road in town.roads() {
+      invariant if is_on_time { are_travelers_on_time(@travelers) }
+
       if rng.below(traveler_odds) > 0 { continue }
       arrival = @day + road.days + rng.below(3)
       @travelers.push(Traveler { to: road.to, arrival, news: @place(town).news })
@@ -89,6 +128,10 @@ fn World.dusk(edit self) {
 }
 
 fn World.welcome_travelers(edit self) {
+  claim if is_talk_on_time(old @places, @day) and are_travelers_on_time(old @travelers) {
+    is_talk_on_time(@places, @day) and are_travelers_on_time(@travelers)
+  }
+
   for traveler in @travelers {
     if traveler.arrival <= @day { @places[Int(traveler.to)].news.hear(traveler.news) }
   }
@@ -98,6 +141,8 @@ fn World.welcome_travelers(edit self) {
 }
 
 fn World.work_towns(edit self) {
+  claim every town: Town { @place(town).news == (old self).place(town).news }
+
   for town in Town.all {
     var rng = luck(@seed, @day, :town(town))
     @places[Int(town)].economy.pass_day(town, @day, edit rng)
@@ -105,11 +150,20 @@ fn World.work_towns(edit self) {
 }
 
 fn World.move_player(edit self) -> Stage? {
+  claim if (old @player).knows_nothing_early(@day - 1) { @player.knows_nothing_early(@day) }
+
   var rng = luck(@seed, @day, :player)
   @player.travel_a_day(calendar.season(@day), edit rng)
 }
 
 fn World.move_rival(edit self, name: rivals.Name) {
+  claim if is_talk_on_time(old @places, @day) { is_talk_on_time(@places, @day) }
+  claim if (old @rivals)[Int(name)].merchant.knows_nothing_early(@day - 1) {
+    @rivals[Int(name)].merchant.knows_nothing_early(@day)
+  }
+
+  claim every at in 0..@rivals.size { at == Int(name) or @rivals[at] == (old @rivals)[at] }
+
   var rng = luck(@seed, @day, :rival(name))
   edit rival = @rivals[Int(name)]
   has_traveled = rival.merchant.travel_a_day(calendar.season(@day), edit rng) is not none
@@ -127,14 +181,26 @@ fn World.move_rival(edit self, name: rivals.Name) {
 // Moves on to tomorrow, and returns what befell the player on the road.
 pub fn World.pass_day(edit self) -> Stage? {
   claim @day == old @day + 1 and has_spent_a_day(old @player, @player)
+  claim if (old self).is_news_on_time() { @is_news_on_time() }
 
-  @dusk()
+  @close_markets()
+  @gossip()
+  @send_travelers()
   @day += 1
 
   @work_towns()
   @welcome_travelers()
   stage = @move_player()
-  for name in rivals.Name.all { @move_rival(name) }
+  for moved, name in rivals.Name.all {
+    invariant if (old self).is_news_on_time() {
+      is_talk_on_time(@places, @day) and every at, rival in @rivals {
+        rival.merchant.knows_nothing_early(if at < moved { @day } else { @day - 1 })
+      }
+    }
+
+    @move_rival(name)
+  }
+
   @gossip()
   stage
 }

@@ -42,6 +42,11 @@ fn merchants(world: World) -> List<Merchant> {
   world.rivals.map(rival => rival.merchant) + [world.player]
 }
 
+test "the distances that the claims use are those of the quickest ways" {
+  for (from, to), days in distances() { expect atlas.distance(from, to) == days }
+  expect atlas.distance(:taoudenni, :kano) == 9 + 5 + 12
+}
+
 test "all news was once true, and has had time to arrive" {
   var world = new_world(each(1, 2, 3)), rng = random.new(4), history = List<[Place; 12]>()
   days = distances()
