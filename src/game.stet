@@ -11,7 +11,7 @@ import ./market { Market }
 import ./merchant { Merchant, has_spent_a_day }
 import ./news { Report }
 import ./wares { Count, Cowries, Ware }
-import ./world { World }
+import ./world { World, adds_only_the_truth }
 
 // The world runs for a year first, so that prices have settled and the news is as old as usual.
 pub const first_day = calendar.days_per_year
@@ -42,6 +42,8 @@ pub type Game {
   claim every pub method {
     if (old @world).is_news_on_time() { @world.is_news_on_time() }
   }
+  // A report begins as the truth about its town and its day, and is only ever copied.
+  claim every pub method { adds_only_the_truth(old @world, @world) }
 
 pub Game is Bytes { is_saved = true }
 

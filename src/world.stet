@@ -45,8 +45,41 @@ spec fn are_travelers_on_time(travelers: [Traveler]) -> Bool {
   every traveler in travelers { traveler.news.could_reach(traveler.to, traveler.arrival) }
 }
 
+// Nobody in a town or on a road has this report of `town`.
+pub spec fn World.is_unheard(self, town: Town, report: Report) -> Bool {
+  @player.news.about(town) != some(report)
+    and every place in @places { place.news.about(town) != some(report) }
+    and every traveler in @travelers { traveler.news.about(town) != some(report) }
+    and every rival in @rivals { rival.merchant.news.about(town) != some(report) }
+}
+
+// Every report that anyone has now, someone had before.
+pub spec fn invents_nothing(was: World, now: World) -> Bool {
+  every town: Town {
+    every report: Report {
+      if was.is_unheard(town, report) { now.is_unheard(town, report) }
+    }
+  }
+}
+
+// The same, except for reports of how each town really stood on that day.
+pub spec fn adds_only_the_truth(was: World, now: World) -> Bool {
+  every town: Town {
+    every report: Report {
+      if was.is_unheard(town, report) and not now.is_unheard(town, report) {
+        report.day == was.day and report.economy == was.place(town).economy
+      }
+    }
+  }
+}
+
 pub fn World.new(seed: Int, player: Merchant) -> World {
   claim if player.knows_nothing_early(0) { result.is_news_on_time() }
+  claim every town: Town {
+    every report: Report {
+      result.is_unheard(town, report) == (player.news.about(town) != some(report))
+    }
+  }
 
   var places = [Place { economy: Economy.new(:taoudenni) }; 12], traders = [Rival.new(:musa); 7]
   for town in Town.all { places[Int(town)].economy = Economy.new(town) }
@@ -90,6 +123,7 @@ fn swap_news(edit merchant: Merchant, edit places: [Place; 12]) {
 
 // The second round lets those who spoke first hear what the others brought.
 fn World.gossip(edit self) {
+  claim invents_nothing(old self, self)
   claim if (old self).is_news_on_time() { @is_news_on_time() }
 
   for _ in 0..2 {
@@ -99,6 +133,7 @@ fn World.gossip(edit self) {
 }
 
 fn World.close_markets(edit self) {
+  claim adds_only_the_truth(old self, self)
   claim if is_talk_on_time(old @places, @day) { is_talk_on_time(@places, @day) }
 
   for town in Town.all {
@@ -110,6 +145,7 @@ fn World.close_markets(edit self) {
 }
 
 fn World.send_travelers(edit self) {
+  claim invents_nothing(old self, self)
   spec is_on_time = is_talk_on_time(old @places, old @day) and are_travelers_on_time(old @travelers)
   claim if is_on_time { are_travelers_on_time(@travelers) }
 
@@ -128,6 +164,7 @@ fn World.send_travelers(edit self) {
 }
 
 fn World.welcome_travelers(edit self) {
+  claim invents_nothing(old self, self)
   claim if is_talk_on_time(old @places, @day) and are_travelers_on_time(old @travelers) {
     is_talk_on_time(@places, @day) and are_travelers_on_time(@travelers)
   }
@@ -141,6 +178,7 @@ fn World.welcome_travelers(edit self) {
 }
 
 fn World.work_towns(edit self) {
+  claim invents_nothing(old self, self)
   claim every town: Town { @place(town).news == (old self).place(town).news }
 
   for town in Town.all {
@@ -150,6 +188,7 @@ fn World.work_towns(edit self) {
 }
 
 fn World.move_player(edit self) -> Stage? {
+  claim invents_nothing(old self, self)
   claim if (old @player).knows_nothing_early(@day - 1) { @player.knows_nothing_early(@day) }
 
   var rng = luck(@seed, @day, :player)
@@ -157,6 +196,7 @@ fn World.move_player(edit self) -> Stage? {
 }
 
 fn World.move_rival(edit self, name: rivals.Name) {
+  claim invents_nothing(old self, self)
   claim if is_talk_on_time(old @places, @day) { is_talk_on_time(@places, @day) }
   claim if (old @rivals)[Int(name)].merchant.knows_nothing_early(@day - 1) {
     @rivals[Int(name)].merchant.knows_nothing_early(@day)
@@ -182,6 +222,7 @@ fn World.move_rival(edit self, name: rivals.Name) {
 pub fn World.pass_day(edit self) -> Stage? {
   claim @day == old @day + 1 and has_spent_a_day(old @player, @player)
   claim if (old self).is_news_on_time() { @is_news_on_time() }
+  claim adds_only_the_truth(old self, self)
 
   @close_markets()
   @gossip()
@@ -192,6 +233,7 @@ pub fn World.pass_day(edit self) -> Stage? {
   @welcome_travelers()
   stage = @move_player()
   for moved, name in rivals.Name.all {
+    invariant adds_only_the_truth(old self, self)
     invariant if (old self).is_news_on_time() {
       is_talk_on_time(@places, @day) and every at, rival in @rivals {
         rival.merchant.knows_nothing_early(if at < moved { @day } else { @day - 1 })
