@@ -6,6 +6,10 @@ pub const new_game = Game.new(1)
 
 pub fn set_caravan(edit game: Game, caravan: Caravan) { game.world.player.caravan = caravan }
 
+pub fn change_distant_towns(edit game: Game) {
+  game.world = world.changed_beyond(game.here(), game.world)
+}
+
 // Gives the player a branch in every town, with this much of each good in its store.
 pub fn stock_every_town(edit game: Game, count: Count) {
   for town in Town.all {

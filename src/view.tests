@@ -1,8 +1,9 @@
 // A Session runs the view with no terminal.
 
+import extra/tui
 import ./atlas { Town }
 import ./caravan { Caravan }
-import ./game { new_game, set_caravan, stock_every_town }
+import ./game { change_distant_towns, new_game, set_caravan, stock_every_town }
 import ./house
 import ./wares { Ware }
 
@@ -16,12 +17,14 @@ fn Player.new() -> Player {
   Player { app: App { game: new_game }, session: ui.Session.new((80, 24)) }
 }
 
-// Types the keys, and returns the text on the screen.
-fn Player.press(edit self, keys: Str) -> Text {
+// Types the keys, and returns the screen with its colors.
+fn Player.frame(edit self, keys: Str) -> tui.Frame {
   @session.send_keys(keys, uses_alt: false)
   edit state = @app
-  @session.render((edit provider) => with ui.View = edit provider { show(edit state) }).text()
+  @session.render((edit provider) => with ui.View = edit provider { show(edit state) })
 }
+
+fn Player.press(edit self, keys: Str) -> Text { @frame(keys).text() }
 
 fn Player.count(self, ware: Ware) -> Int { @app.game.caravan().count(ware) }
 
@@ -180,6 +183,22 @@ test "the news lists every town, with the age of its prices" {
   row = screen.lines().first_where(line => line.starts_with("│ Kano")) else panic("no row for Kano")
   expect row.contains(" {new_game.day() - report.day}d old")
   expect row.contains(" {report.economy.market.stall(:grain).bid(:grain)} ")
+}
+
+test "no screen shows how distant towns and rivals really stand" {
+  var player = Player()
+  set_caravan(edit player.app.game, Caravan.new(1_000_000, 4))
+  for stop in 0..6 {
+    var honest = Player(), twin = Player()
+    (honest.app.game, twin.app.game) = (player.app.game, player.app.game)
+    change_distant_towns(edit twin.app.game)
+    for keys in ["", "n", "v", "t", "m", right, right, right, right, "c", "h", "l", "j"] {
+      expect twin.frame(keys).runs() == honest.frame(keys).runs()
+    }
+
+    _ = player.press("t" + down.repeat(stop % 3) + "p\r ")
+    expect player.app.game.here() != honest.app.game.here()
+  }
 }
 
 test "a rival who leaves the player's town is seen to go" {
