@@ -177,6 +177,7 @@ pub spec fn is_fair_exchange(
 pub fn Caravan.trade_all(edit self, edit market: Market, trades: [Trade]) {
   // **No profit on the spot.** Whoever ends up with the load that they began with is no richer.
   claim if @load == old @load { @purse <= old @purse }
+  claim is_fair_exchange(old self, old market, self, market)
 
   for trade in trades {
     invariant is_fair_exchange(old self, old market, self, market)

@@ -72,6 +72,17 @@ pub spec fn has_spent_a_day(was: Merchant, now: Merchant) -> Bool {
   }
 }
 
+// The same for a rival, who also trades and sets out in the course of a day.
+pub spec fn has_kept_pace(was: Merchant, now: Merchant) -> Bool {
+  match (was.position, now.position) {
+    (:in_town(town), :in_town(next)) => next == town
+    (:in_town(town), :on_road(trip)) => trip.route.road.from == town and trip.covered == 0
+    (:on_road(_), :on_road(_)) => has_spent_a_day(was, now)
+    (:on_road(trip), :in_town(town)) =>
+      town == trip.route.road.to and trip.covered + 1 >= trip.route.road.days
+  }
+}
+
 // Returns none in a town, where the camels drink and graze for nothing.
 pub fn Merchant.travel_a_day(edit self, season: Season, edit rng: Rng) -> Stage? {
   claim has_spent_a_day(old self, self) and @caravan.purse == old @caravan.purse

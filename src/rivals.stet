@@ -2,7 +2,7 @@
 import random { Rng }
 import ./atlas { Town, is_no_shortcut }
 import ./calendar { Day }
-import ./caravan { Caravan, Trade }
+import ./caravan { Caravan, Trade, is_fair_exchange }
 import ./journey { Route }
 import ./market { Market }
 import ./merchant { Merchant }
@@ -124,6 +124,8 @@ fn main_cargo(caravan: Caravan) -> Cargo? {
 
 // Sells all of the goods on the day of arrival, and returns the bulk of them.
 pub fn Rival.sell_up(edit self, edit market: Market, day: Day) -> Cargo? {
+  claim is_fair_exchange(old @merchant.caravan, old market, @merchant.caravan, market)
+
   cargo = main_cargo(@merchant.caravan)
   var sales = List<Trade>()
   for ware in wares.goods { sales.grow_by(@merchant.caravan.count(ware), :sell(ware)) }
@@ -149,6 +151,7 @@ pub fn Rival.try_to_leave(
   day: Day,
   edit rng: Rng,
 ) -> Sighting? {
+  claim is_fair_exchange(old @merchant.caravan, old market, @merchant.caravan, market)
   claim @merchant.news == old @merchant.news
   claim if result is some(seen) {
     seen.day == day

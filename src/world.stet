@@ -2,9 +2,10 @@
 import random { Rng }
 import ./atlas { Town }
 import ./calendar { Day }
+import ./caravan { Caravan }
 import ./economy { Economy }
 import ./journey { Stage }
-import ./merchant { Merchant, has_spent_a_day }
+import ./merchant { Merchant, has_kept_pace, has_spent_a_day }
 import ./news { Cargo, News, Report }
 import ./rivals { Rival }
 
@@ -123,6 +124,11 @@ fn swap_news(edit merchant: Merchant, edit places: [Place; 12]) {
 
 // The second round lets those who spoke first hear what the others brought.
 fn World.gossip(edit self) {
+  claim every at, rival in @rivals {
+    was = (old @rivals)[at].merchant
+    rival.merchant.position == was.position and rival.merchant.caravan == was.caravan
+  }
+
   claim invents_nothing(old self, self)
   claim if (old self).is_news_on_time() { @is_news_on_time() }
 
@@ -196,6 +202,12 @@ fn World.move_player(edit self) -> Stage? {
 }
 
 fn World.move_rival(edit self, name: rivals.Name) {
+  // A rival gets cowries, camels and goods only by the trade that the player uses.
+  claim never uses Caravan.earn
+  claim never uses Caravan.add except [Caravan.trade, Caravan.lose_camels]
+  claim never uses Caravan.new except [Caravan.lose_camels]
+  claim has_kept_pace((old @rivals)[Int(name)].merchant, @rivals[Int(name)].merchant)
+
   claim invents_nothing(old self, self)
   claim if is_talk_on_time(old @places, @day) { is_talk_on_time(@places, @day) }
   claim if (old @rivals)[Int(name)].merchant.knows_nothing_early(@day - 1) {
@@ -221,6 +233,7 @@ fn World.move_rival(edit self, name: rivals.Name) {
 // Moves on to tomorrow, and returns what befell the player on the road.
 pub fn World.pass_day(edit self) -> Stage? {
   claim @day == old @day + 1 and has_spent_a_day(old @player, @player)
+  claim every at, rival in @rivals { has_kept_pace((old @rivals)[at].merchant, rival.merchant) }
   claim if (old self).is_news_on_time() { @is_news_on_time() }
   claim adds_only_the_truth(old self, self)
 
@@ -233,6 +246,15 @@ pub fn World.pass_day(edit self) -> Stage? {
   @welcome_travelers()
   stage = @move_player()
   for moved, name in rivals.Name.all {
+    invariant every at, rival in @rivals {
+      was = (old @rivals)[at].merchant
+      if at < moved {
+        has_kept_pace(was, rival.merchant)
+      } else {
+        rival.merchant.position == was.position and rival.merchant.caravan == was.caravan
+      }
+    }
+
     invariant adds_only_the_truth(old self, self)
     invariant if (old self).is_news_on_time() {
       is_talk_on_time(@places, @day) and every at, rival in @rivals {

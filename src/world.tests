@@ -1,4 +1,3 @@
-import ./caravan { Caravan }
 import ./economy { Fortune }
 import ./journey { Route }
 import ./market { Stall }
