@@ -30,7 +30,7 @@ spec fn weight(load: Tally) -> Int {
     + Ware.fodder.kilos * load.of(:fodder)
 }
 
-spec fn has_room(caravan: Caravan, kilos: Int) -> Bool {
+pub spec fn has_room(caravan: Caravan, kilos: Int) -> Bool {
   weight(caravan.load) + kilos <= caravan.load.of(:camels) * kilos_per_camel
 }
 
@@ -54,6 +54,10 @@ pub fn Caravan.room(self) -> Count { spare_kilos(@load) }
 pub fn Caravan.earn(edit self, amount: Cowries) { @purse += amount }
 
 pub fn Caravan.pay(edit self, amount: Cowries) {
+  // Nobody spends cowries that they don't have.
+  claim fails == (amount > old @purse)
+  claim @purse == if fails { old @purse } else { old @purse - amount }
+
   if amount > @purse { fail Refusal.too_poor }
   @purse -= amount
 }

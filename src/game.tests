@@ -54,6 +54,15 @@ test "setting out with nothing is the end of the caravan" {
   expect game.has_written("1 camel dies") and game.has_written("You lose")
 }
 
+test "the warning is honest from the first town, with any supplies" {
+  var game = copy new_game
+  route = game.route(game.here().roads()[each(0..5)])
+  _ = game.trade(:sell(:salt), 17)
+  days = each(0, route.road.days, route.longest())
+  for ware in wares.supplies { expect game.trade(:buy(ware), 4 * days) == 4 * days }
+  expect is_warning_honest(edit game, route) and game.day() > first_day
+}
+
 test "the journal says when a rival got there first" {
   var game = copy new_game
   cargo = news.Cargo { ware: :salt, count: 70 }

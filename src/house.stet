@@ -2,7 +2,7 @@
 import bytes { Bytes }
 import ./atlas { Town }
 import ./calendar { Day }
-import ./caravan { Caravan, Refusal }
+import ./caravan { Caravan, Refusal, has_room }
 import ./wares { Count, Cowries, Tally, Ware }
 
 pub const daily_rent = 60
@@ -36,6 +36,13 @@ pub fn Branch.collect_rent(edit self, edit caravan: Caravan, today: Day) -> Cowr
 // Moves goods into the store, or out of it if `count` is negative.
 pub fn Branch.put_away(edit self, edit caravan: Caravan, ware: Ware, count: Int) {
   claim if succeeds { @store.of(ware) == (old @store).of(ware) + count }
+
+  // A move goes through if the goods are there, and the camels can carry what comes out.
+  claim if ware is not :camels {
+    succeeds
+      == (-(old @store).of(ware) <= count <= (old caravan).count(ware)
+        and has_room(old caravan, -count * ware.kilos))
+  }
 
   // Nothing is gained or lost in the move.
   claim caravan.purse == old caravan.purse

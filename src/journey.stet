@@ -4,7 +4,7 @@ import bytes { Bytes }
 import random { Rng }
 import ./atlas { Danger, Road }
 import ./calendar { Season }
-import ./caravan { Caravan, Refusal, has_traded, is_fair_exchange }
+import ./caravan { Caravan, Refusal, can_trade, has_traded, is_fair_exchange }
 import ./market { Market }
 import ./wares { Count, Cowries, Ware }
 
@@ -55,6 +55,14 @@ pub fn Route.outlook(self, caravan: Caravan) -> Outlook {
 pub fn Route.provision(self, edit caravan: Caravan, edit market: Market) {
   claim is_fair_exchange(old caravan, old market, caravan, market)
   claim if succeeds { @outlook(caravan) is :enough }
+
+  // It gives up only at a skin or a bundle that's needed and can't be bought.
+  claim if fails and caravan.count(:camels) > 0 {
+    any ware in wares.supplies {
+      caravan.count(ware) < @longest() * caravan.count(:camels)
+        and not can_trade(caravan, market, :buy(ware))
+    }
+  }
 
   camels = caravan.count(:camels)
   if camels == 0 { fail Refusal.no_camels }

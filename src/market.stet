@@ -13,6 +13,9 @@ pub data Stall { stock: Count, need: Need }
 // price if there's none, the fair price if there's just enough, and a third of it in a fourfold
 // glut.
 pub fn worth(ware: Ware, stock: Count, need: Need) -> Cowries {
+  claim if stock == 0 { result == 3 * ware.fair_price }
+  claim if stock == need { result == ware.fair_price }
+
   3 * ware.fair_price * need / (need + 2 * stock)
 }
 
@@ -22,6 +25,7 @@ fn fee(value: Cowries) -> Cowries { value * fee_percent / 100 + 1 }
 // Returns what the town pays for the next unit.
 pub fn Stall.bid(self, ware: Ware) -> Cowries {
   claim result <= worth(ware, @stock, @need)
+  claim result == 0 or 100 * result < 95 * worth(ware, @stock, @need)
   claim 100 * (result + 1) >= 95 * worth(ware, @stock, @need)
 
   value = worth(ware, @stock, @need)
@@ -33,6 +37,9 @@ pub fn Stall.bid(self, ware: Ware) -> Cowries {
 pub fn Stall.ask(self, ware: Ware) -> Cowries? {
   claim (result is none) == (@stock == 0)
   claim if result is some(price) { price > worth(ware, @stock - 1, @need) }
+  claim if result is some(price) {
+    100 * (price - 1) <= 105 * worth(ware, @stock - 1, @need) < 100 * price
+  }
 
   if @stock == 0 { return none }
   value = worth(ware, @stock - 1, @need)
