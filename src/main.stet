@@ -24,6 +24,11 @@ const time_to_stop = 5s
 
 const save_interval = 1s
 
+// Nothing is saved unless the folder is ours and its game, if it had one, has been read. So a save
+// that can't be read is never written over.
+claim before saves.save(_, _) { saves.claim_folder returned _ and saves.load returned _ }
+claim never uses files except [saves.claim_folder, saves.load, saves.save]
+
 type Failure { message: LogLine }
 
 // `saved` is the game that the file holds.
@@ -97,7 +102,7 @@ fn play(options: Options) -> ui.Ending {
   ending
 }
 
-fn main() -> u8 {
+pub fn main() -> u8 {
   options = cli.read<Options>("caravan") catch e { return cli.report(e) }
   ending = play(options) catch failure { return io.report(1, "caravan: {failure.message}") }
   match ending {

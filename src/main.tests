@@ -46,6 +46,15 @@ test "a save that can't be read is left alone" {
   expect Log.lines.any(line => line.contains("is damaged"))
 }
 
+test "a save that can't be opened isn't taken for no save" {
+  run_as_written()
+  io.make_folders("saves")
+  io.save("saves/game.save", "a game")
+  Fs.denied.push("saves/game.save")
+  expect main() == 1 and Fs.files["saves/game.save"] == "a game"
+  expect Log.lines.any(line => line.contains("can't read the saved game"))
+}
+
 test "a full disk is reported during play and at the end" {
   run_as_written()
   io.make_folders("saves")

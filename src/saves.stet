@@ -37,6 +37,9 @@ pub fn claim_folder(folder: Path) -> io.Lock {
 
 // Returns none if no game has been saved.
 pub fn load(folder: Path) -> Game? {
+  claim never uses files except [files.read]
+  claim if succeeds and result is none { io.read failed io.Error { reason: :missing, .. } }
+
   saved = io.read("{folder}/game.save") catch io.Error { reason: :missing, .. } { return none }
   decode(saved) else fail Unreadable {}
 }

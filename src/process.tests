@@ -1,0 +1,70 @@
+// These tests run main as a simulated process, which can be killed, and of which there can be two.
+import extra/tui
+import server/scenarios { HostProcess, becomes_true, start_command, wait }
+import ./main
+
+fn start_game() -> HostProcess { start_command("--dir saves --seed 1", has_terminal: true) }
+
+fn screen(process: HostProcess) -> Text {
+  var pane = tui.Pane.new(80, 24, 0)
+  _ = pane.push(process.terminal_output().bytes)
+  pane.frame(0).text()
+}
+
+fn press(process: HostProcess, keys: Str, expected: Str) {
+  process.type_text(keys)
+  expect becomes_true(1s, () => screen(process).contains(expected))
+}
+
+fn expect_on_resuming(expected: Str) {
+  resumed = start_game()
+  press(resumed, "", expected)
+  resumed.type_text("q")
+  expect resumed.wait_for_exit(1s) == 0
+}
+
+test "a change outlasts a kill a second later, even under a dialog" with scenarios {
+  scenarios.run(main.main, autostart: false, () => {
+    first = start_game()
+    press(first, "", "water 0d")
+    wait(each(100ms, 1100ms))
+    press(first, "www" + each("", "N", "t\r"), "water 3d")
+    wait(1100ms)
+    first.signal(:kill)
+    _ = first.wait_for_exit(1s)
+    expect_on_resuming("water 3d")
+  })
+}
+
+test "a second copy is kept out, and the first one's game is kept" with scenarios {
+  scenarios.run(main.main, autostart: false, () => {
+    first = start_game()
+    press(first, "ww", "water 2d")
+    second = start_game()
+    second.type_text("wwwww")
+    expect second.wait_for_exit(1s) == 1
+    press(first, "w", "water 3d")
+    first.type_text("q")
+    expect first.wait_for_exit(1s) == 0
+    expect_on_resuming("water 3d")
+  })
+}
+
+test "once a full disk has room again, the game is saved and the complaint goes" with scenarios {
+  scenarios.run(main.main, autostart: false, () => {
+    first = start_game()
+    press(first, "w", "water 1d")
+    wait(1100ms)
+    scenarios.set_disk_fault(:full)
+    press(first, "w", "water 2d")
+    wait(1100ms)
+    expect screen(first).contains("Not saved")
+
+    scenarios.set_disk_fault(:ok)
+    wait(1100ms)
+    expect not screen(first).contains("Not saved")
+    first.signal(:kill)
+    _ = first.wait_for_exit(1s)
+    expect_on_resuming("water 2d")
+  })
+}
