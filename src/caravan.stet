@@ -225,7 +225,6 @@ pub fn Caravan.trade_up_to(edit self, edit market: Market, trade: Trade, limit: 
 
   for done in 0..limit {
     invariant is_fair_exchange(old self, old market, self, market)
-    invariant has_traded(old self, self, trade, done)
     invariant if done == 0 {
       self == old self and market == old market
     } else {

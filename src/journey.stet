@@ -4,7 +4,7 @@ import bytes { Bytes }
 import random { Rng }
 import ./atlas { Danger, Road }
 import ./calendar { Season }
-import ./caravan { Caravan, Refusal, can_trade, has_traded, is_fair_exchange }
+import ./caravan { Caravan, Refusal, can_trade, is_fair_exchange }
 import ./market { Market }
 import ./wares { Count, Cowries, Ware }
 
@@ -79,12 +79,6 @@ pub fn Route.provision(self, edit caravan: Caravan, edit market: Market) {
 fn top_up(edit caravan: Caravan, edit market: Market, ware: Ware, wanted: Count) {
   while caravan.count(ware) < wanted {
     invariant is_fair_exchange(old caravan, old market, caravan, market)
-    invariant has_traded(
-      old caravan,
-      caravan,
-      :buy(ware),
-      caravan.count(ware) - (old caravan).count(ware),
-    )
 
     caravan.trade(edit market, :buy(ware))
   }

@@ -102,10 +102,6 @@ pub fn plan(trader: Merchant, town: Town, market: Market, edit rng: Rng) -> Plan
 
   var best: Plan? = none, best_score = Int.min_value()
   for road in town.roads() {
-    invariant if best is some(chosen) {
-      chosen.route.road.from == town and is_no_shortcut(chosen.route.road)
-    }
-
     trip = plan_trip(trader.caravan, market, trader.news, Route { road, has_guide: true })
       else plan_trip(trader.caravan, market, trader.news, Route { road, has_guide: false })
       else continue

@@ -49,9 +49,13 @@ spec fn are_travelers_on_time(travelers: [Traveler]) -> Bool {
 // Nobody in a town or on a road has this report of `town`.
 pub spec fn World.is_unheard(self, town: Town, report: Report) -> Bool {
   @player.news.about(town) != some(report)
-    and every place in @places { place.news.about(town) != some(report) }
+    and is_unheard_in(@places, town, report)
     and every traveler in @travelers { traveler.news.about(town) != some(report) }
     and every rival in @rivals { rival.merchant.news.about(town) != some(report) }
+}
+
+spec fn is_unheard_in(places: [Place; 12], town: Town, report: Report) -> Bool {
+  every place in places { place.news.about(town) != some(report) }
 }
 
 // Every report that anyone has now, someone had before.
@@ -116,8 +120,17 @@ fn swap_news(edit merchant: Merchant, edit places: [Place; 12]) {
     }
   }
 
-  town = merchant.within_earshot() else return
-  edit talk = places[Int(town)].news
+  claim every town: Town {
+    every report: Report {
+      if is_unheard_in(old places, town, report)
+          and (old merchant).news.about(town) != some(report) {
+        is_unheard_in(places, town, report) and merchant.news.about(town) != some(report)
+      }
+    }
+  }
+
+  here = merchant.within_earshot() else return
+  edit talk = places[Int(here)].news
   talk.hear(merchant.news)
   merchant.news.hear(talk)
 }
@@ -143,8 +156,6 @@ fn World.close_markets(edit self) {
   claim if is_talk_on_time(old @places, @day) { is_talk_on_time(@places, @day) }
 
   for town in Town.all {
-    invariant if is_talk_on_time(old @places, @day) { is_talk_on_time(@places, @day) }
-
     edit place = @places[Int(town)]
     place.news.record(town, Report { day: @day, economy: place.economy })
   }
@@ -160,8 +171,6 @@ fn World.send_travelers(edit self) {
     invariant if is_on_time { are_travelers_on_time(@travelers) }
 
     for road in town.roads() {
-      invariant if is_on_time { are_travelers_on_time(@travelers) }
-
       if rng.below(traveler_odds) > 0 { continue }
       arrival = @day + road.days + rng.below(3)
       @travelers.push(Traveler { to: road.to, arrival, news: @place(town).news })
@@ -255,6 +264,7 @@ pub fn World.pass_day(edit self) -> Stage? {
       }
     }
 
+    // The prover can find this for itself, but only by a long search.
     invariant adds_only_the_truth(old self, self)
     invariant if (old self).is_news_on_time() {
       is_talk_on_time(@places, @day) and every at, rival in @rivals {
