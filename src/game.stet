@@ -9,7 +9,7 @@ import ./journal { Journal }
 import ./journey { Route, supply_days }
 import ./market { Market }
 import ./merchant { Merchant, has_spent_a_day }
-import ./news { Report }
+import ./news { News, Report }
 import ./wares { Count, Cowries, Ware }
 import ./world { World, adds_only_the_truth }
 
@@ -90,6 +90,7 @@ pub proof fn no_profit_on_the_spot(was: Game, now: Game) {
 
 pub fn Game.new(seed: Int, purse: Cowries = starting_purse) -> Game {
   claim result.world.is_news_on_time()
+  claim never uses News.record except [World.pass_day]
 
   var caravan = Caravan.new(purse, starting_camels)
   caravan.add(:salt, starting_salt) catch _ { panic("the first load fits") }

@@ -211,10 +211,6 @@ fn World.move_player(edit self) -> Stage? {
 }
 
 fn World.move_rival(edit self, name: rivals.Name) {
-  // A rival gets cowries, camels and goods only by the trade that the player uses.
-  claim never uses Caravan.earn
-  claim never uses Caravan.add except [Caravan.trade, Caravan.lose_camels]
-  claim never uses Caravan.new except [Caravan.lose_camels]
   claim has_kept_pace((old @rivals)[Int(name)].merchant, @rivals[Int(name)].merchant)
 
   claim invents_nothing(old self, self)
@@ -245,6 +241,11 @@ pub fn World.pass_day(edit self) -> Stage? {
   claim every at, rival in @rivals { has_kept_pace((old @rivals)[at].merchant, rival.merchant) }
   claim if (old self).is_news_on_time() { @is_news_on_time() }
   claim adds_only_the_truth(old self, self)
+
+  // A rival gets cowries, camels and goods only by the trade that the player uses.
+  claim never uses Caravan.earn
+  claim never uses Caravan.add except [Caravan.trade, Caravan.lose_camels]
+  claim never uses Caravan.new except [Caravan.lose_camels]
 
   @close_markets()
   @gossip()
