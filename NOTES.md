@@ -14,7 +14,8 @@
    the desert does. If it says that they won't, they don't.
 4. Nobody, neither a rival nor I, knows a distant price sooner than a traveler could have brought
    it, and every price in the news was once true.
-5. Rivals pay what I'd pay, carry what I could carry, and cross the desert as I do.
+5. Rivals pay what I'd pay, carry what I could carry, and cross the desert as I do. Nothing that
+   they haven't seen or heard sways their choice of route.
 6. Nobody spends cowries that they don't have, or loads more than their camels can carry.
 7. My game is there when I come back, and a save that can't be read is never written over.
 
@@ -34,6 +35,9 @@
 - Rivals have no debts or branches. They sell all their goods on arrival, rest two days, and leave
   only with supplies that are sure to last.
 - The map and the news show rivals as last heard of, and not where they really are.
-- Luck follows from the game's seed and the date, so reloading doesn't change it.
+- Luck follows from the game's seed and the date, so reloading doesn't change it. Each town and each
+  merchant has its own.
+- Provisioning with no camels is refused.
+- A line of the status bar that's too long for the terminal takes a second row, from the map.
 - There's one saved game in a folder, and only one copy of the program may have it open. It's saved
   within a second of each change, and on the way out.
