@@ -152,6 +152,16 @@ test "with no camels, provisioning doesn't say that there's enough" {
   expect player.press("t\r").contains("You need a camel") and player.app.question is none
 }
 
+test "provisioning that stops partway says what it spent, and why it stopped" {
+  var player = Player()
+  screen = player.press("t" + down.repeat(3) + "p")
+  expect player.app.game.caravan().purse == 7000 - 3669
+  expect screen.contains("for 3,669. Your camels couldn't carry the load.")
+
+  // There's no room for more, so this one is just refused.
+  expect player.press("p").lines().has(" Your camels couldn't carry the load.")
+}
+
 test "after the end, n starts a different game" {
   var player = Player()
   expect player.press("t\ry ").contains("Your last camel is dead")
