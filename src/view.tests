@@ -26,6 +26,11 @@ fn Player.frame(edit self, keys: Str) -> tui.Frame {
 
 fn Player.press(edit self, keys: Str) -> Text { @frame(keys).text() }
 
+// Returns the keys that the screen is listening for, other than q.
+fn Player.live_keys(self) -> List<tui.Event> {
+  @session.active_events().filter(event => event is not :key(:char('q'), _))
+}
+
 fn Player.count(self, ware: Ware) -> Int { @app.game.caravan().count(ware) }
 
 test "the game starts in Taoudenni, with camels and salt" {
@@ -162,6 +167,49 @@ test "provisioning that stops partway says what it spent, and why it stopped" {
   expect player.press("p").lines().has(" Your camels couldn't carry the load.")
 }
 
+// A player in the first town, who has chosen a road, a ware and a lot.
+data Situation {
+  purse: u16,
+  herd: u8,
+  load: [u8; 6],
+  has_guide: Bool,
+  road: u8,
+  ware: Ware,
+  lot: u8,
+}
+
+fn Situation.player(self, panel: Panel) -> Player {
+  var player = Player()
+  set_caravan(edit player.app.game, caravan_with(@purse, @herd % 12, @load.map(n => Int(n) % 16)))
+  if @has_guide { player.app.game.toggle_guide() }
+  for _ in 0..@lot % 3 { player.app.next_lot() }
+  player.app.turn_to_road(@road)
+  player.app.ware = @ware
+  player.app.open(panel)
+  player
+}
+
+test "no key in a town takes or gives cowries without saying how many" (
+  situation: Situation,
+  panel: Panel,
+) {
+  var first = situation.player(panel)
+  earlier_screen = first.press("")
+  for key in first.live_keys() {
+    var player = situation.player(panel)
+    player.session.send_event(key)
+    screen = player.press("")
+    amount = (player.app.game.caravan().purse - situation.purse).abs().with_commas()
+
+    // A branch's price and a guide's fee are given beforehand.
+    expect amount == "0"
+      or (player.app.notice is some(said) and said.text.contains(" {amount}."))
+      or earlier_screen.contains("would cost {amount}.")
+      or earlier_screen.contains("Your guide takes {amount} ")
+    expect not screen.contains("…")
+  }
+}
+
 test "after the end, n starts a different game" {
   var player = Player()
   expect player.press("t\ry ").contains("Your last camel is dead")
@@ -178,7 +226,7 @@ test "whatever is pressed, the screen shows the purse and nothing panics" (choic
   var player = Player()
   _ = player.press(if choices.size % 2 == 0 { "" } else { "tgp" })
   for choice in choices.first_items(60) {
-    events = player.session.active_events().filter(event => event is not :key(:char('q'), _))
+    events = player.live_keys()
     player.session.send_event(events[choice % events.size])
     player.session.advance(day_on_screen)
     expect player.press("").contains("cowries")
