@@ -37,7 +37,8 @@
 - The map and the news show rivals as last heard of, and not where they really are.
 - Luck follows from the game's seed and the date, so reloading doesn't change it. Each town and each
   merchant has its own.
-- Provisioning with no camels is refused.
+- Provisioning that runs out of cowries, room or the town's stock keeps what it has bought, and says
+  what that cost. With no camels it's refused.
 - A line of the status bar that's too long for the terminal takes a second row, from the map.
 - There's one saved game in a folder, and only one copy of the program may have it open. It's saved
   within a second of each change, and on the way out.

@@ -92,7 +92,17 @@ pub fn App.toggle_guide(edit self) {
 
 pub fn App.provision(edit self) {
   purse = @game.caravan().purse
-  @game.provision(@route()) catch refusal { return @refuse(refusal) }
+  @game.provision(@route()) catch refusal {
+    // What was bought before the refusal is kept, and has been paid for.
+    spent = purse - @game.caravan().purse
+    if spent == 0 { return @refuse(refusal) }
+    @notice = Notice {
+      text: "Bought only some, for {spent.with_commas()}. {refusal.message}",
+      is_refusal: true,
+    }
+    return
+  }
+
   cost = purse - @game.caravan().purse
   @notice = Notice {
     text: if cost == 0 {
