@@ -100,6 +100,7 @@ pub fn App.provision(edit self) {
       text: "Bought only some, for {spent.with_commas()}. {refusal.message}",
       is_refusal: true,
     }
+
     return
   }
 

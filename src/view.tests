@@ -99,6 +99,14 @@ test "filling up leaves room and cowries for the road" {
   expect player.app.game.caravan().purse >= player.app.route().fee()
 }
 
+test "filling up on water, fodder or camels is refused" {
+  var player = Player()
+  _ = player.press("lbbbbbmxx" + down.repeat(each(4..7)))
+  before = copy player.app.game
+  expect player.press("c").contains("Only trade goods") and player.app.game == before
+  expect player.press("p").contains("Supplies will last")
+}
+
 test "a provisioned caravan leaves at once, and the days go by" {
   var player = Player()
   expect player.press("tgp\r").contains("To Timbuktu, 9d")
