@@ -218,6 +218,17 @@ test "no key in a town takes or gives cowries without saying how many" (
   }
 }
 
+// Presses these keys in the market, provisions, and returns whether Enter then leaves at once.
+fn Situation.is_ready_after(self, keys: Str) -> Bool {
+  var player = @player(:market)
+  _ = player.press("{keys}pt\r")
+  player.app.game.town() is none
+}
+
+test "whoever could leave safely before filling up still can afterward" (situation: Situation) {
+  expect situation.is_ready_after("c") or not situation.is_ready_after("")
+}
+
 test "after the end, n starts a different game" {
   var player = Player()
   expect player.press("t\ry ").contains("Your last camel is dead")
