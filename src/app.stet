@@ -116,7 +116,11 @@ pub fn App.provision(edit self) {
 
 // Fills the camels with a good, but leaves enough for the supplies and the guide.
 pub fn App.fill_up(edit self) {
-  if not wares.goods.has(@ware) { return @buy_lot() }
+  if not wares.goods.has(@ware) {
+    @notice = Notice { text: "Only trade goods fill the camels. Buy these with b.", is_refusal: true }
+    return
+  }
+
   if @game.market().stall(@ware).stock == 0 { return @refuse(:sold_out) }
 
   count = @game.most_to_spare(@ware, @route())
