@@ -117,7 +117,11 @@ pub fn App.provision(edit self) {
 // Fills the camels with a good, but leaves enough for the supplies and the guide.
 pub fn App.fill_up(edit self) {
   if not wares.goods.has(@ware) {
-    @notice = Notice { text: "Only trade goods fill the camels. Buy these with b.", is_refusal: true }
+    @notice = Notice {
+      text: "Only trade goods fill the camels. Buy these with b.",
+      is_refusal: true,
+    }
+
     return
   }
 

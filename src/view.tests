@@ -165,6 +165,14 @@ test "with no camels, provisioning doesn't say that there's enough" {
   expect player.press("t\r").contains("You need a camel") and player.app.question is none
 }
 
+test "the word that there's enough doesn't stay under the warning for a longer road" {
+  var player = Player()
+  (panel, next_road) = each(("t", down), ("m", right))
+  expect player.press("g{panel}pp").contains("You have enough already.")
+  screen = player.press(next_road.repeat(3))
+  expect screen.contains("Supplies WON'T last") and not screen.contains("You have enough")
+}
+
 test "provisioning that stops partway says what it spent, and why it stopped" {
   var player = Player()
   screen = player.press("t" + down.repeat(3) + "p")
