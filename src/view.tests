@@ -1,6 +1,7 @@
 // A Session runs the view with no terminal.
 
 import extra/tui
+import ./app { Notice }
 import ./atlas { Town }
 import ./caravan { Caravan }
 import ./game { change_distant_towns, new_game, set_caravan, stock_every_town }
@@ -223,6 +224,20 @@ test "no key in a town takes or gives cowries without saying how many" (
       or earlier_screen.contains("would cost {amount}.")
       or earlier_screen.contains("Your guide takes {amount} ")
     expect not screen.contains("…")
+  }
+}
+
+test "a notice stays while time passes, and goes at the next key, whichever that is" {
+  var first = Player()
+  first.app.open(each(Panel.all))
+  first.app.notice = Notice { text: "An old answer." }
+  first.session.advance(10s)
+  expect first.press("").contains("An old answer.")
+  for key in first.live_keys() {
+    var player = Player()
+    player.app = first.app
+    player.session.send_event(key)
+    expect not player.press("").contains("An old answer.")
   }
 }
 
