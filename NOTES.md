@@ -39,6 +39,7 @@
   merchant has its own.
 - Provisioning that runs out of cowries, room or the town's stock keeps what it has bought, and says
   what that cost. With no camels it's refused.
+- The answer to a key stays on the screen until the next key.
 - A line of the status bar that's too long for the terminal takes a second row, from the map.
 - There's one saved game in a folder, and only one copy of the program may have it open. It's saved
   within a second of each change, and on the way out.

@@ -31,10 +31,7 @@ pub data App {
   save_failure: Text? = none,
 }
 
-pub fn App.open(edit self, panel: Panel) {
-  @panel = panel
-  @notice = none
-}
+pub fn App.open(edit self, panel: Panel) { @panel = panel }
 
 fn App.refuse(edit self, refusal: Refusal) {
   @notice = Notice { text: refusal.message, is_refusal: true }
@@ -158,13 +155,8 @@ pub fn App.depart(edit self) {
   @road_index = 0
 }
 
-pub fn App.pass_day(edit self) {
-  @notice = none
-  @game.pass_day()
-}
-
 pub fn App.finish_journey(edit self) {
-  while @game.town() is none and @game.fate is none { @pass_day() }
+  while @game.town() is none and @game.fate is none { @game.pass_day() }
 }
 
 // The new game's seed follows from the old one, which keeps the interface free of ports.
@@ -204,7 +196,6 @@ pub fn App.bring_out(edit self, ware: Ware, limit: Count) { @move_goods(ware, -1
 
 // Like a trade, this is refused only if not even one unit can be moved.
 fn App.move_goods(edit self, ware: Ware, step: Int, limit: Count) {
-  @notice = none
   for moved in 0..limit {
     @game.put_away(ware, step) catch refusal {
       if moved == 0 { @refuse(refusal) }

@@ -34,8 +34,11 @@ pub fn show(edit app: App) {
     }
   })
 
-  // The game is always saved, so q quits at once, even from a dialog.
   ui.intercept_keys(event => {
+    // A notice answers one key, and may not be true after the next.
+    app.notice = none
+
+    // The game is saved on the way out, so q quits at once, even from a dialog.
     is_quit = event is :key(:char('q'), :plain)
     if is_quit { ui.quit() }
     is_quit
@@ -85,7 +88,7 @@ fn on_the_road(edit app: App) {
   if ui.is_pressed(:char(' '), help: "hurry on") { app.finish_journey() }
   if ui.is_pressed(:char('q'), help: "quit") { ui.quit() }
   ui.key_help()
-  if ui.every("travel", day_on_screen) { app.pass_day() }
+  if ui.every("travel", day_on_screen) { app.game.pass_day() }
 }
 
 fn in_town(edit app: App) {
@@ -157,7 +160,7 @@ fn town_keys(edit app: App) {
   if is_town_key(app, 'l', "moneylender") { toggle(edit app, :lender) }
   if is_town_key(app, 'h', "house") { toggle(edit app, :house) }
   if is_town_key(app, 'v', "rivals") { toggle(edit app, :rivals) }
-  if is_town_key(app, 'r', "rest a day") { app.pass_day() }
+  if is_town_key(app, 'r', "rest a day") { app.game.pass_day() }
   if is_town_key(app, 'j', "journal") { toggle(edit app, :journal) }
   if is_town_key(app, '?', "help") { toggle(edit app, :help) }
   if is_town_key(app, 'N', "new game") { app.question = :start_again }

@@ -27,8 +27,8 @@ fn Player.frame(edit self, keys: Str) -> tui.Frame {
 
 fn Player.press(edit self, keys: Str) -> Text { @frame(keys).text() }
 
-// Returns the keys that the screen is listening for, other than q.
-fn Player.live_keys(self) -> List<tui.Event> {
+// Returns the keys and clicks that the screen is listening for, other than q.
+fn Player.live_events(self) -> List<tui.Event> {
   @session.active_events().filter(event => event is not :key(:char('q'), _))
 }
 
@@ -212,7 +212,7 @@ test "no key in a town takes or gives cowries without saying how many" (
 ) {
   var first = situation.player(panel)
   earlier_screen = first.press("")
-  for key in first.live_keys() {
+  for key in first.live_events() {
     var player = situation.player(panel)
     player.session.send_event(key)
     screen = player.press("")
@@ -233,7 +233,9 @@ test "a notice stays while time passes, and goes at the next key, whichever that
   first.app.notice = Notice { text: "An old answer." }
   first.session.advance(10s)
   expect first.press("").contains("An old answer.")
-  for key in first.live_keys() {
+
+  // A Session also offers the mouse, which main turns off.
+  for key in first.live_events().filter(event => event is :key(_, _)) {
     var player = Player()
     player.app = first.app
     player.session.send_event(key)
@@ -268,7 +270,7 @@ test "whatever is pressed, the screen shows the purse and nothing panics" (choic
   var player = Player()
   _ = player.press(if choices.size % 2 == 0 { "" } else { "tgp" })
   for choice in choices.first_items(60) {
-    events = player.live_keys()
+    events = player.live_events()
     player.session.send_event(events[choice % events.size])
     player.session.advance(day_on_screen)
     expect player.press("").contains("cowries")
