@@ -5,6 +5,17 @@
   itself as it's played, and a trading house is bought out of what the player has put by.
 - "Prices must follow from what a town has and needs" is taken to cover water, fodder and camels
   too, and not only the four trade goods.
+- Should the warning before departure cover the debt too? It speaks only of supplies. A player can
+  read "Supplies will last", leave at once, and be ruined on the road by a debt that was sure to be
+  called in. Only the moneylender's panel gives the day.
+- Should `q` ask first while the screen says "Not saved"? It tries once more and quits, so all play
+  since the last good save is lost, with a message and exit code 1.
+- What should happen if the save or its folder is changed from outside during play? The game doesn't
+  look at the file again:
+  - A file that's put there, even an unreadable one, is written over at the next change.
+  - A save that's deleted or damaged isn't written again if the player quits with no further change.
+  - If the folder is removed, saves fail until there's one of that name again. A second copy can
+    start a game in the new folder, and the first copy then saves over that game.
 
 ## What must always hold
 1. A price depends only on what the town has and what it needs. Selling to a town never raises it,
@@ -20,16 +31,18 @@
 7. My game is there when I come back, and a save that can't be read is never written over.
 
 ## Other rules that a player would notice
-- Brokers take 5% of each purchase and sale, and always at least one cowrie.
+- Brokers take 5% of each unit that's bought or sold, rounded down, plus one cowrie. So cheap water
+  and fodder can bear 10% or more.
 - Camels use water and fodder only on the road. Resting in a town costs nothing but interest.
 - Storms and straying add at most 1, 2 or 3 days on a calm, wild or harsh road, and 3 more without a
   guide. Storms are twice as likely in the hot season.
-- Raiders take a quarter of each trade good, and never cowries, camels or supplies.
+- Raiders take a quarter of each trade good, rounded down, and never cowries, camels or supplies.
 - Leaving with supplies that aren't sure to last needs a yes. Each day without them kills a quarter
   of the camels, rounded up, and the game is lost if the last one dies short of a town.
 - A guide stays on until dismissed, and is paid at each departure.
-- The debt grows by about 4% a month, and loans stop at 30,000. At 40,000 it's taken from the purse,
-  and the game is lost if the purse can't cover it.
+- The debt grows by about 4% a month, and by at least a cowrie a day. Loans stop at 30,000. At
+  40,000 it's taken from the purse, and the game is lost if the purse can't cover it, whatever the
+  camels and goods are worth.
 - Branches cost 30,000, 60,000 and so on, and can't be sold. Stored goods don't spoil. Rent is paid
   only when the player is in that town. Play goes on after a win.
 - Rivals have no debts or branches. They sell all their goods on arrival, rest two days, and leave
