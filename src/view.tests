@@ -4,7 +4,7 @@ import extra/tui
 import ./app { Notice }
 import ./atlas { Town }
 import ./caravan { Caravan }
-import ./game { change_distant_towns, new_game, set_caravan, stock_every_town }
+import ./game { change_distant_towns, new_game, set_caravan, set_debt, stock_every_town }
 import ./house
 import ./wares { Ware }
 
@@ -157,6 +157,86 @@ test "a journey goes as the warning on the screen said" (
     days_shown = warning.cut_text("Supplies may not last: ").1?.cut(' ').0.to_int()
     expect days_shown is some(days) and has_lost_camels == (player.app.game.day() - left_on > days)
   }
+}
+
+// Returns the rows of the dialog with this title, without the panel below it.
+fn dialog_text(screen: Str, title: Str) -> Text {
+  rest = screen.cut_text(title).1 else panic("there's no such dialog")
+  rest.cut_text("╰").0
+}
+
+// Returns a player who has borrowed up to 30,000 and then rested for this many days.
+fn debtor_after(rests: Int) -> Player {
+  var player = Player()
+  _ = player.press("lbbbbb{escape}")
+  for _ in 0..rests { player.app.game.pass_day() }
+  player
+}
+
+test "leaving asks first if the lenders would ruin the player, though supplies will last" {
+  var player = debtor_after(210)
+  screen = player.press("tp\r")
+  expect screen.contains("Leave anyway?") and not screen.contains("of your camels")
+  expect screen.contains("The lenders will call in 40,024 in 4 days, and you'd have only 11,439.")
+  expect dialog_text(screen, "Leave anyway?").contains("Supplies will last")
+  expect player.press("y ").contains("5 Jun 1353") and player.app.game.fate == :ruined
+}
+
+test "a player who stays can pay some of the debt, and then leaves at once" {
+  var player = debtor_after(210)
+  expect player.press("tp").contains("11,439 cowries")
+  before = copy player.app.game
+  expect player.press("\r").contains("Leave anyway?")
+  _ = player.press(each("n", escape))
+  expect player.app.game == before and player.app.panel is :roads
+  expect player.press("lpt\r").contains("To Timbuktu")
+}
+
+test "the lenders count on the road's last day at worst, and not after it" {
+  (guide, safe_rests, rests, words) = each(
+    ("", 199, 200, "in 14 days, and you'd have only 11,078."),
+    ("g", 200, 203, "in 11 days, and you'd have only 11,656."),
+  )
+  var early = debtor_after(safe_rests), late = debtor_after(rests)
+  expect early.press("{guide}tp\r").contains("To Timbuktu")
+  expect late.press("{guide}tp\r").contains("The lenders will call in 40,024 {words}")
+}
+
+test "resting asks first on the day before ruin" {
+  var player = debtor_after(0)
+  expect not player.press("r".repeat(213)).contains("anyway?")
+  screen = player.press("r")
+  expect screen.contains("Rest anyway?")
+  expect screen.contains("The lenders will call in 40,024 in 1 day, and you'd have only 17,000.")
+  after = player.press(each("n", escape))
+  expect after.contains("4 Jun 1353") and not after.contains("Rest anyway?")
+  expect player.press("ry").contains("The lenders take your camels")
+}
+
+// Returns a player who owes 39,808, with a guide and the fodder for Timbuktu.
+fn guided_debtor(purse: Int, water: Int) -> Player {
+  var player = Player()
+  set_debt(edit player.app.game, 39_808)
+  set_caravan(edit player.app.game, caravan_with(purse, 4, [0, 0, 0, 0, water, 44]))
+  _ = player.press("gt")
+  player
+}
+
+test "a purse that just covers the guide and the lenders needs no question" {
+  var player = guided_debtor(40_834, water: 44), poorer = guided_debtor(40_833, water: 44)
+  expect player.press("\r ").contains("You reach Timbuktu")
+  expect player.app.game.debt.owed == 0 and player.app.game.caravan().purse == 0
+  expect poorer.press("\r").contains("call in 40,024 in 4 days, and you'd have only 40,023.")
+}
+
+test "one question gives both dangers, and one yes answers it" {
+  var player = guided_debtor(40_833, water: 0)
+  screen = player.press("\r")
+  for words in ["The lenders will call in", "Supplies WON'T last", "a quarter of your camels"] {
+    expect screen.contains(words)
+  }
+
+  expect player.press("y").contains("To Timbuktu")
 }
 
 test "with no camels, provisioning doesn't say that there's enough" {

@@ -1,0 +1,1 @@
+pub fn debt_of(owed: Cowries) -> Debt { Debt { owed } }
