@@ -323,6 +323,74 @@ test "a notice stays while time passes, and goes at the next key, whichever that
   }
 }
 
+// A player whose debt is within about three weeks of being called in, with any supplies.
+data Debtor {
+  debt_margin: u16,
+  purse: u16,
+  is_nearly_covered: Bool,
+  has_guide: Bool,
+  has_branches: Bool,
+  road: u8,
+  supplies: u8,
+}
+
+fn Debtor.player(self, panel: Panel) -> Player {
+  var player = Player()
+  set_debt(edit player.app.game, 39_999 - @debt_margin % 1200)
+  if @has_guide { player.app.game.toggle_guide() }
+  if @has_branches { stock_every_town(edit player.app.game, 1) }
+  player.app.turn_to_road(@road)
+  player.app.open(panel)
+
+  // A day's interest is 54, so the sum that's called in is from 40,000 to 40,053.
+  spare = if @is_nearly_covered { 39_990 + @purse % 70 } else { Int(@purse) }
+  supplies = 80 - Int(@supplies) % 81
+  load = [0, 0, 0, 0, supplies, supplies]
+  set_caravan(edit player.app.game, caravan_with(player.app.route().fee() + spare, 4, load))
+  player
+}
+
+test "no key leads to ruin, except a yes to a warning about the lenders" (
+  debtor: Debtor,
+  panel: Panel,
+) {
+  var first = debtor.player(panel)
+  _ = first.press("")
+  for key in first.live_events() {
+    var player = debtor.player(panel)
+    player.session.send_event(key)
+    is_warned = player.press("").contains("The lenders will call in")
+    _ = player.press(if is_warned { "n " } else { "y " })
+    expect player.app.game.fate != :ruined
+  }
+}
+
+test "the lenders' warning says what waiting out the worst days, with no rent, would bring" (
+  debtor: Debtor,
+  is_resting: Bool,
+) {
+  var player = debtor.player(:roads)
+  var waiter = Debtor { ..debtor, has_branches: false }.player(:roads)
+  route = player.app.route()
+  (days, fee) = if is_resting { (1, 0) } else { (route.longest(), route.fee()) }
+  purse = player.app.game.caravan().purse - fee
+  edit future = waiter.app.game
+  set_caravan(edit future, Caravan.new(purse, 4))
+  while future.fate is none and future.day() < game.first_day + days { future.pass_day() }
+
+  is_ready = is_resting or route.outlook(player.app.game.caravan()) is :enough
+  screen = player.press(if is_resting { "r" } else { "\r" })
+  if future.fate is none {
+    expect not screen.contains("The lenders will call in")
+    expect screen.contains("anyway?") != is_ready
+  } else {
+    wait = (future.day() - game.first_day).with_noun("day", "days")
+    expect screen.contains(
+      "call in {future.debt.owed.with_commas()} in {wait}, and you'd have only {purse.with_commas()}."
+    )
+  }
+}
+
 // Presses these keys in the market, provisions, and returns whether Enter then leaves at once.
 fn Situation.is_ready_after(self, keys: Str) -> Bool {
   var player = @player(:market)
