@@ -1,13 +1,6 @@
 # Notes
 
 ## Open questions about the spec
-- "Saving along the way" may mean saving the game or saving money. The game does both: it saves
-  itself as it's played, and a trading house is bought out of what the player has put by.
-- "Prices must follow from what a town has and needs" is taken to cover water, fodder and camels
-  too, and not only the four trade goods.
-- Should the warning before departure cover the debt too? It speaks only of supplies. A player can
-  read "Supplies will last", leave at once, and be ruined on the road by a debt that was sure to be
-  called in. Only the moneylender's panel gives the day.
 - Should `q` ask first while the screen says "Not saved"? It tries once more and quits, so all play
   since the last good save is lost, with a message and exit code 1.
 - What should happen if the save or its folder is changed from outside during play? The game doesn't
@@ -29,8 +22,11 @@
    they haven't seen or heard sways their choice of route.
 6. Nobody spends cowries that they don't have, or loads more than their camels can carry.
 7. My game is there when I come back, and a save that can't be read is never written over.
+8. The lenders never ruin me unless I was warned, and said yes to that journey or that rest.
 
 ## Other rules that a player would notice
+- "Saving along the way" means both the game and money. Water, fodder and camels are priced by stock
+  and need, as the trade goods are.
 - Brokers take 5% of each unit that's bought or sold, rounded down, plus one cowrie. So cheap water
   and fodder can bear 10% or more.
 - Camels use water and fodder only on the road. Resting in a town costs nothing but interest.
@@ -43,6 +39,11 @@
 - The debt grows by about 4% a month, and by at least a cowrie a day. Loans stop at 30,000. At
   40,000 it's taken from the purse, and the game is lost if the purse can't cover it, whatever the
   camels and goods are worth.
+- Leaving needs a yes if the lenders would call in the debt within the road's worst number of days,
+  counting the day of arrival, and the purse less the guide's fee is below that sum. Rent that
+  hasn't been collected doesn't count. The question gives the sum, the days, the purse and the supply
+  warning, and speaks of dying camels only if supplies aren't sure to last. One yes answers both.
+- Resting needs a yes by the same rule, for one day and with no fee.
 - Branches cost 30,000, 60,000 and so on, and can't be sold. Stored goods don't spoil. Rent is paid
   only when the player is in that town. Play goes on after a win.
 - Rivals have no debts or branches. They sell all their goods on arrival, rest two days, and leave

@@ -1,6 +1,7 @@
 // The state of the interface, and what the player can do to it.
 import random
 import ./caravan { Refusal, Trade }
+import ./debt { Shortfall }
 import ./game { Game }
 import ./journey { Route }
 import ./wares { Count, Cowries, Ware }
@@ -9,7 +10,7 @@ import ./wares { Count, Cowries, Ware }
 pub type Panel = closed | market | roads | news | rivals | lender | house | journal | help
 
 // What the player has to say yes to before it's done.
-pub type Question = leave_unready | start_again
+pub type Question = leave_unready | rest_unready | start_again
 
 // A key buys or sells this many at once.
 const lots = [1, 5, 25]
@@ -132,12 +133,21 @@ pub fn App.fill_up(edit self) {
   }
 }
 
-// Leaves at once only if the supplies are sure to last.
+// Neither of these counts rent that's still to be collected.
+pub fn App.shortfall_on_road(self) -> Shortfall? {
+  @game.debt.shortfall(@game.caravan().purse - @route().fee(), @route().longest())
+}
+
+pub fn App.shortfall_at_rest(self) -> Shortfall? { @game.debt.shortfall(@game.caravan().purse, 1) }
+
+// Leaves at once only if the supplies are sure to last, and the lenders can't end the journey.
 pub fn App.set_out(edit self) {
   spec route = (old self).route()
   spec start = (old @game).caravan()
   spec can_leave = start.count(:camels) > 0 and route.fee() <= start.purse
-  claim if can_leave and route.outlook(start) is :enough {
+  claim if can_leave
+      and route.outlook(start) is :enough
+      and (old self).shortfall_on_road() is none {
     @game.world.player.position is :on_road(trip) and trip.route == route
   } else {
     identical(@game, old @game) and (@question == some(:leave_unready) or not can_leave)
@@ -145,7 +155,8 @@ pub fn App.set_out(edit self) {
 
   var trial = copy @game.caravan()
   _ = journey.set_out(edit trial, @route()) catch refusal { return @refuse(refusal) }
-  if @route().outlook(trial) is :enough { @depart() } else { @question = :leave_unready }
+  is_ready = @route().outlook(trial) is :enough and @shortfall_on_road() is none
+  if is_ready { @depart() } else { @question = :leave_unready }
 }
 
 pub fn App.depart(edit self) {
@@ -153,6 +164,16 @@ pub fn App.depart(edit self) {
   @game.depart(@route()) catch refusal { return @refuse(refusal) }
   @open(:closed)
   @road_index = 0
+}
+
+// Rests at once only if the lenders can't end the game tomorrow.
+pub fn App.rest(edit self) {
+  if @shortfall_at_rest() is none { @game.pass_day() } else { @question = :rest_unready }
+}
+
+pub fn App.rest_anyway(edit self) {
+  @question = none
+  @game.pass_day()
 }
 
 pub fn App.finish_journey(edit self) {

@@ -59,6 +59,22 @@ pub fn Debt.days_of_grace(self) -> Count? {
   days
 }
 
+// The lenders will call in `sum` after this many days, and `purse` won't cover it.
+pub data Shortfall { sum: Cowries, days: Count, purse: Cowries }
+
+// Returns none if this purse is safe from the lenders for that many days, including the last.
+pub fn Debt.shortfall(self, purse: Cowries, days: Count) -> Shortfall? {
+  var future = copy self
+  for passed in 0..days {
+    future.pass_day()
+    if not future.is_called_in() { continue }
+    if purse >= future.owed { return none }
+    return Shortfall { sum: future.owed, days: passed + 1, purse }
+  }
+
+  none
+}
+
 test "loans stop at the limit, and repayments at the purse or the debt" {
   var debt = Debt.new(), caravan = Caravan.new(0, 1)
   expect debt.borrow(edit caravan, 50_000) == 10_000

@@ -1,7 +1,7 @@
-// Borrowing and repaying.
+// Borrowing and repaying, and the warning that the debt can't be met.
 import extra/term_ui as ui
 import ./app { App }
-import ./debt
+import ./debt { Shortfall }
 import ./styles
 
 const step = 2000
@@ -23,4 +23,21 @@ pub fn show(edit app: App) {
   if ui.is_pressed(:char('b'), help: "borrow {step.with_commas()}") { app.borrow(step) }
   if ui.is_pressed(:char('p'), help: "pay {step.with_commas()}") { app.repay(step) }
   if ui.is_pressed(:char('a'), help: "pay all you can") { app.repay(owed) }
+}
+
+pub fn warning(shortfall: Shortfall) {
+  Shortfall { sum, days, purse } = shortfall
+  ui.text(
+    "The lenders will call in {sum.with_commas()} in {days.with_noun("day", "days")}, and you'd have only {purse.with_commas()}.",
+    style: styles.danger,
+  )
+}
+
+pub fn confirm_rest(edit app: App) {
+  ui.dialog("rest", "Rest anyway?", width: :fixed(76), children: () => {
+    if app.shortfall_at_rest() is some(shortfall) { warning(shortfall) }
+    if ui.is_pressed(:char('y'), help: "rest") { app.rest_anyway() }
+    if ui.is_pressed(:char('n'), help: "not yet") or ui.is_pressed(:escape) { app.question = none }
+    ui.key_help()
+  })
 }

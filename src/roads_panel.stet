@@ -6,6 +6,7 @@ import ./atlas { Road }
 import ./caravan { Caravan }
 import ./game { Game }
 import ./journey { Route }
+import ./lender_panel
 import ./styles { number_cell, number_column }
 import ./wares
 
@@ -43,10 +44,14 @@ pub fn show(edit app: App) {
 
 pub fn confirm_departure(edit app: App) {
   ui.dialog("leave", "Leave anyway?", width: :fixed(76), children: () => {
+    if app.shortfall_on_road() is some(shortfall) { lender_panel.warning(shortfall) }
     warning(app.route(), app.game.caravan())
-    ui.text(
-      "Each day without water or fodder kills a quarter of your camels, and what they carried is left in the sand."
-    )
+    if app.route().outlook(app.game.caravan()) is not :enough {
+      ui.text(
+        "Each day without water or fodder kills a quarter of your camels, and what they carried is left in the sand."
+      )
+    }
+
     if ui.is_pressed(:char('y'), help: "leave") { app.depart() }
     if ui.is_pressed(:char('n'), help: "stay") or ui.is_pressed(:escape) { app.question = none }
     ui.key_help()

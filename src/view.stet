@@ -115,6 +115,7 @@ fn in_town(edit app: App) {
   ui.column(height: :fixed(if app.panel is :closed { 2 } else { 1 }), () => ui.key_help())
   match app.question {
     some(:leave_unready) => roads_panel.confirm_departure(edit app)
+    some(:rest_unready) => lender_panel.confirm_rest(edit app)
     some(:start_again) => confirm_new_game(edit app)
     none => if app.game.has_won() and not app.game.has_celebrated { house_panel.triumph(edit app) }
   }
@@ -160,7 +161,7 @@ fn town_keys(edit app: App) {
   if is_town_key(app, 'l', "moneylender") { toggle(edit app, :lender) }
   if is_town_key(app, 'h', "house") { toggle(edit app, :house) }
   if is_town_key(app, 'v', "rivals") { toggle(edit app, :rivals) }
-  if is_town_key(app, 'r', "rest a day") { app.game.pass_day() }
+  if is_town_key(app, 'r', "rest a day") { app.rest() }
   if is_town_key(app, 'j', "journal") { toggle(edit app, :journal) }
   if is_town_key(app, '?', "help") { toggle(edit app, :help) }
   if is_town_key(app, 'N', "new game") { app.question = :start_again }
