@@ -68,3 +68,55 @@ test "once a full disk has room again, the game is saved and the complaint goes"
     expect_on_resuming("water 2d")
   })
 }
+
+// Starts a game, and fills the disk once it's been saved with a day's water.
+fn start_on_full_disk() -> HostProcess {
+  player = start_game()
+  press(player, "w", "water 1d")
+  wait(1100ms)
+  scenarios.set_disk_fault(:full)
+  player
+}
+
+const quit_question = "Quit without saving?"
+
+test "q asks on a full disk, and saves once there's room again" with scenarios {
+  scenarios.run(main.main, autostart: false, () => {
+    player = start_on_full_disk()
+    press(player, "wq", quit_question)
+    expect screen(player).contains("the disk is full")
+    press(player, "nw", "water 3d")
+    expect not screen(player).contains(quit_question)
+
+    scenarios.set_disk_fault(:ok)
+    player.type_text("q")
+    expect player.wait_for_exit(1s) == 0
+    expect_on_resuming("water 3d")
+  })
+}
+
+test "a yes quits without saving, and the last good save still loads" with scenarios {
+  scenarios.run(main.main, autostart: false, () => {
+    player = start_on_full_disk()
+    press(player, "wq", quit_question)
+    player.type_text("y")
+    expect player.wait_for_exit(1s) == 1
+    expect player.terminal_output().contains("can't save the game")
+    scenarios.set_disk_fault(:ok)
+    expect_on_resuming("water 1d")
+  })
+}
+
+test "on the road, no day passes while the question is open" with scenarios {
+  scenarios.run(main.main, autostart: false, () => {
+    player = start_on_full_disk()
+    press(player, "tgp\rq", quit_question)
+    player.type_text(" ")
+    wait(10s)
+    expect screen(player).contains("To Timbuktu, 9d  1 Nov 1352")
+    press(player, "n", "2 Nov 1352")
+    press(player, "q", quit_question)
+    player.type_text("y")
+    expect player.wait_for_exit(1s) == 1
+  })
+}
