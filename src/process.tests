@@ -120,3 +120,60 @@ test "on the road, no day passes while the question is open" with scenarios {
     expect player.wait_for_exit(1s) == 1
   })
 }
+
+test "wherever the player is, q loses nothing while the disk fails" with scenarios {
+  scenarios.run(main.main, autostart: false, () => {
+    (keys, place) = each(
+      ("", "For a first journey"),
+      ("m", "Town has"),
+      ("N", "Start again?"),
+      ("t\r", "Leave anyway?"),
+      ("lbbbbb" + "r".repeat(214), "Rest anyway?"),
+      ("tp\r", "To Timbuktu"),
+      ("t\ry ", "Your last camel is dead"),
+    )
+    player = start_on_full_disk()
+    scenarios.set_disk_fault(each(:full, :error))
+    press(player, "w{keys}", place)
+    status = screen(player).lines()[..2].join("\n")
+    press(player, "q", quit_question)
+    player.type_text(each("n", "\x1b"))
+    expect becomes_true(1s, () => not screen(player).contains(quit_question))
+    expect screen(player).contains(place) and screen(player).starts_with(status)
+
+    press(player, "qq", quit_question)
+    expect player.wait_for_exit(3s) is none
+    scenarios.set_disk_fault(:ok)
+    player.type_text("q")
+    expect player.wait_for_exit(1s) == 0
+    expect_on_resuming(status)
+  })
+}
+
+test "q asks on a terminal that's too small to play on" with scenarios {
+  scenarios.run(main.main, autostart: false, () => {
+    player = start_on_full_disk()
+    press(player, "w", "water 2d")
+    (columns, rows) = each((79, 24), (40, 10), (1, 1))
+    player.resize(columns, rows)
+    wait(100ms)
+    press(player, "q", if columns > 1 { quit_question } else { "" })
+    expect player.wait_for_exit(3s) is none
+    player.type_text("ny")
+    expect player.wait_for_exit(3s) is none
+    player.type_text("qy")
+    expect player.wait_for_exit(1s) == 1
+  })
+}
+
+test "Ctrl-C and signals stop without asking, even during the question" with scenarios {
+  scenarios.run(main.main, autostart: false, () => {
+    player = start_on_full_disk()
+    (keys, words) = each(("w", "water 2d"), ("wq", quit_question))
+    press(player, keys, words)
+    if each(true, false) { player.type_text("\x03") } else { player.signal(each(:term, :hup)) }
+    expect player.wait_for_exit(1s) is some(code) and code != 0
+    scenarios.set_disk_fault(:ok)
+    expect_on_resuming("water 1d")
+  })
+}
