@@ -1,8 +1,6 @@
 # Notes
 
 ## Open questions about the spec
-- Should `q` ask first while the screen says "Not saved"? It tries once more and quits, so all play
-  since the last good save is lost, with a message and exit code 1.
 - What should happen if the save or its folder is changed from outside during play? The game doesn't
   look at the file again:
   - A file that's put there, even an unreadable one, is written over at the next change.
@@ -23,6 +21,7 @@
 6. Nobody spends cowries that they don't have, or loads more than their camels can carry.
 7. My game is there when I come back, and a save that can't be read is never written over.
 8. The lenders never ruin me unless I was warned, and said yes to that journey or that rest.
+9. `q` never loses play without my yes.
 
 ## Other rules that a player would notice
 - "Saving along the way" means both the game and money. Water, fodder and camels are priced by stock
@@ -57,3 +56,8 @@
 - A line of the status bar that's too long for the terminal takes a second row, from the map.
 - There's one saved game in a folder, and only one copy of the program may have it open. It's saved
   within a second of each change, and on the way out.
+- `q` saves first. If that fails, it gives the reason and asks "Quit without saving?", on top of
+  whatever was open, and no day passes. `n` or Esc goes back, and `q` tries again. `y` tries once
+  more and quits, with a message and exit code 1 if that failed too. Ctrl-C and signals don't ask.
+- Saving is still tried each second during that question. If it works, the question says so, and
+  stays until it's answered.

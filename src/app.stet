@@ -30,6 +30,8 @@ pub data App {
   question: Question? = none,
   // Why the game couldn't be saved, for as long as it can't.
   save_failure: Text? = none,
+  // This is asked on top of any other question, which is still there after a no.
+  is_asking_to_quit: Bool = false,
 }
 
 pub fn App.open(edit self, panel: Panel) { @panel = panel }

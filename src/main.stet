@@ -45,18 +45,16 @@ fn load(folder: Path) -> Game? {
   }
 }
 
-fn save_changes(folder: Path, edit state: State) {
-  if state.saved == some(state.app.game) { return }
-  saves.save(folder, state.app.game)
-  state.saved = state.app.game
+fn save_changes(folder: Path, game: Game, edit saved: Game?) {
+  if saved == some(game) { return }
+  saves.save(folder, game)
+  saved = game
 }
 
 // Play goes on after a failure, and the save is tried again.
-fn autosave(folder: Path, edit state: State) {
-  if ui.every("save", save_interval) {
-    state.app.save_failure = none
-    save_changes(folder, edit state) catch e { state.app.save_failure = "{e}" }
-  }
+fn try_to_save(folder: Path, edit app: App, edit saved: Game?) {
+  app.save_failure = none
+  save_changes(folder, app.game, edit saved) catch e { app.save_failure = "{e}" }
 }
 
 // Takes over the terminal, runs the view until it ends, and then puts the terminal back.
@@ -65,8 +63,8 @@ fn run_on_screen(folder: Path, edit state: State) -> ui.Ending {
   options = ui.Options { uses_alt: false, uses_mouse: false }
   (ending, received) = terminal.full_screen(time_to_stop, screen => with ScreenIo = screen.io() {
     ui.run(edit state, options, (edit draft, edit provider) => with ui.View = edit provider {
-      view.show(edit draft.app)
-      autosave(folder, edit draft)
+      view.show(edit draft.app, (edit app) => try_to_save(folder, edit app, edit draft.saved))
+      if ui.every("save", save_interval) { try_to_save(folder, edit draft.app, edit draft.saved) }
     })
   }) catch e {
     fail Failure { message: "can't use the terminal: {e}" }
@@ -98,7 +96,10 @@ fn play(options: Options) -> ui.Ending {
   }
 
   ending = run_on_screen(folder, edit state)
-  save_changes(folder, edit state) catch e { fail Failure { message: "can't save the game: {e}" } }
+  save_changes(folder, state.app.game, edit state.saved) catch e {
+    fail Failure { message: "can't save the game: {e}" }
+  }
+
   ending
 }
 

@@ -59,7 +59,7 @@ test "a full disk is reported during play and at the end" {
   run_as_written()
   io.make_folders("saves")
   Fs.free_bytes = 0
-  Stdin.after(1500ms, "q")
+  Stdin.after(1500ms, "qy")
   expect main() == 1 and Stdout.out.contains("Not saved")
   expect Log.lines.any(line => line.contains("can't save the game"))
 }

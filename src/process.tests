@@ -16,6 +16,13 @@ fn press(process: HostProcess, keys: Str, expected: Str) {
   expect becomes_true(1s, () => screen(process).contains(expected))
 }
 
+// Returns the screen sooner than `press` would look at it, and before a day can pass on the road.
+fn glance_after(process: HostProcess, keys: Str) -> Text {
+  process.type_text(keys)
+  wait(100ms)
+  screen(process)
+}
+
 fn expect_on_resuming(expected: Str) {
   resumed = start_game()
   press(resumed, "", expected)
@@ -69,12 +76,12 @@ test "once a full disk has room again, the game is saved and the complaint goes"
   })
 }
 
-// Starts a game, and fills the disk once it's been saved with a day's water.
-fn start_on_full_disk() -> HostProcess {
+// Starts a game, whose disk fails once it's been saved with a day's water.
+fn start_on_failing_disk(fault: scenarios.DiskFault = :full) -> HostProcess {
   player = start_game()
   press(player, "w", "water 1d")
   wait(1100ms)
-  scenarios.set_disk_fault(:full)
+  scenarios.set_disk_fault(fault)
   player
 }
 
@@ -82,7 +89,7 @@ const quit_question = "Quit without saving?"
 
 test "q asks on a full disk, and saves once there's room again" with scenarios {
   scenarios.run(main.main, autostart: false, () => {
-    player = start_on_full_disk()
+    player = start_on_failing_disk()
     press(player, "wq", quit_question)
     expect screen(player).contains("the disk is full")
     press(player, "nw", "water 3d")
@@ -97,7 +104,7 @@ test "q asks on a full disk, and saves once there's room again" with scenarios {
 
 test "a yes quits without saving, and the last good save still loads" with scenarios {
   scenarios.run(main.main, autostart: false, () => {
-    player = start_on_full_disk()
+    player = start_on_failing_disk()
     press(player, "wq", quit_question)
     player.type_text("y")
     expect player.wait_for_exit(1s) == 1
@@ -109,7 +116,7 @@ test "a yes quits without saving, and the last good save still loads" with scena
 
 test "on the road, no day passes while the question is open" with scenarios {
   scenarios.run(main.main, autostart: false, () => {
-    player = start_on_full_disk()
+    player = start_on_failing_disk()
     press(player, "tgp\rq", quit_question)
     player.type_text(" ")
     wait(10s)
@@ -132,27 +139,25 @@ test "wherever the player is, q loses nothing while the disk fails" with scenari
       ("tp\r", "To Timbuktu"),
       ("t\ry ", "Your last camel is dead"),
     )
-    player = start_on_full_disk()
-    scenarios.set_disk_fault(each(:full, :error))
-    press(player, "w{keys}", place)
-    status = screen(player).lines()[..2].join("\n")
-    press(player, "q", quit_question)
-    player.type_text(each("n", "\x1b"))
-    expect becomes_true(1s, () => not screen(player).contains(quit_question))
-    expect screen(player).contains(place) and screen(player).starts_with(status)
+    player = start_on_failing_disk(each(:full, :error))
+    before = glance_after(player, "w{keys}")
+    status = before.lines()[..2].join("\n")
+    expect before.contains(place) and glance_after(player, "q").contains(quit_question)
+    after = glance_after(player, each("n", "\x1b"))
+    expect after.contains(place) and after.starts_with(status) and not after.contains(quit_question)
 
     press(player, "qq", quit_question)
     expect player.wait_for_exit(3s) is none
     scenarios.set_disk_fault(:ok)
     player.type_text("q")
     expect player.wait_for_exit(1s) == 0
-    expect_on_resuming(status)
+    expect glance_after(start_game(), "").starts_with(status)
   })
 }
 
 test "q asks on a terminal that's too small to play on" with scenarios {
   scenarios.run(main.main, autostart: false, () => {
-    player = start_on_full_disk()
+    player = start_on_failing_disk()
     press(player, "w", "water 2d")
     (columns, rows) = each((79, 24), (40, 10), (1, 1))
     player.resize(columns, rows)
@@ -168,12 +173,26 @@ test "q asks on a terminal that's too small to play on" with scenarios {
 
 test "Ctrl-C and signals stop without asking, even during the question" with scenarios {
   scenarios.run(main.main, autostart: false, () => {
-    player = start_on_full_disk()
+    player = start_on_failing_disk()
     (keys, words) = each(("w", "water 2d"), ("wq", quit_question))
     press(player, keys, words)
     if each(true, false) { player.type_text("\x03") } else { player.signal(each(:term, :hup)) }
     expect player.wait_for_exit(1s) is some(code) and code != 0
     scenarios.set_disk_fault(:ok)
     expect_on_resuming("water 1d")
+  })
+}
+
+test "a save that works during the question is reported, and a yes then loses nothing"
+    with scenarios {
+  scenarios.run(main.main, autostart: false, () => {
+    player = start_on_failing_disk()
+    press(player, "wNq", quit_question)
+    scenarios.set_disk_fault(:ok)
+    wait(1100ms)
+    expect screen(player).contains("has now been saved")
+    player.type_text("y")
+    expect player.wait_for_exit(1s) == 0
+    expect_on_resuming("water 2d")
   })
 }

@@ -24,24 +24,55 @@ const journal_rows = 3
 
 const day_on_screen = 300ms
 
-// This runs again after every key or timer, so change the state only inside a handler.
-pub fn show(edit app: App) {
+// This runs again after every key or timer, so change the state only inside a handler. `save`
+// tries to save the game, and sets or clears its `save_failure`.
+pub fn show(edit app: App, save: fn(edit App)) {
   ui.with_size((columns, rows) => {
     if columns < min_columns or rows < min_rows {
       ui.text("Please make the terminal at least {min_columns} by {min_rows}, or press q to quit.")
     } else {
       screen(edit app, columns, rows)
     }
+
+    if app.is_asking_to_quit { confirm_quit(edit app) }
   })
 
   ui.intercept_keys(event => {
     // A notice answers one key, and may not be true after the next.
     app.notice = none
 
-    // The game is saved on the way out, so q quits at once, even from a dialog.
+    // q works everywhere, even in a dialog.
     is_quit = event is :key(:char('q'), :plain)
-    if is_quit { ui.quit() }
+    if is_quit { save_and_quit(edit app, save) }
     is_quit
+  })
+}
+
+fn save_and_quit(edit app: App, save: fn(edit App)) {
+  save(edit app)
+  if app.save_failure is none { ui.quit() } else { app.is_asking_to_quit = true }
+}
+
+// This only puts q in the list of keys, since `show` takes the key itself.
+fn offer_quit(help: Str = "quit") { _ = ui.is_pressed(:char('q'), help: help) }
+
+// This stays open if a later save works, or its answer could go to the dialog below it.
+fn confirm_quit(edit app: App) {
+  ui.dialog("quit", "Quit without saving?", width: :fixed(76), children: () => {
+    if app.save_failure is some(reason) {
+      ui.text("Not saved: {reason}", style: styles.danger)
+      ui.text("Your play since the last good save would be lost.")
+    } else {
+      ui.text("The game has now been saved, so nothing would be lost.", style: styles.good)
+    }
+
+    if ui.is_pressed(:char('y'), help: "quit") { ui.quit() }
+    if ui.is_pressed(:char('n'), help: "play on") or ui.is_pressed(:escape) {
+      app.is_asking_to_quit = false
+    }
+
+    offer_quit("try again")
+    ui.key_help()
   })
 }
 
@@ -86,9 +117,9 @@ fn rival_markers(game: Game) -> List<map.Marker> {
 fn on_the_road(edit app: App) {
   journal_panel.latest(app.game, journal_rows + 1)
   if ui.is_pressed(:char(' '), help: "hurry on") { app.finish_journey() }
-  if ui.is_pressed(:char('q'), help: "quit") { ui.quit() }
+  offer_quit()
   ui.key_help()
-  if ui.every("travel", day_on_screen) { app.game.pass_day() }
+  if not app.is_asking_to_quit and ui.every("travel", day_on_screen) { app.game.pass_day() }
 }
 
 fn in_town(edit app: App) {
@@ -130,7 +161,7 @@ fn the_end(edit app: App, fate: game.Fate) {
   ui.dialog("end", "The end", () => {
     ui.text(epitaph(fate))
     if ui.is_pressed(:char('n'), help: "new game") { app.start_again() }
-    if ui.is_pressed(:char('q'), help: "quit") { ui.quit() }
+    offer_quit()
     ui.key_help()
   })
 }
@@ -165,7 +196,7 @@ fn town_keys(edit app: App) {
   if is_town_key(app, 'j', "journal") { toggle(edit app, :journal) }
   if is_town_key(app, '?', "help") { toggle(edit app, :help) }
   if is_town_key(app, 'N', "new game") { app.question = :start_again }
-  if is_town_key(app, 'q', "quit") { ui.quit() }
+  if app.panel is :closed { offer_quit() }
   if app.panel is not :closed and ui.is_pressed(:escape, help: "close") { app.open(:closed) }
 }
 

@@ -22,7 +22,9 @@ fn Player.new() -> Player {
 fn Player.frame(edit self, keys: Str) -> tui.Frame {
   @session.send_keys(keys, uses_alt: false)
   edit state = @app
-  @session.render((edit provider) => with ui.View = edit provider { show(edit state) })
+  @session.render((edit provider) => with ui.View = edit provider {
+    show(edit state, (edit _app) => {})
+  })
 }
 
 fn Player.press(edit self, keys: Str) -> Text { @frame(keys).text() }
