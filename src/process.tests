@@ -1,6 +1,7 @@
 // These tests run main as a simulated process, which can be killed, and of which there can be two.
+import io
 import extra/tui
-import server/scenarios { HostProcess, becomes_true, start_command, wait }
+import server/scenarios { HostProcess, becomes_true, read_file_bytes, start_command, wait }
 import ./main
 
 fn start_game() -> HostProcess { start_command("--dir saves --seed 1", has_terminal: true) }
@@ -76,11 +77,16 @@ test "once a full disk has room again, the game is saved and the complaint goes"
   })
 }
 
-// Starts a game, whose disk fails once it's been saved with a day's water.
-fn start_on_failing_disk(fault: scenarios.DiskFault = :full) -> HostProcess {
+// Starts a game, and waits until it's been saved with a day's water.
+fn start_saved_game() -> HostProcess {
   player = start_game()
   press(player, "w", "water 1d")
   wait(1100ms)
+  player
+}
+
+fn start_on_failing_disk(fault: scenarios.DiskFault = :full) -> HostProcess {
+  player = start_saved_game()
   scenarios.set_disk_fault(fault)
   player
 }
@@ -194,5 +200,92 @@ test "a save that works during the question is reported, and a yes then loses no
     player.type_text("y")
     expect player.wait_for_exit(1s) == 0
     expect_on_resuming("water 2d")
+  })
+}
+
+const save_path = "saves/game.save"
+const complaint = "Not saved: the saved game was changed from outside"
+
+fn another_games_save() -> List<u8> {
+  other = start_command("--dir other --seed 2", has_terminal: true)
+  press(other, "fff", "fodder 3d")
+  other.type_text("q")
+  expect other.wait_for_exit(1s) == 0
+  read_file_bytes("other/game.save") else panic("it was just saved")
+}
+
+test "a file that's put in the save's place is left alone" with scenarios {
+  scenarios.run(main.main, autostart: false, () => {
+    stranger = each(copy "shopping list".bytes, another_games_save())
+    player = start_saved_game()
+    scenarios.write_file(save_path, stranger)
+    player.type_text("r")
+    wait(1100ms)
+    expect screen(player).contains(complaint)
+    player.type_text(each("qy", "\x03"))
+    expect player.wait_for_exit(1s) == 1 and read_file_bytes(save_path) == stranger
+  })
+}
+
+test "once that file is moved away, the game is saved and the complaint goes" with scenarios {
+  scenarios.run(main.main, autostart: false, () => {
+    player = start_saved_game()
+    scenarios.write_file(save_path, "shopping list")
+
+    // q checks the file though nothing has changed, and the complaint lasts as long as its cause.
+    (keys, water) = each(("w", "water 2d"), ("qn", "water 1d"))
+    player.type_text(keys)
+    wait(3s)
+    expect screen(player).contains(complaint)
+
+    scenarios.remove_file(save_path)
+    wait(1100ms)
+    expect not screen(player).contains("Not saved")
+    player.signal(:kill)
+    _ = player.wait_for_exit(1s)
+    expect_on_resuming(water)
+  })
+}
+
+test "quitting writes a deleted save again, though nothing has changed" with scenarios {
+  scenarios.run(main.main, autostart: false, () => {
+    player = start_saved_game()
+    scenarios.remove_file(save_path)
+    (key, exit_code) = each(("q", 0), ("\x03", 130))
+    player.type_text(key)
+    expect player.wait_for_exit(1s) == exit_code
+    expect_on_resuming("water 1d")
+  })
+}
+
+test "after the folder is removed, a second copy's game there is left alone" with scenarios {
+  scenarios.run(main.main, autostart: false, () => {
+    first = start_saved_game()
+    scenarios.main_host().run_function(() => io.remove_tree("saves") catch e { panic("{e}") })
+    second = start_game()
+    press(second, "fff", "fodder 3d")
+    wait(1100ms)
+
+    // Both play on at once.
+    first.type_text("w")
+    second.type_text("f")
+    wait(1100ms)
+    expect screen(first).contains(complaint) and not screen(second).contains("Not saved")
+    second.type_text("q")
+    expect second.wait_for_exit(1s) == 0
+    first.type_text("qy")
+    expect first.wait_for_exit(1s) == 1
+    expect_on_resuming("water 0d  fodder 4d")
+  })
+}
+
+test "a removed folder is a failed save" with scenarios {
+  scenarios.run(main.main, autostart: false, () => {
+    player = start_saved_game()
+    scenarios.main_host().run_function(() => io.remove_tree("saves") catch e { panic("{e}") })
+    press(player, each("q", "wq"), quit_question)
+    expect screen(player).contains("no such file or folder")
+    player.type_text("y")
+    expect player.wait_for_exit(1s) == 1
   })
 }
