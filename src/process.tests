@@ -289,3 +289,61 @@ test "a removed folder is a failed save" with scenarios {
     expect player.wait_for_exit(1s) == 1
   })
 }
+
+// What someone else may put in the save's place. `damaged` has the size of a real save.
+type Stranger = note | empty | older_save | damaged | lengthened
+type Step = rest | pause | quit_and_stay | put(Stranger) | delete
+
+test "whatever happens to the file, nobody else's is lost, and nor is play without a yes" (
+  steps: List<Step>,
+) with scenarios {
+  scenarios.run(main.main, autostart: false, () => {
+    player = start_saved_game()
+    older = read_file_bytes(save_path) else panic("it has been saved")
+    _ = glance_after(player, "w")
+    wait(1100ms)
+    saved = read_file_bytes(save_path) else panic("it has been saved")
+
+    var stranger: List<u8>? = none
+    for step in steps.first_items(12) {
+      match step {
+        :rest => player.type_text("r")
+        :pause => wait(1s)
+        :quit_and_stay => if stranger is not none {
+          expect glance_after(player, "q").contains(quit_question)
+          player.type_text("n")
+        }
+        :put(kind) => {
+          contents = match kind {
+            :note => copy "shopping list".bytes
+            :empty => List<u8>()
+            :older_save => older
+            :damaged => concat([[saved[0] ^ 1], saved[1..]])
+            :lengthened => concat([saved, "\n"])
+          }
+
+          scenarios.write_file(save_path, contents)
+          stranger = contents
+        }
+        :delete => {
+          scenarios.remove_file(save_path)
+          stranger = none
+        }
+      }
+
+      wait(130ms)
+      expect stranger is none or read_file_bytes(save_path) == stranger
+    }
+
+    status = screen(player).lines()[..2].join("\n")
+    player.type_text("q")
+    if stranger is none {
+      expect player.wait_for_exit(1s) == 0
+      expect_on_resuming(status)
+    } else {
+      expect player.wait_for_exit(1s) is none and screen(player).contains(complaint)
+      player.type_text("y")
+      expect player.wait_for_exit(1s) == 1 and read_file_bytes(save_path) == stranger
+    }
+  })
+}
