@@ -1,12 +1,7 @@
 # Notes
 
 ## Open questions about the spec
-- What should happen if the save or its folder is changed from outside during play? The game doesn't
-  look at the file again:
-  - A file that's put there, even an unreadable one, is written over at the next change.
-  - A save that's deleted or damaged isn't written again if the player quits with no further change.
-  - If the folder is removed, saves fail until there's one of that name again. A second copy can
-    start a game in the new folder, and the first copy then saves over that game.
+None.
 
 ## What must always hold
 1. A price depends only on what the town has and what it needs. Selling to a town never raises it,
@@ -22,6 +17,7 @@
 7. My game is there when I come back, and a save that can't be read is never written over.
 8. The lenders never ruin me unless I was warned, and said yes to that journey or that rest.
 9. `q` never loses play without my yes.
+10. The game never writes over a save that it hasn't itself read or written.
 
 ## Other rules that a player would notice
 - "Saving along the way" means both the game and money. Water, fodder and camels are priced by stock
@@ -56,6 +52,13 @@
 - A line of the status bar that's too long for the terminal takes a second row, from the map.
 - There's one saved game in a folder, and only one copy of the program may have it open. It's saved
   within a second of each change, and on the way out.
+- The save is written only where there's none, or over exactly what this run last read or wrote.
+  Anything else is left alone, and is a failed save, with the reason "the saved game was changed from
+  outside". Saving resumes once that file is moved away.
+- The file is checked when there's something to save, and on the way out even if there isn't. It's
+  written again if it's gone.
+- If the folder is removed, saves fail until there's one of that name again. A second copy can start
+  a game there, and the folder then goes to whichever copy saves first.
 - `q` saves first. If that fails, it gives the reason and asks "Quit without saving?", on top of
   whatever was open, and no day passes. `n` or Esc goes back, and `q` tries again. `y` tries once
   more and quits, with a message and exit code 1 if that failed too. Ctrl-C and signals don't ask.

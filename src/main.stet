@@ -8,7 +8,7 @@ import terminal
 import extra/term_ui as ui
 import ./app { App }
 import ./game { Game }
-import ./saves
+import ./saves { SaveFile }
 import ./view
 
 // Lead camel caravans across the Sahara, and build a trading house.
@@ -26,15 +26,14 @@ const save_interval = 1s
 
 // Nothing is saved unless the folder is ours and its game, if it had one, has been read. So a save
 // that can't be read is never written over.
-claim before saves.save(_, _) { saves.claim_folder returned _ and saves.load returned _ }
-claim never uses files except [saves.claim_folder, saves.load, saves.save]
+claim before SaveFile.save(_, _, _) { saves.claim_folder returned _ and saves.load returned _ }
+claim never uses files except [saves.claim_folder, saves.load, SaveFile.save]
 
 type Failure { message: LogLine }
 
-// `saved` is the game that the file holds.
-type State { app: App, saved: Game? }
+type State { app: App, file: SaveFile }
 
-fn load(folder: Path) -> Game? {
+fn load(folder: Path) -> SaveFile {
   saves.load(folder) catch e {
     fail Failure {
       message: match e {
@@ -45,16 +44,18 @@ fn load(folder: Path) -> Game? {
   }
 }
 
-fn save_changes(folder: Path, game: Game, edit saved: Game?) {
-  if saved == some(game) { return }
-  saves.save(folder, game)
-  saved = game
+// Play goes on after a failure, and the save is tried again.
+fn try_to_save(folder: Path, edit app: App, edit file: SaveFile) {
+  app.save_failure = none
+  file.save(folder, app.game) catch e { app.save_failure = "{e}" }
 }
 
-// Play goes on after a failure, and the save is tried again.
-fn try_to_save(folder: Path, edit app: App, edit saved: Game?) {
-  app.save_failure = none
-  save_changes(folder, app.game, edit saved) catch e { app.save_failure = "{e}" }
+// This leaves the disk alone while there's nothing new to save.
+fn autosave(folder: Path, edit state: State) {
+  if not ui.every("save", save_interval) { return }
+  if state.file.game != some(state.app.game) or state.app.save_failure is not none {
+    try_to_save(folder, edit state.app, edit state.file)
+  }
 }
 
 // Takes over the terminal, runs the view until it ends, and then puts the terminal back.
@@ -63,8 +64,8 @@ fn run_on_screen(folder: Path, edit state: State) -> ui.Ending {
   options = ui.Options { uses_alt: false, uses_mouse: false }
   (ending, received) = terminal.full_screen(time_to_stop, screen => with ScreenIo = screen.io() {
     ui.run(edit state, options, (edit draft, edit provider) => with ui.View = edit provider {
-      view.show(edit draft.app, (edit app) => try_to_save(folder, edit app, edit draft.saved))
-      if ui.every("save", save_interval) { try_to_save(folder, edit draft.app, edit draft.saved) }
+      view.show(edit draft.app, (edit app) => try_to_save(folder, edit app, edit draft.file))
+      autosave(folder, edit draft)
     })
   }) catch e {
     fail Failure { message: "can't use the terminal: {e}" }
@@ -88,15 +89,15 @@ fn play(options: Options) -> ui.Ending {
     fail Failure { message: "there's nowhere to save the game: {e}" }
   }
 
-  saved = load(folder)
-  start = saved else Game.new(options.seed else Random.below(1 << 62))
+  file = load(folder)
+  start = file.game else Game.new(options.seed else Random.below(1 << 62))
   var state = State {
-    app: App { game: start, panel: if saved is none { :help } else { :closed } },
-    saved,
+    app: App { game: start, panel: if file.game is none { :help } else { :closed } },
+    file,
   }
 
   ending = run_on_screen(folder, edit state)
-  save_changes(folder, state.app.game, edit state.saved) catch e {
+  state.file.save(folder, state.app.game) catch e {
     fail Failure { message: "can't save the game: {e}" }
   }
 

@@ -11,7 +11,7 @@ with Env = FakeEnv { vars: Map(), arguments: ["--dir", "saves", "--seed", "1"] }
   Stdout, Console = FakeStdout.new(),
   Terminal = FakeTerminal.new()
 
-fn saved_water() -> Int? { saves.load("saves")?.caravan().count(:water) }
+fn saved_water() -> Int? { saves.load("saves").game?.caravan().count(:water) }
 
 test "q saves and quits, and the next run carries on" {
   // If the q were lost, the program would rightly keep running.

@@ -347,3 +347,17 @@ test "whatever happens to the file, nobody else's is lost, and nor is play witho
     }
   })
 }
+
+test "a signal in the middle of a save doesn't make the file look like someone else's"
+    with scenarios {
+  scenarios.run(main.main, autostart: false, () => {
+    player = start_on_failing_disk(:slow(100ms))
+    player.type_text("w")
+    wait(800ms + 50ms * each(0..20))
+    player.signal(:term)
+    expect player.wait_for_exit(5s) is not none
+    expect not player.terminal_output().contains("can't save the game")
+    scenarios.set_disk_fault(:ok)
+    expect_on_resuming("water 2d")
+  })
+}

@@ -1,6 +1,7 @@
 // The saved game's file.
 import bytes
 import crc
+import file_changes { Snapshot }
 import io
 import settings
 import ./game { Game }
@@ -9,6 +10,22 @@ import ./game { Game }
 const checksum_size = 4
 
 pub data Unreadable {}
+
+// The file isn't the one that this run last read or wrote.
+pub data ChangedOutside {}
+
+pub ChangedOutside is Shown {
+  fn text(self) -> LogLine { "the saved game was changed from outside" }
+}
+
+// What this run knows of the file.
+pub type SaveFile {
+  // The bytes that it last read or wrote, and the game in them.
+  contents: List<u8>? = none,
+  pub readonly game: Game? = none,
+  // The bytes of a write that failed, which may have reached the file all the same.
+  attempt: List<u8>? = none,
+}
 
 fn encode(game: Game) -> List<u8> {
   body = bytes.encode(game)
@@ -35,13 +52,42 @@ pub fn claim_folder(folder: Path) -> io.Lock {
   io.lock("{folder}/", 0s)
 }
 
-// Returns none if no game has been saved.
-pub fn load(folder: Path) -> Game? {
+// The result's game is none if no game has been saved.
+pub fn load(folder: Path) -> SaveFile {
   claim never uses files except [files.read]
-  claim if succeeds and result is none { io.read failed io.Error { reason: :missing, .. } }
+  claim if succeeds and result.game is none { io.read failed io.Error { reason: :missing, .. } }
 
-  saved = io.read("{folder}/game.save") catch io.Error { reason: :missing, .. } { return none }
-  decode(saved) else fail Unreadable {}
+  contents = io.read("{folder}/game.save") catch io.Error { reason: :missing, .. } {
+    return SaveFile {}
+  }
+
+  game = decode(contents) else fail Unreadable {}
+  SaveFile { contents, game }
 }
 
-pub fn save(folder: Path, game: Game) { io.save("{folder}/game.save", encode(game)) }
+// This spares reading what's plainly not ours, which could be huge, or a pipe that never ends.
+fn SaveFile.could_be(self, stat: io.Stat) -> Bool {
+  stat.kind is :file and (@contents?.size == stat.size or @attempt?.size == stat.size)
+}
+
+// Sees to it that the file holds this game, unless something else is in its place.
+pub fn SaveFile.save(edit self, folder: Path, game: Game) {
+  path: Path = "{folder}/game.save"
+  if io.stat(path) is some(stat) and not @could_be(stat) { fail ChangedOutside {} }
+
+  found = file_changes.snapshot(path)
+  if found.bytes is not none {
+    // A write that failed may not outlast a power cut, so its game doesn't count as saved.
+    if found.bytes == @attempt { (@contents, @game) = (found.bytes, none) }
+    if found.bytes != @contents { fail ChangedOutside {} }
+    if @game == some(game) { return }
+  }
+
+  contents = encode(game)
+  @attempt = contents
+  found.replace_if_unchanged(path, contents) catch io.Error { reason: :changed, .. } {
+    fail ChangedOutside {}
+  }
+
+  self = SaveFile { contents, game }
+}

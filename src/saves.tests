@@ -29,17 +29,61 @@ test "a damaged or shortened file is refused" (position: u16, flipped_bit: u8) {
   expect decode(saved) is none
 }
 
+fn load_and_save(game: Game) {
+  var file = load("saves")
+  file.save("saves", game)
+}
+
 test "a crash or a power cut during a save leaves the old game or the new one" {
   var later = new_game
   later.pass_day()
   io.make_folders("saves")
-  save("saves", new_game)
+  load_and_save(new_game)
 
   simulate(() => sim.with_crashes(() => {
-    save("saves", later) catch _ {}  // It may fail, but must leave a game behind.
+    load_and_save(later) catch _ {}  // It may fail, but must leave a game behind.
   }))
 
   Disk.restart(Sim.below(9))
-  found = load("saves")
+  found = load("saves").game
   expect found == some(new_game) or found == some(later)
+}
+
+test "a write of our own that failed isn't taken for a change from outside" {
+  var game = new_game
+  io.make_folders("saves")
+  var file = load("saves")
+  if each(true, false) { file.save("saves", game) }
+
+  // Each of two saves fails at any one of its steps, or at none.
+  for _ in 0..2 {
+    game.pass_day()
+    Fs.failing_changes = [each(0..=most_changes)]
+    file.save("saves", game) catch io.Error(_) {}
+  }
+
+  Fs.failing_changes = []
+  last = each(game, new_game)
+  file.save("saves", last)
+  expect load("saves").game == some(last)
+}
+
+// A save makes fewer changes to the disk than this.
+const most_changes = 10
+
+test "a save that's unchanged isn't written again, so it needs no room" {
+  io.make_folders("saves")
+  load_and_save(new_game)
+  expect 0 < Fs.changes_tried < most_changes
+
+  changes = Fs.changes_tried
+  load_and_save(new_game)
+  expect Fs.changes_tried == changes
+}
+
+test "a folder in the save's place is a change from outside" {
+  io.make_folders("saves")
+  var file = load("saves")
+  io.make_folders("saves/game.save")
+  expect file.save("saves", new_game) fails ChangedOutside {}
 }
