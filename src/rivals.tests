@@ -80,3 +80,32 @@ test "a rival who can't afford to feed the herd sells camels, and gets away" {
   expect musa.try_to_leave(:taoudenni, edit market, 0, edit rng) is not none
   expect musa.merchant.caravan.count(:camels) < Name.musa.herd
 }
+
+test "a rival who can't afford a guide takes supplies for the longer journey" {
+  var musa = musa_hearing_of(:timbuktu), market = mine(), rng = random.new(1)
+  musa.merchant.caravan = Caravan.new(800, 1)
+  expect musa.try_to_leave(:taoudenni, edit market, 0, edit rng)?.road.to == :timbuktu
+  expect musa.merchant.position is :on_road(trip) and not trip.route.has_guide
+  expect (musa.merchant.caravan.count(:water), musa.merchant.caravan.count(:fodder)) == (14, 14)
+}
+
+test "however poor the rival or dry the wells, they leave only with enough for the worst days" (
+  purse: u16,
+  herd: u8,
+  carried: [u8; 2],
+  stocks: [u8; 2],
+  wanting: Town,
+) {
+  var musa = musa_hearing_of(wanting), market = mine(), rng = random.new(1)
+  musa.merchant.caravan = Caravan.new(300 + purse % 6000, 1 + herd % 4)
+  for at, ware in wares.supplies {
+    musa.merchant.caravan.add(ware, carried[at] % 20)
+    market.stall(ware).stock = 255 - stocks[at]
+  }
+
+  _ = musa.try_to_leave(:taoudenni, edit market, 0, edit rng)
+  if musa.merchant.position is :on_road(trip) {
+    needed = trip.route.longest() * musa.merchant.caravan.count(:camels)
+    expect needed > 0 and wares.supplies.all(ware => musa.merchant.caravan.count(ware) >= needed)
+  }
+}

@@ -158,6 +158,29 @@ test "no rival's choice depends on how distant towns and merchants really stand"
   expect rivals.Name.all.all(name => (departures.get(name) else 0) > 15)
 }
 
+fn expect_a_days_use(morning: Caravan, night: Caravan) {
+  camels = morning.count(:camels)
+  expect night.count(:camels) == camels
+  for ware in [Ware.water, :fodder] { expect night.count(ware) == morning.count(ware) - camels }
+}
+
+test "a rival's camels eat and drink on the last day of a road" {
+  var world = new_world(1), rng = random.new(1)
+  edit musa = world.rivals[Int(rivals.Name.musa)].merchant
+  musa.caravan.add(:water, 300)
+  musa.caravan.add(:fodder, 300)
+  musa.depart(Route { road: Town.taoudenni.roads()[0], has_guide: true })
+  while musa.position is :on_road(trip) and trip.covered < trip.route.road.days - 1 {
+    _ = musa.travel_a_day(:cool, edit rng)
+  }
+
+  for ware in [Ware.water, :fodder] { musa.caravan.lose(ware, musa.caravan.count(ware) - 30) }
+  _ = world.pass_day()
+  arrived = world.rivals[Int(rivals.Name.musa)].merchant
+  expect arrived.town() == :timbuktu
+  expect [Ware.camels, :water, :fodder].all(ware => arrived.caravan.count(ware) == 15)
+}
+
 test "for ten years the rivals keep trading, by the roads' own days, and lose no camel" {
   var world = new_world(each(9, 10)), departures = Map<rivals.Name, (Day, Route)>()
   for _ in 0..3600 {
@@ -173,13 +196,10 @@ test "for ten years the rivals keep trading, by the roads' own days, and lose no
         (:on_road(_), :in_town(town)) => {
           (left, route) = departures[rival.name]
           expect town == route.road.to and route.road.days <= world.day - left <= route.longest()
+          expect_a_days_use(before[at].merchant.caravan, rival.merchant.caravan)
         }
-        (:on_road(_), :on_road(_)) => {
-          camels = before[at].merchant.caravan.count(:camels)
-          expect rival.merchant.caravan.count(:camels) == camels
-          expect rival.merchant.caravan.count(:water)
-            == before[at].merchant.caravan.count(:water) - camels
-        }
+        (:on_road(_), :on_road(_)) =>
+          expect_a_days_use(before[at].merchant.caravan, rival.merchant.caravan)
         (:in_town(_), :in_town(_)) => expect world.day < rival.ready + 30
       }
     }
