@@ -182,9 +182,19 @@ pub fn Caravan.trade_all(edit self, edit market: Market, trades: [Trade]) {
   // **No profit on the spot.** Whoever ends up with the load that they began with is no richer.
   claim if @load == old @load { @purse <= old @purse }
   claim is_fair_exchange(old self, old market, self, market)
+  claim every ware: Ware {
+    if not trades.has(:buy(ware)) and not trades.has(:sell(ware)) {
+      @count(ware) == (old self).count(ware)
+    }
+  }
 
   for trade in trades {
     invariant is_fair_exchange(old self, old market, self, market)
+    invariant every ware: Ware {
+      if not trades.has(:buy(ware)) and not trades.has(:sell(ware)) {
+        @count(ware) == (old self).count(ware)
+      }
+    }
 
     @trade(edit market, trade) catch _ {}
   }

@@ -55,6 +55,7 @@ pub fn Route.outlook(self, caravan: Caravan) -> Outlook {
 pub fn Route.provision(self, edit caravan: Caravan, edit market: Market) {
   claim is_fair_exchange(old caravan, old market, caravan, market)
   claim if succeeds { @outlook(caravan) is :enough }
+  claim caravan.count(:camels) == (old caravan).count(:camels)
 
   // It gives up only at a skin or a bundle that's needed and can't be bought.
   claim if fails and caravan.count(:camels) > 0 {

@@ -77,9 +77,7 @@ pub spec fn has_kept_pace(was: Merchant, now: Merchant) -> Bool {
   match (was.position, now.position) {
     (:in_town(town), :in_town(next)) => next == town
     (:in_town(town), :on_road(trip)) => trip.route.road.from == town and trip.covered == 0
-    (:on_road(_), :on_road(_)) => has_spent_a_day(was, now)
-    (:on_road(trip), :in_town(town)) =>
-      town == trip.route.road.to and trip.covered + 1 >= trip.route.road.days
+    (:on_road(_), _) => has_spent_a_day(was, now)
   }
 }
 

@@ -66,14 +66,27 @@ fn best_buy(here: Market, there: Market) -> Ware? {
   best
 }
 
+// What's carried and what's to be bought make enough for the worst of luck on this route.
+spec fn buys_enough(start: Caravan, purchases: [Trade], route: Route) -> Bool {
+  needed = route.longest() * start.count(:camels)
+  start.count(:water) + purchases.count(trade => trade == :buy(:water)) >= needed
+    and start.count(:fodder) + purchases.count(trade => trade == :buy(:fodder)) >= needed
+}
+
 // Tries a trip out on copies of the caravan and the market. It returns none if the rival couldn't
 // set out with enough supplies.
 fn plan_trip(start: Caravan, market: Market, heard: News, route: Route) -> Plan? {
-  claim if result is some(trip) { trip.route == route }
+  claim if result is some(trip) {
+    trip.route == route and buys_enough(start, trip.purchases, route)
+  }
 
   var caravan = copy start, here = copy market, purchases = List<Trade>()
   _ = journey.set_out(edit caravan, route) catch _ { return none }
   route.provision(edit caravan, edit here) catch _ { return none }
+  prove every ware in wares.supplies {
+    caravan.count(ware) >= route.longest() * start.count(:camels)
+  }
+
   for ware in wares.supplies {
     purchases.grow_by(caravan.count(ware) - start.count(ware), :buy(ware))
   }
@@ -83,6 +96,8 @@ fn plan_trip(start: Caravan, market: Market, heard: News, route: Route) -> Plan?
   if expected_market(heard, route.road.to) is some(expected) {
     var there = copy expected
     while best_buy(here, there) is some(ware) {
+      invariant buys_enough(start, purchases, route)
+
       caravan.trade(edit here, :buy(ware)) catch _ { break }
       purchases.push(:buy(ware))
       takings += there.stall(ware).bid(ware)
@@ -97,7 +112,9 @@ fn plan_trip(start: Caravan, market: Market, heard: News, route: Route) -> Plan?
 // at hand and what the merchant has heard, and can change neither.
 pub fn plan(trader: Merchant, town: Town, market: Market, edit rng: Rng) -> Plan? {
   claim if result is some(chosen) {
-    chosen.route.road.from == town and is_no_shortcut(chosen.route.road)
+    chosen.route.road.from == town
+      and is_no_shortcut(chosen.route.road)
+      and buys_enough(trader.caravan, chosen.purchases, chosen.route)
   }
 
   var best: Plan? = none, best_score = Int.min_value()
@@ -121,10 +138,20 @@ fn main_cargo(caravan: Caravan) -> Cargo? {
 // Sells all of the goods on the day of arrival, and returns the bulk of them.
 pub fn Rival.sell_up(edit self, edit market: Market, day: Day) -> Cargo? {
   claim is_fair_exchange(old @merchant.caravan, old market, @merchant.caravan, market)
+  claim every ware in [Ware.water, :fodder, :camels] {
+    @merchant.caravan.count(ware) == (old @merchant.caravan).count(ware)
+  }
 
   cargo = main_cargo(@merchant.caravan)
   var sales = List<Trade>()
-  for ware in wares.goods { sales.grow_by(@merchant.caravan.count(ware), :sell(ware)) }
+  for ware in wares.goods {
+    invariant every sale in sales {
+      sale is :sell(good) and good is :salt | :grain | :dates | :cloth
+    }
+
+    sales.grow_by(@merchant.caravan.count(ware), :sell(ware))
+  }
+
   @merchant.caravan.trade_all(edit market, sales)
   @ready = day + days_of_rest
   cargo
