@@ -1,7 +1,7 @@
 // The state of the interface, and what the player can do to it.
 import random
 import ./caravan { Refusal, Trade }
-import ./debt { Shortfall }
+import ./debt { Shortfall, sum_called }
 import ./game { Game }
 import ./journey { Route }
 import ./wares { Count, Cowries, Ware }
@@ -147,9 +147,8 @@ pub fn App.set_out(edit self) {
   spec route = (old self).route()
   spec start = (old @game).caravan()
   spec can_leave = start.count(:camels) > 0 and route.fee() <= start.purse
-  claim if can_leave
-      and route.outlook(start) is :enough
-      and (old self).shortfall_on_road() is none {
+  spec can_pay = start.purse - route.fee() >= sum_called((old @game).debt.owed, route.longest())
+  claim if can_leave and route.outlook(start) is :enough and can_pay {
     @game.world.player.position is :on_road(trip) and trip.route == route
   } else {
     identical(@game, old @game) and (@question == some(:leave_unready) or not can_leave)
@@ -170,6 +169,12 @@ pub fn App.depart(edit self) {
 
 // Rests at once only if the lenders can't end the game tomorrow.
 pub fn App.rest(edit self) {
+  claim if (old @game).is_solvent_for(1) {
+    @game.day() == (old @game).day() + 1 and @game.fate is not some(:ruined)
+  } else {
+    identical(@game, old @game) and @question == some(:rest_unready)
+  }
+
   if @shortfall_at_rest() is none { @game.pass_day() } else { @question = :rest_unready }
 }
 

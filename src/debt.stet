@@ -59,13 +59,26 @@ pub fn Debt.days_of_grace(self) -> Count? {
   days
 }
 
+// Returns the sum that the lenders will call in within this many days, or 0 if they won't.
+pub spec fn sum_called(owed: Int, days: Int) -> Int {
+  claim if owed == 0 { result == 0 }
+
+  if days <= 0 { return 0 }
+  tomorrow = owed + owed.ceil_div(interest_divisor)
+  if tomorrow >= foreclosure_level { tomorrow } else { sum_called(tomorrow, days - 1) }
+}
+
 // The lenders will call in `sum` after this many days, and `purse` won't cover it.
 pub data Shortfall { sum: Cowries, days: Count, purse: Cowries }
 
 // Returns none if this purse is safe from the lenders for that many days, including the last.
 pub fn Debt.shortfall(self, purse: Cowries, days: Count) -> Shortfall? {
+  claim (result is none) == (purse >= sum_called(@owed, days))
+
   var future = copy self
   for passed in 0..days {
+    invariant sum_called(future.owed, days - passed) == sum_called(@owed, days)
+
     future.pass_day()
     if not future.is_called_in() { continue }
     if purse >= future.owed { return none }

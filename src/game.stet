@@ -3,7 +3,7 @@ import bytes { Bytes }
 import ./atlas { Road, Town, is_no_shortcut }
 import ./calendar { Day }
 import ./caravan { Caravan, Trade, can_trade, has_traded, market_worth }
-import ./debt { Debt }
+import ./debt { Debt, sum_called }
 import ./house { Branch }
 import ./journal { Journal }
 import ./journey { Route, supply_days }
@@ -167,12 +167,22 @@ pub fn Game.depart(edit self, route: Route) {
   @write("You leave {route.road.from.title} for {route.road.to.title}.")
 }
 
+// The purse covers whatever the lenders will call in within this many days.
+pub spec fn Game.is_solvent_for(self, days: Int) -> Bool {
+  @caravan().purse >= sum_called(@debt.owed, days)
+}
+
 // Travels for a day, or rests for one in a town.
 pub fn Game.pass_day(edit self) {
   require @fate is none
 
   claim @day() == (old self).day() + 1 and has_spent_a_day(old @world.player, @world.player)
   claim if @fate is some(:perished) { @caravan().count(:camels) == 0 }
+  claim every days: Int {
+    if days >= 1 and (old self).is_solvent_for(days) {
+      @fate is some(:perished) or (@fate is none and @is_solvent_for(days - 1))
+    }
+  }
 
   before = @caravan()
   has_traveled = @town() is none
@@ -264,7 +274,7 @@ pub fn Game.has_won(self) -> Bool { @branches.size >= house.branches_to_win and 
 
 pub fn Game.celebrate(edit self) { @has_celebrated = true }
 
-// Makes a whole journey by the game's own steps, and returns whether it went as the warning said.
+// Makes a whole journey by the game's own steps, and returns whether it went as the warnings said.
 // The prover shows that it always does, in any game and so with any luck.
 pub fn is_warning_honest(edit game: Game, route: Route) -> Bool {
   require game.fate is none, game.town() == some(route.road.from)
@@ -276,6 +286,7 @@ pub fn is_warning_honest(edit game: Game, route: Route) -> Bool {
   camels = start.count(:camels)
   game.depart(route) catch _ { return camels == 0 or start.purse < route.fee() }
 
+  is_solvent = game.debt.shortfall(game.caravan().purse, route.longest()) is none
   var days = 0
   while game.town() is none and game.fate is none {
     invariant match game.world.player.position {
@@ -295,12 +306,16 @@ pub fn is_warning_honest(edit game: Game, route: Route) -> Bool {
     }
 
     invariant if game.fate is some(:perished) { game.caravan().count(:camels) == 0 }
+    invariant if is_solvent {
+      game.fate is some(:perished)
+        or (game.fate is none and game.is_solvent_for(route.longest() - days))
+    }
 
     game.pass_day()
     days += 1
   }
 
-  // The lenders may end a journey early, whatever the supplies.
+  // The lenders may end a journey early, whatever the supplies, but not without a warning.
   is_ruined = game.fate is some(:ruined)
   has_arrived = game.town() == some(route.road.to) and days >= route.road.days
   has_run_short = game.caravan().count(:camels) != camels
@@ -310,5 +325,5 @@ pub fn is_warning_honest(edit game: Game, route: Route) -> Bool {
     :short => has_run_short or (is_ruined and not has_arrived)
   }
 
-  is_as_foretold and days <= route.longest()
+  is_as_foretold and days <= route.longest() and not (is_solvent and is_ruined)
 }
