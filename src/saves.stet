@@ -27,6 +27,11 @@ pub type SaveFile {
   attempt: List<u8>? = none,
 }
 
+spec fn SaveFile.is_ours(self, held: [u8]) -> Bool {
+  (@contents is some(contents) and contents == held)
+    or (@attempt is some(attempt) and attempt == held)
+}
+
 fn encode(game: Game) -> List<u8> {
   body = bytes.encode(game)
   concat([crc.crc32(0, body).be_bytes(), body])
@@ -56,6 +61,13 @@ pub fn claim_folder(folder: Path) -> io.Lock {
 pub fn load(folder: Path) -> SaveFile {
   claim never uses files except [files.read]
   claim if succeeds and result.game is none { io.read failed io.Error { reason: :missing, .. } }
+  claim if succeeds {
+    every held: List<u8> {
+      if result.is_ours(held) {
+        any io.read(_, _) returned read { read == held }
+      }
+    }
+  }
 
   contents = io.read("{folder}/game.save") catch io.Error { reason: :missing, .. } {
     return SaveFile {}
@@ -72,6 +84,19 @@ fn SaveFile.could_be(self, stat: io.Stat) -> Bool {
 
 // Sees to it that the file holds this game, unless something else is in its place.
 pub fn SaveFile.save(edit self, folder: Path, game: Game) {
+  // It replaces only nothing, or our own bytes, and no others come to count as ours.
+  claim never uses files except [files.read, Snapshot.replace_if_unchanged]
+  claim before Snapshot.replace_if_unchanged(replaced, _, _, _) {
+    if replaced.bytes is some(held) { (old self).is_ours(held) }
+  }
+
+  claim every held: List<u8> {
+    if @is_ours(held) and not (old self).is_ours(held) {
+      any Snapshot.replace_if_unchanged(_, _, written, _) returned _ { written == held }
+        or any Snapshot.replace_if_unchanged(_, _, written, _) failed { written == held }
+    }
+  }
+
   path: Path = "{folder}/game.save"
   if io.stat(path) is some(stat) and not @could_be(stat) { fail ChangedOutside {} }
 

@@ -27,6 +27,8 @@ const day_on_screen = 300ms
 // This runs again after every key or timer, so change the state only inside a handler. `save`
 // tries to save the game, and sets or clears its `save_failure`.
 pub fn show(edit app: App, save: fn(edit App)) {
+  claim never uses ui.quit except [save_and_quit, confirm_quit]
+
   ui.with_size((columns, rows) => {
     if columns < min_columns or rows < min_rows {
       ui.text("Please make the terminal at least {min_columns} by {min_rows}, or press q to quit.")
