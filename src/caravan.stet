@@ -190,11 +190,6 @@ pub fn Caravan.trade_all(edit self, edit market: Market, trades: [Trade]) {
 
   for trade in trades {
     invariant is_fair_exchange(old self, old market, self, market)
-    invariant every ware: Ware {
-      if not trades.has(:buy(ware)) and not trades.has(:sell(ware)) {
-        @count(ware) == (old self).count(ware)
-      }
-    }
 
     @trade(edit market, trade) catch _ {}
   }

@@ -77,6 +77,7 @@ pub fn Debt.shortfall(self, purse: Cowries, days: Count) -> Shortfall? {
 
   var future = copy self
   for passed in 0..days {
+    // The same call is coming, and is only nearer.
     invariant sum_called(future.owed, days - passed) == sum_called(@owed, days)
 
     future.pass_day()
