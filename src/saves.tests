@@ -29,19 +29,16 @@ test "a damaged or shortened file is refused" (position: u16, flipped_bit: u8) {
   expect decode(saved) is none
 }
 
-fn load_and_save(game: Game) {
-  var file = load("saves")
-  file.save("saves", game)
-}
-
 test "a crash or a power cut during a save leaves the old game or the new one" {
   var later = new_game
   later.pass_day()
   io.make_folders("saves")
-  load_and_save(new_game)
+  var saved = load("saves")
+  saved.save("saves", new_game)
 
   simulate(() => sim.with_crashes(() => {
-    load_and_save(later) catch _ {}  // It may fail, but must leave a game behind.
+    var file = copy saved
+    file.save("saves", later) catch _ {}  // It may fail, but must leave a game behind.
   }))
 
   Disk.restart(Sim.below(9))
@@ -70,6 +67,11 @@ test "a write of our own that failed isn't taken for a change from outside" {
 
 // A save makes fewer changes to the disk than this.
 const most_changes = 10
+
+fn load_and_save(game: Game) {
+  var file = load("saves")
+  file.save("saves", game)
+}
 
 test "a save that's unchanged isn't written again, so it needs no room" {
   io.make_folders("saves")
