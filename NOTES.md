@@ -1,7 +1,8 @@
 # Notes
 
 ## Open questions about the spec
-None.
+- Should a hired caravan's `&` vanish once he's due, as a rival's letter does? The map is to mark
+  each one, so for now it stays, beside the town where the latest word had him or had him going.
 
 ## What must always hold
 1. A price depends only on what the town has and what it needs. Selling to a town never raises it,
@@ -18,6 +19,14 @@ None.
 8. The lenders never ruin me unless I was warned, and said yes to that journey or that rest.
 9. `q` never loses play without my yes.
 10. The game never writes over a save that it hasn't itself read or written.
+11. Fitting out, handing over, collecting and taking back never make or lose a cowrie, a camel or a
+    ware.
+12. I learn nothing of a distant caravan, and nothing that I do reaches it, sooner than a traveler
+    could.
+13. A master pays, carries and travels as I do, acts only on what he's seen or heard, and never loses
+    a camel.
+14. A game in which I fit out no caravan goes as it did before there were any, seed for seed, and
+    older saves carry on.
 
 ## Other rules that a player would notice
 - "Saving along the way" means both the game and money. Water, fodder and camels are priced by stock
@@ -35,17 +44,38 @@ None.
   40,000 it's taken from the purse, and the game is lost if the purse can't cover it, whatever the
   camels and goods are worth.
 - Leaving needs a yes if the lenders would call in the debt within the road's worst number of days,
-  counting the day of arrival, and the purse less the guide's fee is below that sum. Rent that
-  hasn't been collected doesn't count. The question gives the sum, the days, the purse and the supply
-  warning, and speaks of dying camels only if supplies aren't sure to last. One yes answers both.
+  counting the day of arrival, and the purse less the guide's fee is below that sum. Rent and takings
+  that haven't been collected don't count, and can't pay the lenders, and nor can a master's purse.
+  The question gives the sum, the days, the purse and the supply warning, and speaks of dying camels
+  only if supplies aren't sure to last. One yes answers both.
 - Resting needs a yes by the same rule, for one day and with no fee.
 - Branches cost 30,000, 60,000 and so on, and can't be sold. Stored goods don't spoil. Rent is paid
   only when the player is in that town. Play goes on after a win.
 - Rivals have no debts or branches. They sell all their goods on arrival, rest two days, and leave
   only with supplies that are sure to last.
 - The map and the news show rivals as last heard of, and not where they really are.
-- Luck follows from the game's seed and the date, so reloading doesn't change it. Each town and each
-  merchant has its own.
+- Each branch may have one hired caravan, on a road from its town. It takes at least one of my camels
+  and a float in whole thousands, of at least 1,000. I keep at least one camel, and enough for my
+  load. A refusal says why, and changes nothing.
+- A master goes to and fro, first leaving the day after he's fitted out. At each departure he pays a
+  guide, and as much again as his wage, buys supplies for the worst days, and then loads as a rival
+  would. He leaves even if nothing pays. If he can't have the fees and all of the supplies, he buys
+  nothing, and tries again each day. He sells all his goods on arrival, and leaves two days later. He
+  never buys or sells camels, or borrows.
+- Masters act after the rivals, in the order that their branches were opened.
+- Each time a master has come home and sold, he leaves what he has above the float with the steward.
+  It's collected with the rent, even if the caravan has since been taken back. The journal gives it
+  separately, on a day of rest too.
+- A hold is ordered or lifted only at the caravan's branch, and keeps it there from the day that it's
+  home. Once that's lifted he leaves the next day, but not before his two days of rest are up.
+- A caravan can be taken back in any town where it and I both are. The branch's next one starts with
+  no hold and nothing handed over, and word of the last is never shown as word of it.
+- A master starts with my news, and swaps news in towns. Word of each departure, and of each day that
+  he waits or is held, spreads from that town. Whoever hears of his cargo allows for it. His arrival
+  and his rest aren't news, but I remember how he stood when I left a town that he was in.
+- A caravan's float, date and sum handed over are shown only at its branch.
+- Luck follows from the game's seed and the date, so reloading doesn't change it. Each town, each
+  merchant and each branch's master has its own.
 - Provisioning that runs out of cowries, room or the town's stock keeps what it has bought, and says
   what that cost. With no camels it's refused.
 - The answer to a key stays on the screen until the next key.
