@@ -6,6 +6,8 @@ pub const new_game = Game.new(1)
 
 pub fn set_caravan(edit game: Game, caravan: Caravan) { game.world.player.caravan = caravan }
 
+pub fn give(edit game: Game, amount: Cowries) { game.world.player.caravan.earn(amount) }
+
 pub fn set_debt(edit game: Game, owed: Cowries) { game.debt = debt.debt_of(owed) }
 
 pub fn change_distant_towns(edit game: Game) {

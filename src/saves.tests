@@ -1,8 +1,17 @@
+import gzip
 import sim
 import system { FakeDisk }
 import ./game { new_game }
 
 with Fs, Disk, FileInfo, FileControl = FakeDisk.new()
+
+// The version before hired caravans wrote this: seed 2, with one branch, four days out on a road.
+const old_save: [u8] = embed "golden/before_caravans.save.gz"
+
+pub fn old_game() -> Game {
+  saved = gzip.decompress(old_save) catch _ { panic("it was compressed by gzip") }
+  decode(saved) else panic("an old save has to open")
+}
 
 test "a game that's saved on the road goes on just as it would have" {
   var game = Game.new(2, purse: 100_000)
