@@ -21,7 +21,7 @@ pub table Name | title: Str | home: Town | herd: Count {
 }
 
 const starting_purse = 60_000
-const days_of_rest = 2
+pub const days_of_rest = 2
 
 // Cowries for each camel. A rival buys another with this much, and sells one with too little to
 // feed the herd on a long road and load it.
@@ -66,6 +66,24 @@ fn best_buy(here: Market, there: Market) -> Ware? {
   best
 }
 
+pub data Loading { purchases: List<Trade> = [], expected_proceeds: Int = 0 }
+
+// Buys goods for as long as the next unit should sell for more in `town`, by what's been heard.
+pub fn load_goods(edit caravan: Caravan, edit here: Market, heard: News, town: Town) -> Loading {
+  var loading = Loading {}
+
+  // Nobody takes cargo to a town that they've heard nothing of.
+  var there = expected_market(heard, town) else return loading
+  while best_buy(here, there) is some(ware) {
+    caravan.trade(edit here, :buy(ware)) catch _ { break }
+    loading.purchases.push(:buy(ware))
+    loading.expected_proceeds += there.stall(ware).bid(ware)
+    there.stall(ware).stock += 1
+  }
+
+  loading
+}
+
 // What's carried and what's to be bought make enough for the worst of luck on this route.
 spec fn buys_enough(start: Caravan, purchases: [Trade], route: Route) -> Bool {
   needed = route.longest() * start.count(:camels)
@@ -91,21 +109,13 @@ fn plan_trip(start: Caravan, market: Market, heard: News, route: Route) -> Plan?
     purchases.grow_by(caravan.count(ware) - start.count(ware), :buy(ware))
   }
 
-  // Nobody takes cargo to a town that they've heard nothing of.
-  var takings = 0
-  if expected_market(heard, route.road.to) is some(expected) {
-    var there = copy expected
-    while best_buy(here, there) is some(ware) {
-      invariant buys_enough(start, purchases, route)
-
-      caravan.trade(edit here, :buy(ware)) catch _ { break }
-      purchases.push(:buy(ware))
-      takings += there.stall(ware).bid(ware)
-      there.stall(ware).stock += 1
-    }
+  loading = load_goods(edit caravan, edit here, heard, route.road.to)
+  purchases.extend(loading.purchases)
+  Plan {
+    route,
+    purchases,
+    expected_profit: caravan.purse + loading.expected_proceeds - start.purse,
   }
-
-  Plan { route, purchases, expected_profit: caravan.purse + takings - start.purse }
 }
 
 // Chooses the trip that promises most for each day, give or take a hunch. This sees only the market
@@ -130,9 +140,27 @@ pub fn plan(trader: Merchant, town: Town, market: Market, edit rng: Rng) -> Plan
 }
 
 // Returns the good that there's most of in the load.
-fn main_cargo(caravan: Caravan) -> Cargo? {
+pub fn main_cargo(caravan: Caravan) -> Cargo? {
   ware = try wares.goods.max_by(good => caravan.count(good))
   if caravan.count(ware) == 0 { none } else { Cargo { ware, count: caravan.count(ware) } }
+}
+
+pub fn sell_goods(edit caravan: Caravan, edit market: Market) {
+  claim is_fair_exchange(old caravan, old market, caravan, market)
+  claim every ware in [Ware.water, :fodder, :camels] {
+    caravan.count(ware) == (old caravan).count(ware)
+  }
+
+  var sales = List<Trade>()
+  for ware in wares.goods {
+    invariant every sale in sales {
+      sale is :sell(good) and good is :salt | :grain | :dates | :cloth
+    }
+
+    sales.grow_by(caravan.count(ware), :sell(ware))
+  }
+
+  caravan.trade_all(edit market, sales)
 }
 
 // Sells all of the goods on the day of arrival, and returns the bulk of them.
@@ -143,16 +171,7 @@ pub fn Rival.sell_up(edit self, edit market: Market, day: Day) -> Cargo? {
   }
 
   cargo = main_cargo(@merchant.caravan)
-  var sales = List<Trade>()
-  for ware in wares.goods {
-    invariant every sale in sales {
-      sale is :sell(good) and good is :salt | :grain | :dates | :cloth
-    }
-
-    sales.grow_by(@merchant.caravan.count(ware), :sell(ware))
-  }
-
-  @merchant.caravan.trade_all(edit market, sales)
+  sell_goods(edit @merchant.caravan, edit market)
   @ready = day + days_of_rest
   cargo
 }
