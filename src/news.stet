@@ -4,7 +4,7 @@ import ./atlas { Road, Town, distance }
 import ./calendar { Day }
 import ./economy { Economy }
 import ./rivals
-import ./wares { Count, Ware }
+import ./wares { Count, Cowries, Ware }
 
 // How a town stood when its market closed on `day`.
 pub data Report { day: Day, economy: Economy }
@@ -16,6 +16,11 @@ pub data Sighting { day: Day, road: Road, cargo: Cargo? }
 
 // Returns the day that they'll arrive if nothing delays them.
 pub fn Sighting.due(self) -> Day { @day + @road.days }
+
+pub type Activity = leaving | resting | waiting | held
+
+// A hired master was seen in the town where `road` starts, which was the next that he'd take.
+pub data Word { day: Day, road: Road, activity: Activity, cargo: Cargo?, purse: Cowries }
 
 pub type News { reports: [Report?; 12] = [none; 12], sightings: [Sighting?; 7] = [none; 7] }
 

@@ -1,0 +1,112 @@
+// The masters whom the player hires, each to lead a caravan to and fro on one road.
+import ./atlas { Road, Town }
+import ./calendar { Day }
+import ./caravan { Caravan }
+import ./journey { Route }
+import ./market { Market }
+import ./merchant { Merchant }
+import ./news { News, Word }
+import ./rivals { days_of_rest, load_goods, main_cargo, sell_goods }
+import ./steward { Steward }
+import ./wares { Cowries }
+
+// A float is a whole number of these.
+pub const float_step = 1000
+
+// `home` is the town of his branch, and `away` the other end of his road. He stays in town until
+// `ready`.
+pub data Master {
+  home: Town,
+  away: Town,
+  float: Cowries,
+  fitted_out: Day,
+  merchant: Merchant,
+  ready: Day,
+}
+
+// The caravan's purse is his float.
+pub fn Master.new(road: Road, caravan: Caravan, heard: News, today: Day) -> Master {
+  Master {
+    home: road.from,
+    away: road.to,
+    float: caravan.purse,
+    fitted_out: today,
+    merchant: Merchant { caravan, position: :in_town(road.from), news: heard },
+    ready: today + 1,
+  }
+}
+
+// Returns his way from one end of his road to the other.
+fn Master.route_from(self, town: Town) -> Route {
+  other_end = if town == @home { @away } else { @home }
+  road = town.roads().first_where(each => each.to == other_end) else panic("he keeps to his road")
+  Route { road, has_guide: true }
+}
+
+// `steward` is that of the town where he is, so an order can't reach him anywhere else.
+fn Master.is_held(self, town: Town, steward: Steward) -> Bool {
+  town == @home and steward.is_holding
+}
+
+// Returns what someone in `town` sees of him, when he's there or has left it today.
+pub fn Master.word(self, town: Town, steward: Steward, today: Day) -> Word {
+  activity: news.Activity = if @merchant.town() is none {
+    :leaving
+  } else if @is_held(town, steward) {
+    :held
+  } else if today < @ready {
+    :resting
+  } else {
+    :waiting
+  }
+
+  Word {
+    day: today,
+    road: @route_from(town).road,
+    activity,
+    cargo: main_cargo(@merchant.caravan),
+    purse: @merchant.caravan.purse,
+  }
+}
+
+// Sells all of his goods, and hands over if he's home.
+pub fn Master.arrive(edit self, town: Town, edit market: Market, edit steward: Steward, day: Day) {
+  sell_goods(edit @merchant.caravan, edit market)
+  if town == @home { steward.receive(edit @merchant.caravan, @float) }
+  @ready = day + days_of_rest
+}
+
+// Pays, loads and leaves, or else changes nothing.
+fn Master.try_to_leave(edit self, town: Town, edit market: Market) {
+  route = @route_from(town)
+  var trader = copy @merchant, here = copy market
+  {
+    trader.depart(route)
+    trader.caravan.pay(route.fee())  // His wage is the same as the guide's fee.
+    route.provision(edit trader.caravan, edit here)
+  } catch _ {
+    return
+  }
+
+  _ = load_goods(edit trader.caravan, edit here, trader.news, route.road.to)
+  (@merchant, market) = (trader, here)
+}
+
+// Returns the word that spreads of his day, which is none if he only rested.
+pub fn Master.spend_day_in(
+  edit self,
+  town: Town,
+  edit market: Market,
+  steward: Steward,
+  day: Day,
+) -> Word? {
+  if @is_held(town, steward) {
+    @ready = max(@ready, day + 1)
+  } else if day < @ready {
+    return none
+  } else {
+    @try_to_leave(town, edit market)
+  }
+
+  @word(town, steward, day)
+}

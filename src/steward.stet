@@ -1,0 +1,25 @@
+// The steward of a branch, who keeps a hired caravan's takings and passes on the player's order.
+import bytes { Bytes }
+import ./caravan { Caravan }
+import ./wares { Cowries }
+
+// `takings` are waiting to be collected. `handed_over` is all that the present caravan has left.
+pub type Steward {
+  pub readonly takings: Cowries = 0,
+  pub readonly handed_over: Cowries = 0,
+  pub readonly is_holding: Bool = false,
+}
+
+pub Steward is Bytes
+
+pub fn Steward.new() -> Steward { Steward {} }
+
+pub fn Steward.toggle_hold(edit self) { @is_holding = not @is_holding }
+
+// Takes whatever a master's purse has above his float.
+pub fn Steward.receive(edit self, edit caravan: Caravan, float: Cowries) {
+  surplus = max(caravan.purse - float, 0)
+  caravan.pay(surplus) catch _ { panic("it's no more than the purse holds") }
+  @takings += surplus
+  @handed_over += surplus
+}
