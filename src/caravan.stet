@@ -1,5 +1,5 @@
-// A merchant's purse, camels and load. The player and every rival have one each, so they all trade
-// by the same rules.
+// A merchant's purse, camels and load. The player, every rival and every hired master have one
+// each, so they all trade by the same rules.
 import bytes { Bytes }
 import ./market { Market, Stall, worth }
 import ./wares { Count, Cowries, Tally, Ware }
@@ -19,6 +19,12 @@ pub table Refusal | message: Str {
   none_to_sell    | "You have none."
   none_in_store   | "There's none in the store."
   no_camels       | "You need a camel to cross the desert."
+  no_branch       | "You have no branch here."
+  has_caravan     | "This branch has a caravan already."
+  no_herd         | "A caravan needs at least one camel."
+  last_camel      | "You must keep at least one camel."
+  bad_float       | "A float has to be in whole thousands, and at least 1,000."
+  not_here        | "That caravan isn't in this town."
 }
 
 spec fn weight(load: Tally) -> Int {
@@ -94,6 +100,24 @@ pub fn Caravan.lose_camels(edit self, count: Count) {
   }
 
   self = left
+}
+
+// Takes out some unloaded camels and some cowries, to make another caravan.
+pub fn Caravan.split_off(edit self, camels: Count, purse: Cowries) -> Caravan {
+  if camels == 0 { fail Refusal.no_herd }
+  if camels >= @count(:camels) { fail Refusal.last_camel }
+
+  var kept = copy self
+  kept.add(:camels, -camels)
+  kept.pay(purse)
+  self = kept
+  Caravan.new(purse, camels)
+}
+
+pub fn Caravan.join(edit self, other: Caravan) {
+  var load = @load
+  for ware in Ware.all { load.set(ware, @count(ware) + other.count(ware)) }
+  self = Caravan { purse: @purse + other.purse, load }
 }
 
 // One unit is bought or sold.

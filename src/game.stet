@@ -2,12 +2,13 @@
 import bytes { Bytes }
 import ./atlas { Road, Town, is_no_shortcut }
 import ./calendar { Day }
-import ./caravan { Caravan, Trade, can_trade, has_traded, market_worth }
+import ./caravan { Caravan, Refusal, Trade, can_trade, has_traded, market_worth }
 import ./debt { Debt, sum_called }
 import ./house { Branch }
 import ./journal { Journal }
 import ./journey { Route, supply_days }
 import ./market { Market }
+import ./masters { Master }
 import ./merchant { Merchant, has_spent_a_day }
 import ./news { News, Report }
 import ./wares { Count, Cowries, Ware }
@@ -268,6 +269,35 @@ pub fn Game.found_branch(edit self) {
 pub fn Game.put_away(edit self, ware: Ware, count: Int) {
   at = @branch_index() else panic("there's no branch here")
   @branches[at].put_away(edit @world.player.caravan, ware, count)
+}
+
+// Returns the position in the world's list of the caravan that works for the branch in `home`.
+pub fn Game.master_index(self, home: Town) -> Size? {
+  @world.masters.find_where(master => master.home == home)
+}
+
+// Hires a master for this town's branch, and gives him some of the player's camels and cowries.
+pub fn Game.fit_out(edit self, road: Road, camels: Count, float: Cowries) {
+  require @here().roads().has(road)
+
+  opened = @branch_index() else fail Refusal.no_branch
+  if @master_index(road.from) is not none { fail Refusal.has_caravan }
+  if float == 0 or float % masters.float_step != 0 { fail Refusal.bad_float }
+
+  hired = @world.player.caravan.split_off(camels, float)
+  earlier = @branches[..opened].count(branch => @master_index(branch.town) is not none)
+  @world.masters.insert(earlier, Master.new(road, hired, @world.player.news, @day()))
+  @write("You fit out a caravan to work the road to {road.to.title}.")
+}
+
+// Returns the caravan that has joined the player's.
+pub fn Game.take_back(edit self, at: Size) -> Caravan {
+  if @world.masters[at].merchant.town() != some(@here()) { fail Refusal.not_here }
+
+  master = @world.masters.remove(at)
+  @world.player.caravan.join(master.merchant.caravan)
+  @write("You take back your caravan from {master.home.title}.")
+  master.merchant.caravan
 }
 
 pub fn Game.has_won(self) -> Bool { @branches.size >= house.branches_to_win and @debt.owed == 0 }

@@ -1,4 +1,5 @@
 import random { Rng }
+import ./masters { gao_to_timbuktu }
 import ./news
 import ./rivals
 
@@ -144,4 +145,112 @@ test "steady trading makes a great house, in more than one year and fewer than f
   }
 
   expect game.day() > first_day + calendar.days_per_year
+}
+
+// Returns a game in which the player has just opened a branch in Gao, and has 16 camels, 70 salt,
+// 50,000 cowries and no debt.
+pub fn game_in_gao() -> Game {
+  var game = copy new_game, caravan = Caravan.new(50_000, 16)
+  caravan.add(:salt, 70)
+  game.world.player.position = :in_town(:gao)
+  game.world.player.caravan = caravan
+  game.debt = debt.debt_of(0)
+  game.branches.push(Branch.new(:gao, game.day()))
+  game
+}
+
+// The same, with five camels and 20,000 fitted out for Timbuktu.
+pub fn game_with_master() -> Game {
+  var game = game_in_gao()
+  game.fit_out(gao_to_timbuktu, 5, 20_000) catch _ { panic("the player can spare them") }
+  game
+}
+
+// Puts the player in a town at once.
+pub fn move_to(edit game: Game, town: Town) { game.world.player.position = :in_town(town) }
+
+fn Game.master(self) -> Master { @world.masters[0] }
+
+// Passes days until the first master is in this town.
+fn Game.await_master(edit self, town: Town) {
+  for _ in 0..30 {
+    @pass_day()
+    if @master().merchant.town() == town { return }
+  }
+
+  panic("he didn't get there")
+}
+
+test "fitting out moves camels and cowries, and taking back that day restores them" {
+  var game = game_with_master()
+  kept = game.caravan()
+  expect (kept.count(:camels), kept.count(:salt), kept.purse) == (11, 70, 30_000)
+  expect game.master().merchant.caravan == Caravan.new(20_000, 5)
+  expect game.master().merchant.news == game.world.player.news
+  _ = game.take_back(0)
+  expect game.caravan() == game_in_gao().caravan() and game.world.masters.is_empty()
+}
+
+test "a refusal to fit out says why, and changes nothing" {
+  (camels, float, reason) = each(
+    (6, 20_000, Refusal.overloaded),
+    (5, 51_000, Refusal.too_poor),
+    (0, 20_000, Refusal.no_herd),
+    (17, 20_000, Refusal.last_camel),
+    (5, 0, Refusal.bad_float),
+    (5, 1500, Refusal.bad_float),
+  )
+  var game = game_in_gao()
+  expect game.refusal_of(gao_to_timbuktu, camels, float) == reason
+}
+
+fn Game.refusal_of(self, road: Road, camels: Count, float: Cowries) -> Refusal? {
+  var trial = copy self
+  trial.fit_out(road, camels, float) catch refusal {
+    expect trial == self
+    return refusal
+  }
+
+  none
+}
+
+test "a caravan needs a branch that has none, and can't take the last camel" {
+  expect game_with_master().refusal_of(gao_to_timbuktu, 1, 1000) == :has_caravan
+
+  var game = game_in_gao()
+  set_caravan(edit game, Caravan.new(50_000, 16))
+  expect game.refusal_of(gao_to_timbuktu, 16, 1000) == :last_camel
+  expect game.refusal_of(gao_to_timbuktu, 15, 50_000) is none
+  move_to(edit game, :timbuktu)
+  expect game.refusal_of(gao_to_timbuktu.reversed(), 1, 1000) == :no_branch
+}
+
+test "a master leaves the next day, and can be taken back only where he and the player both are" {
+  var game = game_with_master()
+  game.pass_day()
+  expect game.master().merchant.town() is none and game.take_back(0) fails :not_here
+  game.await_master(:timbuktu)
+  expect game.take_back(0) fails :not_here
+
+  move_to(edit game, :timbuktu)
+  (own, hired) = (game.caravan(), game.master().merchant.caravan)
+  expect game.take_back(0) == hired and game.caravan().count(:camels) == 16
+  expect game.caravan().purse == own.purse + hired.purse
+  expect Ware.all.all(ware => game.caravan().count(ware) == own.count(ware) + hired.count(ware))
+}
+
+test "masters are kept in the order of their branches, whichever was fitted out first" {
+  var game = game_in_gao()
+  set_caravan(edit game, Caravan.new(50_000, 16))
+  for town in [Town.kano, :walata] { game.branches.push(Branch.new(town, game.day())) }
+  for town in each(
+    [Town.walata, :kano, :gao],
+    [Town.kano, :walata, :gao],
+    [Town.gao, :walata, :kano],
+  ) {
+    move_to(edit game, town)
+    game.fit_out(town.roads()[0], 1, 1000)
+  }
+
+  expect game.world.masters.map(master => master.home) == [:gao, :kano, :walata]
 }

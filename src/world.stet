@@ -5,9 +5,11 @@ import ./calendar { Day }
 import ./caravan { Caravan }
 import ./economy { Economy }
 import ./journey { Stage }
+import ./masters { Master }
 import ./merchant { Merchant, has_kept_pace, has_spent_a_day }
 import ./news { Cargo, News, Report }
 import ./rivals { Rival }
+import ./steward { Steward }
 
 // A traveler sets out each way along a road about once in this many days.
 const traveler_odds = 6
@@ -15,7 +17,13 @@ const traveler_odds = 6
 pub data Sale { seller: rivals.Name, cargo: Cargo, day: Day }
 
 // `news` is the talk of the town, and `last_sale` is the latest that a rival made there.
-pub data Place { economy: Economy, news: News = News.new(), last_sale: Sale? = none }
+// `steward` has something to do only if the player has a branch there.
+pub data Place {
+  economy: Economy,
+  news: News = News.new(),
+  last_sale: Sale? = none,
+  steward: Steward = Steward.new(),
+}
 
 // A pilgrim or a courier, who carries the news but no cargo.
 pub data Traveler { to: Town, arrival: Day, news: News }
@@ -27,6 +35,8 @@ pub data World {
   travelers: List<Traveler> = [],
   rivals: [Rival; 7],
   player: Merchant,
+  // These are in the order that their branches were opened.
+  masters: List<Master> = [],
 }
 
 // **No news outruns the roads.** That covers the talk of each town, what each traveler will bring,
@@ -96,7 +106,7 @@ pub fn World.place(self, town: Town) -> edit Place { @places[Int(town)] }
 
 // Each town and each merchant has its own luck. If they took turns at one generator, what happened
 // in a distant town would shift the numbers that a rival draws, and so sway their choice.
-type Source = travelers | player | town(Town) | rival(rivals.Name)
+type Source = travelers | player | town(Town) | rival(rivals.Name) | master(home: Town)
 
 const sources_per_day = 2 + Town.all.size + rivals.Name.all.size
 
@@ -107,6 +117,10 @@ fn luck(seed: Int, day: Day, source: Source) -> Rng {
     :player => 1
     :town(town) => 2 + Int(town)
     :rival(name) => 2 + Town.all.size + Int(name)
+
+    // Masters count down from -2, which leaves everyone else the luck that they had in older
+    // versions. Stream -1 gives the next game's seed.
+    :master(home) => return random.stream(seed, -2 - day * Town.all.size - Int(home))
   }
 
   random.stream(seed, day * sources_per_day + offset)
@@ -235,6 +249,19 @@ fn World.move_rival(edit self, name: rivals.Name) {
   }
 }
 
+fn World.move_master(edit self, at: Size) {
+  edit master = @masters[at]
+  var rng = luck(@seed, @day, :master(master.home))
+  has_traveled = master.merchant.travel_a_day(calendar.season(@day), edit rng) is not none
+  town = master.merchant.town() else return
+  edit place = @places[Int(town)]
+  if has_traveled {
+    master.arrive(town, edit place.economy.market, edit place.steward, @day)
+  }
+
+  _ = master.spend_day_in(town, edit place.economy.market, place.steward, @day)
+}
+
 // Moves on to tomorrow, and returns what befell the player on the road.
 pub fn World.pass_day(edit self) -> Stage? {
   claim @day == old @day + 1 and has_spent_a_day(old @player, @player)
@@ -242,7 +269,7 @@ pub fn World.pass_day(edit self) -> Stage? {
   claim if (old self).is_news_on_time() { @is_news_on_time() }
   claim adds_only_the_truth(old self, self)
 
-  // A rival gets cowries, camels and goods only by the trade that the player uses.
+  // A rival or a master gets cowries, camels and goods only by the trade that the player uses.
   claim never uses Caravan.earn
   claim never uses Caravan.add except [Caravan.trade, Caravan.lose_camels]
   claim never uses Caravan.new except [Caravan.lose_camels]
@@ -275,6 +302,8 @@ pub fn World.pass_day(edit self) -> Stage? {
 
     @move_rival(name)
   }
+
+  for at in 0..@masters.size { @move_master(at) }
 
   @gossip()
   stage

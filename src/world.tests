@@ -212,6 +212,7 @@ test "no two towns, merchants or days share their luck" {
   var sources: List<Source> = [:travelers, :player], draws = Set<Int>()
   for town in Town.all { sources.push(:town(town)) }
   for name in rivals.Name.all { sources.push(:rival(name)) }
+  for town in Town.all { sources.push(:master(town)) }
   for day in 0..3 {
     for source in sources {
       var rng = luck(1, day, source)
