@@ -11,6 +11,7 @@ import ./market { Market }
 import ./masters { Master }
 import ./merchant { Merchant, has_spent_a_day }
 import ./news { News, Report }
+import ./steward { Steward }
 import ./wares { Count, Cowries, Ware }
 import ./world { World, adds_only_the_truth }
 
@@ -198,6 +199,7 @@ pub fn Game.pass_day(edit self) {
   }
 
   @collect_rent(is_noted: has_traveled)
+  @collect_takings()
   @charge_interest()
 }
 
@@ -206,6 +208,14 @@ fn Game.collect_rent(edit self, is_noted: Bool) {
   rent = @branches[at].collect_rent(edit @world.player.caravan, @world.day)
   if is_noted {
     @write("Your steward hands you {rent.with_commas()} in rent.")
+  }
+}
+
+fn Game.collect_takings(edit self) {
+  town = @town() else return
+  takings = @world.places[Int(town)].steward.pay_out(edit @world.player.caravan)
+  if takings > 0 {
+    @write("Your steward hands you {takings.with_commas()} in takings.")
   }
 }
 
@@ -287,7 +297,17 @@ pub fn Game.fit_out(edit self, road: Road, camels: Count, float: Cowries) {
   hired = @world.player.caravan.split_off(camels, float)
   earlier = @branches[..opened].count(branch => @master_index(branch.town) is not none)
   @world.masters.insert(earlier, Master.new(road, hired, @world.player.news, @day()))
+  @world.place(road.from).steward.start_afresh()
   @write("You fit out a caravan to work the road to {road.to.title}.")
+}
+
+pub fn Game.steward_here(self) -> Steward { @world.place(@here()).steward }
+
+// Tells this town's steward to hold the branch's caravan, or lifts that order.
+pub fn Game.toggle_hold(edit self) {
+  town = @here()
+  if @master_index(town) is none { fail Refusal.no_caravan }
+  @world.place(town).steward.toggle_hold()
 }
 
 // Returns the caravan that has joined the player's.

@@ -254,3 +254,107 @@ test "masters are kept in the order of their branches, whichever was fitted out 
 
   expect game.world.masters.map(master => master.home) == [:gao, :kano, :walata]
 }
+
+// Puts the first master a day short of Gao, with this purse and no goods.
+pub fn bring_nearly_home(edit game: Game, purse: Cowries) {
+  edit trader = game.world.masters[0].merchant
+  (trader.caravan, trader.position) = (Caravan.new(purse + 300, 5), :in_town(:timbuktu))
+  for ware in wares.supplies { trader.caravan.add(ware, 30) }
+  trader.depart(Route { road: gao_to_timbuktu.reversed(), has_guide: true })
+
+  // A storm uses up the only day that he could lose.
+  :on_road(begun) = trader.position else panic("he has left")
+  var trip = begun
+  for luck in [journey.Luck.sandstorm, :fair, :fair, :fair, :fair] {
+    _ = trip.pass_day(edit trader.caravan, luck)
+  }
+
+  trader.position = :on_road(trip)
+}
+
+test "takings wait with the steward, and are collected once, with the rent" {
+  var game = game_with_master()
+  (purse, takings) = each((26_500, 6500), (18_000, 0))
+  game.toggle_hold()
+  bring_nearly_home(edit game, purse)
+  move_to(edit game, :timbuktu)
+  for _ in 0..29 { game.pass_day() }
+  expect game.caravan().purse == 30_000 and game.master().merchant.caravan.purse == purse - takings
+
+  // The player takes the same last day of the road.
+  var scout = copy game
+  bring_nearly_home(edit scout, 30_000)
+  game.world.player = scout.master().merchant
+  game.pass_day()
+  expect game.town() == :gao and game.caravan().purse == 30_000 + 1800 + takings
+  expect game.has_written("1,800 in rent") and game.steward_here().handed_over == takings
+  expect game.has_written("6,500 in takings") == (takings > 0) and not game.has_written(" 0 in")
+
+  game.pass_day()
+  expect game.caravan().purse == 30_000 + 1860 + takings
+}
+
+test "a player who's resting at the branch gets the takings on the day that he comes home" {
+  var game = game_with_master()
+  bring_nearly_home(edit game, 26_500)
+  game.pass_day()
+  expect game.caravan().purse == 30_000 + 60 + 6500 and game.has_written("6,500 in takings")
+}
+
+test "takings outlast the caravan that left them" {
+  var game = game_with_master()
+  bring_nearly_home(edit game, 26_500)
+  move_to(edit game, :timbuktu)
+  game.await_master(:timbuktu)
+  _ = game.take_back(0)
+  move_to(edit game, :gao)
+  game.pass_day()
+  expect game.has_written("6,500 in takings")
+}
+
+test "neither a master's purse nor uncollected takings can pay the lenders" {
+  var game = game_with_master()
+  bring_nearly_home(edit game, 500_000)
+  move_to(edit game, :timbuktu)
+  game.await_master(:timbuktu)
+  game.world.masters[0].merchant.caravan.earn(100_000)
+  set_debt(edit game, 39_999)
+  game.pass_day()
+  expect game.fate == :ruined
+}
+
+test "a hold changes nothing until he's home, and he leaves the day after it's lifted" {
+  var free = game_with_master()
+  free.pass_day()
+  var held = copy free
+  held.toggle_hold()
+  while free.master().merchant.town() != :gao {
+    free.pass_day()
+    held.pass_day()
+    expect held.master() == free.master() and held.caravan() == free.caravan()
+  }
+
+  for _ in 0..7 { held.pass_day() }
+  expect held.master().merchant.town() == :gao
+  expect held.master().merchant.caravan == free.master().merchant.caravan
+  held.toggle_hold()
+  held.pass_day()
+  expect held.master().merchant.town() is none
+}
+
+test "a hold is ordered only at the caravan's branch, and isn't passed on to the next caravan" {
+  var game = game_with_master()
+  bring_nearly_home(edit game, 26_500)
+  game.await_master(:gao)
+  game.await_master(:timbuktu)
+  game.toggle_hold()
+  expect game.steward_here().is_holding and game.steward_here().handed_over == 6500
+
+  move_to(edit game, :timbuktu)
+  expect game.toggle_hold() fails :no_caravan
+  _ = game.take_back(0)
+  move_to(edit game, :gao)
+  expect game.toggle_hold() fails :no_caravan
+  game.fit_out(gao_to_timbuktu, 2, 5000)
+  expect game.steward_here() == Steward.new()
+}

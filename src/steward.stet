@@ -16,10 +16,19 @@ pub fn Steward.new() -> Steward { Steward {} }
 
 pub fn Steward.toggle_hold(edit self) { @is_holding = not @is_holding }
 
+// A new caravan starts with no hold, and nothing handed over.
+pub fn Steward.start_afresh(edit self) { self = Steward { takings: @takings } }
+
 // Takes whatever a master's purse has above his float.
 pub fn Steward.receive(edit self, edit caravan: Caravan, float: Cowries) {
   surplus = max(caravan.purse - float, 0)
   caravan.pay(surplus) catch _ { panic("it's no more than the purse holds") }
   @takings += surplus
   @handed_over += surplus
+}
+
+// Gives the player the takings, and returns how much they were.
+pub fn Steward.pay_out(edit self, edit caravan: Caravan) -> Cowries {
+  caravan.earn(@takings)
+  replace(edit @takings, 0)
 }
