@@ -10,7 +10,7 @@ import ./journey { Route, supply_days }
 import ./market { Market }
 import ./masters { Master }
 import ./merchant { Merchant, has_spent_a_day }
-import ./news { News, Report }
+import ./news { News, Report, Word }
 import ./steward { Steward }
 import ./wares { Count, Cowries, Ware }
 import ./world { World, adds_only_the_truth }
@@ -127,6 +127,16 @@ pub fn Game.report(self, town: Town) -> Report? {
   @world.player.news.about(town)
 }
 
+// Returns the latest that the player knows of a master, which is how he stands if he's in their
+// town.
+pub fn Game.word_of(self, master: Master) -> Word? {
+  if @town() is some(town) and master.merchant.town() == some(town) {
+    return master.word(town, @steward_here(), @day())
+  }
+
+  @world.player.news.word(master.home)
+}
+
 // Returns how many of the trades went through.
 pub fn Game.trade(edit self, trade: Trade, limit: Count) -> Count {
   claim fails == (limit > 0 and not can_trade((old self).caravan(), (old self).market(), trade))
@@ -166,6 +176,7 @@ pub fn Game.depart(edit self, route: Route) {
   proved require is_no_shortcut(route.road)
 
   @world.player.depart(route)
+  @world.take_leave_of_masters(route.road.from)
   @write("You leave {route.road.from.title} for {route.road.to.title}.")
 }
 

@@ -329,9 +329,10 @@ test "a hold changes nothing until he's home, and he leaves the day after it's l
   var held = copy free
   held.toggle_hold()
   while free.master().merchant.town() != :gao {
+    expect held.master() == free.master()
     free.pass_day()
     held.pass_day()
-    expect held.master() == free.master() and held.caravan() == free.caravan()
+    expect held.caravan() == free.caravan()
   }
 
   for _ in 0..7 { held.pass_day() }
@@ -357,4 +358,97 @@ test "a hold is ordered only at the caravan's branch, and isn't passed on to the
   expect game.toggle_hold() fails :no_caravan
   game.fit_out(gao_to_timbuktu, 2, 5000)
   expect game.steward_here() == Steward.new()
+}
+
+fn Game.latest_word(self) -> Word { @word_of(@master()) else panic("he's been seen") }
+
+fn Game.leave_for(edit self, town: Town) {
+  _ = @trade(:sell(:salt), @caravan().count(:salt))
+  @provision(@road_to(town))
+  @depart(@road_to(town))
+}
+
+test "word of his leaving the other end takes the road's days to come, and his rest isn't news" {
+  var game = game_with_master()
+  game.pass_day()
+  first = game.latest_word()
+  expect (first.day, first.road, first.activity) == (first_day + 1, gao_to_timbuktu, :leaving)
+
+  game.await_master(:timbuktu)
+  leaves = game.day() + 2
+  while game.day() < leaves + 5 {
+    expect game.latest_word() == first
+    game.pass_day()
+  }
+
+  expect game.world.place(:timbuktu).news.word(:gao)?.day == leaves
+}
+
+test "word of each day that he waits or is held spreads from that town" {
+  var game = game_in_gao()
+  (camels, activity) = each((5, news.Activity.waiting), (1, news.Activity.held))
+  game.fit_out(gao_to_timbuktu, camels, 1000)
+  if activity is :held { game.toggle_hold() }
+  move_to(edit game, :timbuktu)
+  for _ in 0..60 {
+    game.pass_day()
+    expect game.world.place(:gao).news.word(:gao)?.day == game.day()
+  }
+
+  word = game.latest_word()
+  expect word.activity == activity and first_day + 20 < word.day <= game.day() - 5
+}
+
+test "a master brings his news to town, and hears the talk there" {
+  var game = game_with_master()
+  for _ in 0..30 {
+    game.world.travelers.clear()
+    for edit rival in game.world.rivals { rival.merchant.position = :in_town(:bilma) }
+    game.pass_day()
+    if game.master().merchant.town() == :timbuktu { break }
+  }
+
+  expect game.world.place(:timbuktu).news.about(:gao)?.day == first_day + 1
+  expect game.master().merchant.news.about(:timbuktu)?.day == game.day() - 1
+}
+
+test "the player remembers how a master stood in the town that they left" {
+  var game = game_with_master()
+  game.await_master(:timbuktu)
+  move_to(edit game, :timbuktu)
+  seen = game.latest_word()
+  expect (seen.activity, seen.purse) == (:resting, game.master().merchant.caravan.purse)
+  game.leave_for(:walata)
+  while game.town() is none {
+    expect game.latest_word() == seen
+    game.pass_day()
+  }
+}
+
+test "word of a caravan that was taken back is never taken for word of the next" {
+  var game = game_with_master()
+  game.toggle_hold()
+  game.pass_day()
+  _ = game.take_back(0)
+  game.fit_out(game.road_to(:kano).road, 2, 5000)
+  game.leave_for(:timbuktu)
+  for _ in 0..40 {
+    expect game.latest_word().activity != :held
+    expect not [game.latest_word().road.from, game.latest_word().road.to].has(:timbuktu)
+    game.pass_day()
+  }
+}
+
+// The player is in Kano, whose caravan is held. Gao's is on the road, and has left takings.
+pub fn game_with_everything() -> Game {
+  var game = game_with_master()
+  bring_nearly_home(edit game, 26_500)
+  move_to(edit game, :kano)
+  game.branches.push(Branch.new(:kano, game.day()))
+  set_caravan(edit game, Caravan.new(30_000, 11))
+  game.fit_out(game.road_to(:agadez).road, 3, 9000)
+  game.toggle_hold()
+  for _ in 0..4 { game.pass_day() }
+  expect game.master().merchant.town() is none and game.world.place(:gao).steward.takings == 6500
+  game
 }

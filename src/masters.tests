@@ -131,3 +131,22 @@ test "a held master stays, and leaves the day after that's lifted, once he has r
 
   expect master.spend_day_in(:gao, edit market, keeper, leaves)?.activity == :leaving
 }
+
+test "a master allows for another's cargo, unless his news of the town is from after it was due" {
+  (left_on, grain) = each((0, 28), (1, 16))
+  var master = master_with(20_000), market = gao
+  master.merchant.news.record(:timbuktu, Report {
+    day: 5,
+    economy: Economy { market: grain_market(100, 160) },
+  })
+
+  master.merchant.news.note_word(:walata, Word {
+    day: left_on,
+    road: Road { ..gao_to_timbuktu, from: :walata },
+    activity: :leaving,
+    cargo: Cargo { ware: :grain, count: 190 },
+    purse: 0,
+  })
+
+  expect master.spend_day_in(:gao, edit market, Steward.new(), 6)?.cargo?.count == grain
+}

@@ -1,4 +1,4 @@
-// What someone has heard about each town, and about the rivals.
+// What someone has heard about each town, the rivals and the hired masters.
 import bytes { Bytes }
 import ./atlas { Road, Town, distance }
 import ./calendar { Day }
@@ -11,7 +11,7 @@ pub data Report { day: Day, economy: Economy }
 
 pub data Cargo { ware: Ware, count: Count }
 
-// A rival was seen setting out. `cargo` is the bulk of their load.
+// Someone was seen setting out. `cargo` is the bulk of their load.
 pub data Sighting { day: Day, road: Road, cargo: Cargo? }
 
 // Returns the day that they'll arrive if nothing delays them.
@@ -22,7 +22,17 @@ pub type Activity = leaving | resting | waiting | held
 // A hired master was seen in the town where `road` starts, which was the next that he'd take.
 pub data Word { day: Day, road: Road, activity: Activity, cargo: Cargo?, purse: Cowries }
 
-pub type News { reports: [Report?; 12] = [none; 12], sightings: [Sighting?; 7] = [none; 7] }
+// Returns none unless he was seen setting out.
+pub fn Word.departure(self) -> Sighting? {
+  if @activity is :leaving { Sighting { day: @day, road: @road, cargo: @cargo } } else { none }
+}
+
+// A master is known by the town of his branch.
+pub type News {
+  reports: [Report?; 12] = [none; 12],
+  sightings: [Sighting?; 7] = [none; 7],
+  words: [Word?; 12] = [none; 12],
+}
 
 pub News is Bytes
 
@@ -38,6 +48,10 @@ pub fn News.note(edit self, name: rivals.Name, sighting: Sighting) {
   @sightings[Int(name)] = sighting
 }
 
+pub fn News.word(self, home: Town) -> Word? { @words[Int(home)] }
+
+pub fn News.note_word(edit self, home: Town, word: Word) { @words[Int(home)] = word }
+
 spec fn day_of(report: Report?) -> Int {
   if report is some(heard) { heard.day } else { -1 }
 }
@@ -52,7 +66,7 @@ pub spec fn News.could_reach(self, here: Town, day: Int) -> Bool {
     }
 }
 
-// Listens to someone else, and keeps the later word of each town and each rival.
+// Listens to someone else, and keeps the later word of each town, rival and master.
 pub fn News.hear(edit self, other: News) {
   // Nothing is made up in the telling, and old news never replaces newer.
   claim every town: Town {
@@ -74,5 +88,9 @@ pub fn News.hear(edit self, other: News) {
     if (other.sightings[at]?.day else -1) > (@sightings[at]?.day else -1) {
       @sightings[at] = other.sightings[at]
     }
+  }
+
+  for at in 0..@words.size {
+    if (other.words[at]?.day else -1) > (@words[at]?.day else -1) { @words[at] = other.words[at] }
   }
 }

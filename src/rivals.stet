@@ -45,13 +45,21 @@ fn expected_market(heard: News, town: Town) -> Market? {
   report = try heard.about(town)
   var market = report.economy.market
   for name in Name.all {
-    seen = heard.sighting(name) else continue
-    if seen.road.to == town and seen.due() > report.day and seen.cargo is some(cargo) {
-      market.stall(cargo.ware).stock += cargo.count
-    }
+    allow_for(heard.sighting(name), town, report.day, edit market)
+  }
+
+  for home in Town.all {
+    allow_for(heard.word(home)?.departure(), town, report.day, edit market)
   }
 
   market
+}
+
+fn allow_for(sighting: Sighting?, town: Town, reported: Day, edit market: Market) {
+  seen = sighting else return
+  if seen.road.to == town and seen.due() > reported and seen.cargo is some(cargo) {
+    market.stall(cargo.ware).stock += cargo.count
+  }
 }
 
 // Returns the good whose next unit earns the most for its weight, if any earns anything.

@@ -1,7 +1,7 @@
 import ./atlas { Road }
 import ./economy { Economy }
 import ./market { Stall }
-import ./news { Report }
+import ./news { Report, Word }
 
 fn mine() -> Market {
   var market = Economy.new(:taoudenni).market
@@ -41,6 +41,14 @@ test "a rival stays away from a town that another is about to flood" {
     cargo: Cargo { ware: :salt, count: 500 },
   })
 
+  expect plan_of(musa)?.route.road.to != :walata
+}
+
+test "a rival stays away from a town that a hired master is about to flood" {
+  var musa = musa_hearing_of(:walata)
+  road = Road { from: :ouadane, to: :walata, days: 8, danger: :calm }
+  cargo = Cargo { ware: :salt, count: 500 }
+  musa.merchant.news.note_word(:ouadane, Word { day: 0, road, activity: :leaving, cargo, purse: 0 })
   expect plan_of(musa)?.route.road.to != :walata
 }
 

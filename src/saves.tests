@@ -1,7 +1,7 @@
 import gzip
 import sim
 import system { FakeDisk }
-import ./game { new_game }
+import ./game { game_with_everything, new_game }
 
 with Fs, Disk, FileInfo, FileControl = FakeDisk.new()
 
@@ -28,6 +28,19 @@ test "a game that's saved on the road goes on just as it would have" {
     game.pass_day()
     loaded.pass_day()
   }
+}
+
+test "a game with a caravan on the road, one held and takings waiting goes on as it would have" {
+  var game = game_with_everything(), loaded = decode(encode(game)) else panic("it was just saved")
+  for _ in 0..40 {
+    expect loaded == game
+    game.pass_day()
+    loaded.pass_day()
+  }
+}
+
+test "an older save opens with no hired caravans" {
+  expect old_game().world.masters.is_empty() and old_game().branches.size == 1
 }
 
 test "a damaged or shortened file is refused" (position: u16, flipped_bit: u8) {

@@ -162,6 +162,7 @@ fn World.gossip(edit self) {
   for _ in 0..2 {
     swap_news(edit @player, edit @places)
     for edit rival in @rivals { swap_news(edit rival.merchant, edit @places) }
+    for edit master in @masters { swap_news(edit master.merchant, edit @places) }
   }
 }
 
@@ -259,7 +260,17 @@ fn World.move_master(edit self, at: Size) {
     master.arrive(town, edit place.economy.market, edit place.steward, @day)
   }
 
-  _ = master.spend_day_in(town, edit place.economy.market, place.steward, @day)
+  word = master.spend_day_in(town, edit place.economy.market, place.steward, @day) else return
+  place.news.note_word(master.home, word)
+}
+
+// The player is leaving this town, and will remember how the masters in it stood. That also puts
+// any word of a branch's earlier caravan out of mind, even if it's from today.
+pub fn World.take_leave_of_masters(edit self, town: Town) {
+  for master in @masters {
+    if master.merchant.town() != some(town) { continue }
+    @player.news.note_word(master.home, master.word(town, @place(town).steward, @day))
+  }
 }
 
 // Moves on to tomorrow, and returns what befell the player on the road.
