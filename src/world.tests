@@ -1,6 +1,8 @@
 import ./economy { Fortune }
 import ./journey { Route }
 import ./market { Stall }
+import ./masters { gao_to_timbuktu }
+import ./news { Word }
 import ./wares { Ware }
 
 fn new_world(seed: Int) -> World {
@@ -111,7 +113,8 @@ fn is_near(merchant: Merchant, town: Town) -> Bool {
 }
 
 // Returns a twin of this world that looks the same from `here`. Every other town has been emptied,
-// has had a turn of fortune and has lost its news, and the rivals who aren't near have been ruined.
+// has had a turn of fortune and has lost its news, its steward has the opposite order, and the
+// rivals and masters who aren't near have been ruined.
 pub fn changed_beyond(here: Town, world: World) -> World {
   var twin = copy world
   for town in Town.all {
@@ -128,12 +131,20 @@ pub fn changed_beyond(here: Town, world: World) -> World {
     }
 
     (place.news, place.last_sale) = (News.new(), none)
+    place.steward.toggle_hold()
   }
 
   elsewhere: Town = if here is :bilma { :walata } else { :bilma }
   for edit rival in twin.rivals {
     if is_near(rival.merchant, here) { continue }
     rival.merchant = Merchant { caravan: Caravan.new(0, 1), position: :in_town(elsewhere) }
+  }
+
+  for edit master in twin.masters {
+    if is_near(master.merchant, here) { continue }
+    camels = master.merchant.caravan.count(:camels)
+    far_end = if master.home == here { master.away } else { master.home }
+    master.merchant = Merchant { caravan: Caravan.new(0, camels), position: :in_town(far_end) }
   }
 
   twin.travelers.retain(traveler => traveler.to == here and traveler.arrival <= world.day + 1)
@@ -221,4 +232,133 @@ test "no two towns, merchants or days share their luck" {
   }
 
   expect draws.size == 3 * sources.size
+}
+
+// Returns a world with a master from every town. Some have floats that will leave them waiting.
+fn world_with_masters(seed: Int) -> World {
+  var world = new_world(seed), rng = random.new(seed)
+  for town in Town.all {
+    road = rng.choice(town.roads()) else panic("there are roads")
+    caravan = Caravan.new(1000 * rng.between(1, 90), rng.between(1, 12))
+    world.masters.push(Master.new(road, caravan, News.new(), 0))
+  }
+
+  world
+}
+
+test "for three years masters keep to their roads, cross as anyone does, and lose no camel" {
+  var world = world_with_masters(each(1, 2)), left_on = Map<Town, Day>(), delays = 0, raids = 0
+  for _ in 0..1080 {
+    before = copy world.masters
+    _ = world.pass_day()
+    for at, master in world.masters {
+      (was, now) = (before[at].merchant, master.merchant)
+      expect now.caravan.count(:camels) == was.caravan.count(:camels)
+      match (was.position, now.position) {
+        (:in_town(town), :on_road(trip)) => {
+          expect town.roads().has(trip.route.road) and trip.route.has_guide
+          expect [town, trip.route.road.to].has(master.home)
+            and [town, trip.route.road.to].has(master.away)
+          expect trip.route.outlook(now.caravan) == :enough and world.day >= master.ready
+          left_on[master.home] = world.day
+        }
+        (:on_road(trip), :in_town(town)) => {
+          days = world.day - left_on[master.home]
+          expect town == trip.route.road.to and trip.route.road.days <= days <= trip.route.longest()
+          expect wares.goods.all(ware => now.caravan.count(ware) == 0)
+          expect town != master.home or now.caravan.purse <= master.float
+          expect_a_days_use(was.caravan, now.caravan)
+          delays += days - trip.route.road.days
+        }
+        (:on_road(_), :on_road(_)) => {
+          expect_a_days_use(was.caravan, now.caravan)
+          if wares.goods.any(ware => now.caravan.count(ware) < was.caravan.count(ware)) {
+            raids += 1
+          }
+        }
+        (:in_town(_), :in_town(_)) => expect now.caravan == was.caravan
+      }
+    }
+  }
+
+  expect delays > 20 and raids > 5
+  expect Town.all.sum(town => world.place(town).steward.takings) > 0
+}
+
+test "all word of masters was once true, and has had time to arrive" {
+  var world = world_with_masters(each(3, 4)), truth = Map<(Town, Day), Word>()
+  days = distances()
+  for _ in 0..200 {
+    _ = world.pass_day()
+    for master in world.masters {
+      town = master.merchant.within_earshot() else continue
+      truth[(master.home, world.day)] = master.word(town, world.place(town).steward, world.day)
+    }
+
+    for here in Town.all {
+      for home in Town.all {
+        word = world.place(here).news.word(home) else continue
+        expect word.day + days[(word.road.from, here)] <= world.day
+        expect word == truth[(home, word.day)] and word.activity != :resting
+      }
+    }
+  }
+
+  expect Town.all.all(home => world.player.news.word(home) is not none)
+}
+
+test "no master's move depends on how distant towns, stewards and merchants really stand" {
+  var world = world_with_masters(each(5, 6)), departures = 0
+  for _ in 0..150 {
+    before = copy world
+    _ = world.pass_day()
+    for at, master in before.masters {
+      town = master.merchant.town() else continue
+      if world.masters[at].merchant.town() is none { departures += 1 } else { continue }
+      var twin = changed_beyond(town, before)
+      _ = twin.pass_day()
+      expect twin.masters[at] == world.masters[at]
+    }
+  }
+
+  expect departures > 50
+}
+
+test "nothing that's done in one town reaches a master or another town sooner than a traveler" {
+  var world = world_with_masters(7)
+  for _ in 0..60 { _ = world.pass_day() }
+
+  // The player orders a hold, empties the wells, and takes back the caravans that are there.
+  here = each(Town.all)
+  var twin = copy world
+  twin.place(here).steward.toggle_hold()
+  twin.place(here).economy.market.stall(:water).stock = 0
+  twin.masters.retain(master => master.merchant.town() != here)
+
+  for days in 1..=30 {
+    _ = world.pass_day()
+    _ = twin.pass_day()
+    for town in Town.all {
+      if days >= atlas.distance(here, town) { continue }
+      expect twin.place(town) == world.place(town)
+      for master in world.masters {
+        if master.merchant.within_earshot() == town { expect twin.masters.has(master) }
+      }
+    }
+  }
+}
+
+test "masters buy after the rivals, and in the order of the list" {
+  // They've heard nothing, so they buy only supplies, whose price rises with each buyer.
+  master = Master.new(gao_to_timbuktu, Caravan.new(20_000, 20), News.new(), 0)
+  var world = new_world(1), alone = new_world(1)
+  world.masters = [master, Master { ..master, home: :timbuktu, away: :gao }]
+  world.rivals[0].merchant.position = :in_town(:gao)
+  alone.masters = [master]
+  _ = world.pass_day()
+  _ = alone.pass_day()
+
+  (first, second) = (world.masters[0].merchant.caravan, world.masters[1].merchant.caravan)
+  expect world.rivals[0].merchant.town() is none and first.load == second.load
+  expect alone.masters[0].merchant.caravan.purse > first.purse > second.purse
 }
