@@ -4,10 +4,21 @@ import ./caravan { Refusal, Trade }
 import ./debt { Shortfall, sum_called }
 import ./game { Game }
 import ./journey { Route }
+import ./masters { float_step }
 import ./wares { Count, Cowries, Ware }
 
 // What's open below the map.
-pub type Panel = closed | market | roads | news | rivals | lender | house | journal | help
+pub type Panel =
+  | closed
+  | market
+  | roads
+  | news
+  | rivals
+  | lender
+  | house
+  | caravans
+  | journal
+  | help
 
 // What the player has to say yes to before it's done.
 pub type Question = leave_unready | rest_unready | start_again
@@ -24,6 +35,10 @@ pub data App {
   ware: Ware = :salt,
   lot_index: Size = 0,
   store_row: Size = 0,
+  caravan_row: Size = 0,
+  // What the player means to give the next hired caravan.
+  hired_camels: Count = 1,
+  float: Cowries = float_step,
   // Which of this town's roads the player means to take.
   road_index: Size = 0,
   notice: Notice? = none,
@@ -229,5 +244,42 @@ fn App.move_goods(edit self, ware: Ware, step: Int, limit: Count) {
       if moved == 0 { @refuse(refusal) }
       return
     }
+  }
+}
+
+// These move by the lot, in the direction of `step`.
+pub fn App.change_hired_camels(edit self, step: Int) {
+  @hired_camels = max(@hired_camels + step * @lot(), 0)
+}
+
+pub fn App.change_float(edit self, step: Int) {
+  @float = max(@float + step * @lot() * float_step, 0)
+}
+
+pub fn App.fit_out(edit self) {
+  road = @route().road
+  @game.fit_out(road, @hired_camels, @float) catch refusal { return @refuse(refusal) }
+  @caravan_row = @game.master_index(road.from) else panic("it was just fitted out")
+  @notice = Notice {
+    text: "Fitted out {Ware.camels.describe(@hired_camels)} for {road.to.title}, with a float of {@float.with_commas()}.",
+  }
+}
+
+pub fn App.toggle_hold(edit self) {
+  @game.toggle_hold() catch refusal { return @refuse(refusal) }
+  home = @game.here().title
+  @notice = Notice {
+    text: if @game.is_holding_here() {
+      "The caravan from {home} will stay once it's home."
+    } else {
+      "The caravan from {home} is free to go."
+    },
+  }
+}
+
+pub fn App.take_back(edit self) {
+  taken = @game.take_back(@caravan_row) catch refusal { return @refuse(refusal) }
+  @notice = Notice {
+    text: "Took back {Ware.camels.describe(taken.count(:camels))}, any load, and a purse of {taken.purse.with_commas()}.",
   }
 }

@@ -24,7 +24,7 @@ pub table Refusal | message: Str {
   no_herd         | "A caravan needs at least one camel."
   last_camel      | "You must keep at least one camel."
   bad_float       | "A float has to be in whole thousands, and at least 1,000."
-  no_caravan      | "This town has no caravan of yours to hold."
+  no_caravan      | "No caravan of yours has its branch here."
   not_here        | "That caravan isn't in this town."
 }
 

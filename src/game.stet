@@ -314,6 +314,11 @@ pub fn Game.fit_out(edit self, road: Road, camels: Count, float: Cowries) {
 
 pub fn Game.steward_here(self) -> Steward { @world.place(@here()).steward }
 
+// An order lapses with the caravan that it was for.
+pub fn Game.is_holding_here(self) -> Bool {
+  @master_index(@here()) is not none and @steward_here().is_holding
+}
+
 // Tells this town's steward to hold the branch's caravan, or lifts that order.
 pub fn Game.toggle_hold(edit self) {
   town = @here()

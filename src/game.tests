@@ -452,3 +452,23 @@ pub fn game_with_everything() -> Game {
   expect game.master().merchant.town() is none and game.world.place(:gao).steward.takings == 6500
   game
 }
+
+// Takes a quarter of the first master's goods, as raiders would.
+pub fn raid_master(edit game: Game) {
+  edit caravan = game.world.masters[0].merchant.caravan
+  for ware in wares.goods { caravan.lose(ware, caravan.count(ware) / 4) }
+}
+
+// Fits out a caravan at every branch, and has the player see each of them.
+pub fn hire_everywhere(edit game: Game, camels: Count, float: Cowries) {
+  Merchant { caravan, position, .. } = copy game.world.player
+  for town in game.branches.map(branch => branch.town) {
+    move_to(edit game, town)
+    set_caravan(edit game, Caravan.new(float, camels + 1))
+    road = town.roads().max_by(each => each.to.title.size) else panic("there are roads")
+    game.fit_out(road, camels, float)
+    game.world.take_leave_of_masters(town)
+  }
+
+  (game.world.player.caravan, game.world.player.position) = (caravan, position)
+}

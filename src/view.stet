@@ -1,6 +1,7 @@
 // What the screen shows, and the keys that open each panel.
 import extra/term_ui as ui
 import ./app { App, Panel }
+import ./caravans_panel
 import ./game { Game }
 import ./help_panel
 import ./house_panel
@@ -136,6 +137,7 @@ fn in_town(edit app: App) {
     :rivals => news_panel.rival_list(app.game)
     :lender => lender_panel.show(edit app)
     :house => house_panel.show(edit app)
+    :caravans => caravans_panel.show(edit app)
     :help => help_panel.show()
     :journal => journal_panel.show(app.game)
   }
@@ -193,6 +195,7 @@ fn town_keys(edit app: App) {
   if is_town_key(app, 'n', "news") { toggle(edit app, :news) }
   if is_town_key(app, 'l', "moneylender") { toggle(edit app, :lender) }
   if is_town_key(app, 'h', "house") { toggle(edit app, :house) }
+  if is_town_key(app, 'k', "caravans") { toggle(edit app, :caravans) }
   if is_town_key(app, 'v', "rivals") { toggle(edit app, :rivals) }
   if is_town_key(app, 'r', "rest a day") { app.rest() }
   if is_town_key(app, 'j', "journal") { toggle(edit app, :journal) }

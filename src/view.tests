@@ -5,13 +5,18 @@ import extra/tui
 import ./app { Notice }
 import ./atlas { Town }
 import ./caravan { Caravan }
-import ./game { change_distant_towns, give, new_game, set_caravan, set_debt, stock_every_town }
+import ./game {
+  bring_nearly_home, change_distant_towns, game_in_gao, game_with_master, move_to, give,
+  hire_everywhere, raid_master, new_game, set_caravan, set_debt, stock_every_town,
+}
 import ./house
 import ./saves { old_game }
 import ./wares { Ware }
 
+const up = "\x1b[A"
 const down = "\x1b[B"
 const right = "\x1b[C"
+const left = "\x1b[D"
 const escape = "\x1b"
 
 type Player { app: App, session: ui.Session }
@@ -446,7 +451,7 @@ test "no screen shows how distant towns and rivals really stand" {
     var honest = Player(), twin = Player()
     (honest.app.game, twin.app.game) = (player.app.game, player.app.game)
     change_distant_towns(edit twin.app.game)
-    for keys in ["", "n", "v", "t", "m", right, right, right, right, "c", "h", "l", "j"] {
+    for keys in ["", "n", "v", "t", "m", right, right, right, right, "c", "h", "k", "l", "j"] {
       expect twin.frame(keys).runs() == honest.frame(keys).runs()
     }
 
@@ -521,7 +526,7 @@ test "every panel fits on the smallest screen, in every town" {
     :gao,
   ]
   for next in tour {
-    for key in "tmnvlhj?".chars { expect not player.press("{key}").contains("…") }
+    for key in "tmnvlhkj?".chars { expect not player.press("{key}").contains("…") }
     road = player.app.game.here().roads().find_where(each => each.to == next)
     screen = player.press("hbt" + down.repeat(road else panic("there's no such road")) + "p\r ")
     expect player.app.game.town() == next and not screen.contains("…")
@@ -573,7 +578,7 @@ test "any load fits the smallest screen, with each panel and on the road" (
 ) {
   var player = Player()
   set_caravan(edit player.app.game, caravan_with(purse, Int(herd) + 2, amounts.map(n => Int(n))))
-  for key in "mnvlhj?t".chars { player.expect_whole_status("{key}") }
+  for key in "mnvlhkj?t".chars { player.expect_whole_status("{key}") }
 
   // The longest name makes the longest first row.
   player.expect_whole_status(down.repeat(3) + "\ry")
@@ -587,7 +592,7 @@ test "the fullest screen fits: a huge caravan, twelve stores and a failed save" 
   ]))
   stock_every_town(edit player.app.game, 100)
   player.app.save_failure = "\"{"a-long-folder/".repeat(5)}game.save\": the disk is full"
-  for key in "mtnvlhj??".chars {
+  for key in "mtnvlhkj??".chars {
     player.expect_whole_status("{key}")
     expect player.press("").contains("the disk is full")
   }
@@ -630,4 +635,142 @@ fn checksum_of_tour(start: Game) -> u32 {
 test "with no hired caravan, the same keys give the same game as they did before there were any" {
   expect checksum_of_tour(new_game) == 2836187082
   expect checksum_of_tour(old_game()) == 1486597562
+}
+
+fn player_of(start: Game) -> Player {
+  var player = Player()
+  player.app.game = start
+  player
+}
+
+// Returns the panel's line for the caravan on this road, with one space between its words.
+fn Player.line_for(edit self, road: Str) -> Text {
+  line = @press("").lines().first_where(each => each.contains(road)) else panic("it has no line")
+  line.replace("│", "").words().list().join(" ")
+}
+
+// In Gao, these open the panel, and choose the road to Timbuktu, five camels and 20,000.
+const choose_outfit = "k{right}{left}Cxc-++++xx"
+
+test "k lists its keys, and fits out the caravan that's chosen" {
+  var player = player_of(game_in_gao())
+  expect player.press("").contains("k caravans") and player.press("").contains("q quit")
+  screen = player.press(choose_outfit)
+  for text in ["Your caravans", "← → road", "c C more", "+ - float", "fit out", "o hold"] {
+    expect screen.contains(text)
+  }
+
+  expect screen.contains("Fit out 5 camels and a float of 20,000 for Timbuktu, 5-6 days.")
+  after = player.press("\r")
+  expect player.app.game == game_with_master() and after.contains("with a float of 20,000.")
+  expect after.contains("fitted out on 1 Nov 1352") and after.contains("b take back")
+  expect player.line_for("Gao-Timbuktu") == "Gao-Timbuktu 5 today resting Gao none 20,000"
+  expect player.press("\r").contains("has a caravan already")
+  expect player.press("b").contains("a purse of 20,000.")
+  expect player.app.game.caravan() == game_in_gao().caravan()
+}
+
+test "a refusal to fit out is on the screen, and changes nothing" {
+  (keys, reason) = each(
+    ("c", "couldn't carry the load"),
+    ("+".repeat(31), "haven't the cowries"),
+    ("c".repeat(11), "keep at least one camel"),
+    ("C".repeat(9), "needs at least one camel"),
+    ("-".repeat(29), "at least 1,000"),
+  )
+  var player = player_of(game_in_gao())
+  expect player.press("{choose_outfit}{keys}\r").contains(reason)
+  expect player.app.game == game_in_gao()
+}
+
+test "a town with no branch can't fit out or hold, and can take back a caravan that's there" {
+  var player = player_of(game_with_master())
+  move_to(edit player.app.game, :timbuktu)
+  expect player.press("kb").contains("isn't in this town")
+  while player.app.game.world.masters[0].merchant.town() != :timbuktu { _ = player.press("r") }
+
+  before = copy player.app.game
+  expect player.press("\r").contains("You have no branch here.")
+  expect player.press("o").contains("No caravan of yours has its branch here.")
+  expect player.app.game == before and not player.press("").contains("handed over")
+  expect player.press("b").contains("16 camels") and player.press("").contains("You have none.")
+}
+
+test "with two caravans in town, b takes the one that's chosen, and o holds this branch's" {
+  var player = player_of(game_with_master())
+  move_to(edit player.app.game, :timbuktu)
+  while player.app.game.world.masters[0].merchant.town() != :timbuktu { _ = player.press("r") }
+  give(edit player.app.game, 100_000)
+  expect player.press("mahbk{right}c+\r").contains("2 camels for Gao, with a float of 2,000.")
+
+  (keys, remaining) = each(("", "Gao-Timbuktu"), (up, "Timbuktu-Gao"))
+  expect player.press("{keys}o").contains("The caravan from Timbuktu will stay")
+  screen = player.press("b")
+  expect screen.contains(remaining) and player.app.game.world.masters.size == 1
+}
+
+test "the panel says that a master who can't pay is waiting" {
+  var player = player_of(game_in_gao())
+  _ = player.press(choose_outfit + "-".repeat(19) + "\rrr")
+  expect player.line_for("Gao-Timbuktu") == "Gao-Timbuktu 5 today waiting Gao none 1,000"
+  expect player.press("b").contains("16 camels")
+}
+
+test "o holds this branch's caravan and lets it go, and the panel gives its takings" {
+  var player = player_of(game_with_master())
+  bring_nearly_home(edit player.app.game, 26_500)
+  expect player.press("ko").contains("will stay once it's home")
+  screen = player.press("r".repeat(8))
+  expect screen.contains("It has handed over 6,500. Your steward has orders to hold it.")
+  expect player.line_for("Gao-Timbuktu") == "Gao-Timbuktu 5 today held Gao none 20,000"
+  expect screen.contains("o lift") and not player.press("o").contains("orders to hold")
+  _ = player.press("r")
+  expect player.line_for("Gao-Timbuktu").contains("today leaving Gao")
+  expect player.press("j").contains("6,500 in takings")
+}
+
+test "until word can come, the panel has him leaving, and no screen differs if he was raided" {
+  var player = player_of(game_with_master())
+  _ = player.press("r")
+  word = player.app.game.word_of(player.app.game.world.masters[0]) else panic("he was seen to go")
+  cargo = word.cargo else panic("something pays")
+  var twin = player_of(player.app.game)
+  raid_master(edit twin.app.game)
+  for date in 3..14 {
+    _ = player.press("r")
+    _ = twin.press("r")
+    for keys in ["", "n", "v", "t", "m", right, right, right, right, "h", "l", "j", "k"] {
+      is_same = twin.frame(keys).runs() == player.frame(keys).runs()
+      expect is_same or date >= 12
+    }
+
+    expect player.line_for("Gao-Timbuktu")
+      == "Gao-Timbuktu 5 {date - 2}d leaving Gao {cargo.count} {cargo.ware.name} {word.purse.with_commas()}"
+    _ = player.press(escape)
+    _ = twin.press(escape)
+  }
+
+  expect twin.app.game.world.masters != player.app.game.world.masters
+}
+
+test "twelve large caravans can all be read on the fullest screen" {
+  var player = Player()
+  stock_every_town(edit player.app.game, 100)
+  hire_everywhere(edit player.app.game, camels: 1000, float: 4_000_000_000)
+  set_caravan(edit player.app.game, caravan_with(999_999_999, 1000, [
+    1000, 1000, 1000, 1000, 9000, 9000,
+  ]))
+  player.app.save_failure = "\"{"a-long-folder/".repeat(5)}game.save\": the disk is full"
+  player.expect_whole_status("ko")
+  for master in copy player.app.game.world.masters {
+    expect player.line_for("{master.home.title}-{master.away.title}").ends_with(" 4,000,000,000")
+  }
+
+  for text in ["float of 4,000,000,000.", "to hold it.", "will stay", "b take back", "close"] {
+    expect player.press("").contains(text)
+  }
+
+  // The eleven that are left fit above the choices for a new one.
+  player.expect_whole_status("b")
+  expect player.press("").contains("c C more")
 }
