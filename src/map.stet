@@ -17,12 +17,14 @@ const town_ink: u8 = 16
 const player_ink: u8 = 124
 const branch_ink: u8 = 28
 const rival_ink: u8 = 25
+const caravan_ink: u8 = 90
 
 // What the map shows besides the land. `road` is one to highlight.
 pub data Scene {
   player: Point,
   road: Road? = none,
   rivals: List<Marker> = [],
+  caravans: List<Point> = [],
   branches: List<Town> = [],
 }
 
@@ -109,13 +111,61 @@ fn Sheet.draw_town(self, edit frame: Frame, town: Town) {
   @write(edit frame, (column + across, row + down), town.title, town_ink, bold: true)
 }
 
-fn Sheet.badge(self, edit frame: Frame, point: Point, mark: Str, paper: u8) {
-  (column, row) = @cell(point)
+fn badge(edit frame: Frame, cell: (Int, Int), mark: Str, paper: u8) {
+  (column, row) = cell
   frame.put(column, row, mark, Style {
     color: :numbered(231),
     background: :numbered(paper),
     bold: true,
   })
+}
+
+// Returns whether a town, its name or a merchant's badge is in this cell.
+fn Sheet.is_marked(self, cell: (Int, Int), scene: Scene) -> Bool {
+  if cell == @cell(scene.player) or scene.rivals.any(rival => cell == @cell(rival.point)) {
+    return true
+  }
+
+  Town.all.any(town => {
+    (column, row) = @cell(town.point())
+    (across, down) = label_offset(town)
+    cell == (column, row)
+      or (cell.1 == row + down and 0 <= cell.0 - column - across < town.title.size)
+  })
+}
+
+// The cells around a point, nearest first.
+const steps_aside: [(Int, Int); 15] = [
+  (0, 0),
+  (1, 0),
+  (-1, 0),
+  (2, 0),
+  (-2, 0),
+  (0, -1),
+  (0, 1),
+  (1, -1),
+  (-1, -1),
+  (1, 1),
+  (-1, 1),
+  (2, -1),
+  (-2, -1),
+  (2, 1),
+  (-2, 1),
+]
+
+// Each caravan takes the nearest free cell, so that it neither hides nor is hidden by anything.
+fn Sheet.draw_caravans(self, edit frame: Frame, scene: Scene) {
+  var taken = List<(Int, Int)>()
+  for point in scene.caravans {
+    (column, row) = @cell(point)
+    nearby = steps_aside.map(((across, down)) => (column + across, row + down))
+    free = nearby.first_where(
+      cell => 0 <= cell.1 + @top < @rows and not taken.has(cell) and not @is_marked(cell, scene)
+    )
+    cell = free else (column, row)
+    taken.push(cell)
+    badge(edit frame, cell, "&", caravan_ink)
+  }
 }
 
 // Centers the view on the road or the player, but never so that the player is out of sight.
@@ -143,10 +193,11 @@ pub fn draw(edit frame: Frame, scene: Scene, full_rows: Int) {
   }
 
   for rival in scene.rivals {
-    sheet.badge(edit frame, rival.point, rival.initial, rival_ink)
+    badge(edit frame, sheet.cell(rival.point), rival.initial, rival_ink)
   }
 
   for town in Town.all { sheet.draw_town(edit frame, town) }
-  for town in scene.branches { sheet.badge(edit frame, town.point(), "⌂", branch_ink) }
-  sheet.badge(edit frame, scene.player, "@", player_ink)
+  for town in scene.branches { badge(edit frame, sheet.cell(town.point()), "⌂", branch_ink) }
+  sheet.draw_caravans(edit frame, scene)
+  badge(edit frame, sheet.cell(scene.player), "@", player_ink)
 }

@@ -16,3 +16,13 @@ test "a map that's partly covered scrolls to the player" {
   text = drawn(80, 6, 18, town)
   expect text.contains("@") and text.contains(town.title)
 }
+
+test "all the caravans that could be in a town can be seen there, and hide nothing" {
+  town = each(Town.all)
+  caravans = List.filled(town.roads().size + 1, town.point())
+  var frame = Frame.new((80, 17))
+  draw(edit frame, Scene { player: Town.taoudenni.point(), caravans }, 17)
+  text = frame.text()
+  expect text.count("&") == caravans.size and Town.all.all(each => text.contains(each.title))
+  expect text.count("●") == Town.all.size - 1 and text.count("@") == 1
+}

@@ -1,6 +1,7 @@
 // What the screen shows, and the keys that open each panel.
 import extra/term_ui as ui
 import ./app { App, Panel }
+import ./atlas { Point }
 import ./caravans_panel
 import ./game { Game }
 import ./help_panel
@@ -104,6 +105,7 @@ fn scene(app: App) -> map.Scene {
     player,
     road,
     rivals: rival_markers(app.game),
+    caravans: caravan_points(app.game),
     branches: app.game.branches.map(branch => branch.town),
   }
 }
@@ -114,6 +116,21 @@ fn rival_markers(game: Game) -> List<map.Marker> {
     seen = try game.world.player.news.sighting(name)
     if game.day() >= seen.due() { return none }
     map.Marker { initial: name.title[..1], point: map.along(seen.road, game.day() - seen.day) }
+  })
+}
+
+// The same for each hired caravan, except that it stays by a town that it was in or should have
+// reached.
+fn caravan_points(game: Game) -> List<Point> {
+  game.world.masters.filter_map(master => {
+    word = try game.word_of(master)
+    days_out = if word.activity is :leaving {
+      min(game.day() - word.day, word.road.days)
+    } else {
+      0
+    }
+
+    map.along(word.road, days_out)
   })
 }
 

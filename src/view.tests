@@ -10,6 +10,7 @@ import ./game {
   hire_everywhere, raid_master, new_game, set_caravan, set_debt, stock_every_town,
 }
 import ./house
+import ./masters
 import ./saves { old_game }
 import ./wares { Ware }
 
@@ -773,4 +774,33 @@ test "twelve large caravans can all be read on the fullest screen" {
   // The eleven that are left fit above the choices for a new one.
   player.expect_whole_status("b")
   expect player.press("").contains("c C more")
+}
+
+test "the map moves a caravan along its road by the latest word, and not by where it is" {
+  var player = player_of(game_with_master())
+  expect player.press("").count("&") == 1
+  expect caravan_points(player.app.game) == [Town.gao.point()]
+  for days_out in [0, 1, 2, 3, 4, 5, 5, 5, 5, 5, 5, 5] {
+    expect player.press("r").count("&") == 1
+    expect caravan_points(player.app.game) == [map.along(masters.gao_to_timbuktu, days_out)]
+  }
+}
+
+test "with twelve caravans at work, each is on the map, and no screen shows how they stand" {
+  var player = Player()
+  stock_every_town(edit player.app.game, 0)
+  hire_everywhere(edit player.app.game, camels: 8, float: 30_000)
+  set_caravan(edit player.app.game, Caravan.new(1_000_000, 4))
+  for stop in 0..8 {
+    _ = player.press("t" + down.repeat(stop % 3) + "p\r ")
+    var honest = player_of(player.app.game), twin = player_of(player.app.game)
+    change_distant_towns(edit twin.app.game)
+    expect honest.press("").count("&") == 12
+    for keys in ["", "n", "v", "t", "m", "h", "j", "k", "o"] {
+      expect twin.frame(keys).runs() == honest.frame(keys).runs()
+      expect not honest.press("").contains("…")
+    }
+  }
+
+  expect player.app.game.day() > game.first_day + 40
 }
