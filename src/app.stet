@@ -19,6 +19,7 @@ pub type Panel =
   | caravans
   | journal
   | help
+  | caravan_help
 
 // What the player has to say yes to before it's done.
 pub type Question = leave_unready | rest_unready | start_again

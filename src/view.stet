@@ -155,7 +155,8 @@ fn in_town(edit app: App) {
     :lender => lender_panel.show(edit app)
     :house => house_panel.show(edit app)
     :caravans => caravans_panel.show(edit app)
-    :help => help_panel.show()
+    :help => help_panel.show(edit app)
+    :caravan_help => help_panel.caravans(edit app)
     :journal => journal_panel.show(app.game)
   }
 

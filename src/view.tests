@@ -597,6 +597,9 @@ test "the fullest screen fits: a huge caravan, twelve stores and a failed save" 
     player.expect_whole_status("{key}")
     expect player.press("").contains("the disk is full")
   }
+
+  player.expect_whole_status("?{right}")
+  expect player.press("").contains("all that he has handed over.")
 }
 
 test "filling up on what's sold out says so" {
@@ -803,4 +806,15 @@ test "with twelve caravans at work, each is on the map, and no screen shows how 
   }
 
   expect player.app.game.day() > game.first_day + 40
+}
+
+test "the help has a second page, on hired caravans" {
+  var player = Player()
+  expect player.press("?").contains("& is a caravan")
+  screen = player.press(right)
+  for text in ["press k", "wage", "your steward", "o holds", "b takes back", "& on the map"] {
+    expect screen.contains(text)
+  }
+
+  expect player.press(left).contains("For a first journey")
 }
