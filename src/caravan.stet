@@ -103,8 +103,23 @@ pub fn Caravan.lose_camels(edit self, count: Count) {
   self = left
 }
 
+// The two parts have just the cowries, camels and wares that the whole has.
+pub spec fn is_sum(whole: Caravan, one: Caravan, other: Caravan) -> Bool {
+  whole.purse == one.purse + other.purse
+    and every ware: Ware { whole.count(ware) == one.count(ware) + other.count(ware) }
+}
+
 // Takes out some unloaded camels and some cowries, to make another caravan.
 pub fn Caravan.split_off(edit self, camels: Count, purse: Cowries) -> Caravan {
+  claim succeeds
+    == (1 <= camels < (old self).count(:camels)
+      and has_room(old self, camels * kilos_per_camel)
+      and purse <= old @purse)
+  claim if fails { self == old self }
+  claim if succeeds {
+    result.purse == purse and result.count(:camels) == camels and is_sum(old self, self, result)
+  }
+
   if camels == 0 { fail Refusal.no_herd }
   if camels >= @count(:camels) { fail Refusal.last_camel }
 
@@ -116,6 +131,8 @@ pub fn Caravan.split_off(edit self, camels: Count, purse: Cowries) -> Caravan {
 }
 
 pub fn Caravan.join(edit self, other: Caravan) {
+  claim is_sum(self, old self, other)
+
   var load = @load
   for ware in Ware.all { load.set(ware, @count(ware) + other.count(ware)) }
   self = Caravan { purse: @purse + other.purse, load }

@@ -49,12 +49,16 @@ pub type Game {
 
 pub Game is Bytes { is_saved = true }
 
-// Returns what's in the purse, less the debt.
-spec fn Game.cash(self) -> Int { @caravan().purse - @debt.owed }
+// Returns what's in the purses of the player and their masters, less the debt.
+spec fn Game.cash(self) -> Int {
+  @caravan().purse + @world.masters.sum(master => master.merchant.caravan.purse) - @debt.owed
+}
 
-// Returns how much of a ware is on the camels and in the stores.
+// Returns how much of a ware is on the camels, hired or not, and in the stores.
 spec fn Game.owned(self, ware: Ware) -> Int {
-  @caravan().count(ware) + @branches.sum(branch => branch.store.of(ware))
+  @caravan().count(ware)
+    + @branches.sum(branch => branch.store.of(ware))
+    + @world.masters.sum(master => master.merchant.caravan.count(ware))
 }
 
 // It's the same day, wares have only changed hands with the town, and the player's cash has gained

@@ -1,5 +1,5 @@
 // The masters whom the player hires, each to lead a caravan to and fro on one road.
-import ./atlas { Road, Town }
+import ./atlas { Road, Town, is_no_shortcut }
 import ./calendar { Day }
 import ./caravan { Caravan }
 import ./journey { Route }
@@ -38,6 +38,9 @@ pub fn Master.new(road: Road, caravan: Caravan, heard: News, today: Day) -> Mast
 
 // Returns his way from one end of his road to the other.
 fn Master.route_from(self, town: Town) -> Route {
+  claim result.road.from == town and is_no_shortcut(result.road) and result.has_guide
+  claim result.road.to == if town == @home { @away } else { @home }
+
   other_end = if town == @home { @away } else { @home }
   road = town.roads().first_where(each => each.to == other_end) else panic("he keeps to his road")
   Route { road, has_guide: true }
@@ -50,6 +53,8 @@ fn Master.is_held(self, town: Town, steward: Steward) -> Bool {
 
 // Returns what someone in `town` sees of him, when he's there or has left it today.
 pub fn Master.word(self, town: Town, steward: Steward, today: Day) -> Word {
+  claim result.day == today and result.road.from == town and result.purse == @merchant.caravan.purse
+
   activity: news.Activity = if @merchant.town() is none {
     :leaving
   } else if @is_held(town, steward) {

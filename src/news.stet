@@ -64,6 +64,9 @@ pub spec fn News.could_reach(self, here: Town, day: Int) -> Bool {
     and every name: rivals.Name {
       if @sighting(name) is some(seen) { seen.day + distance(seen.road.from, here) <= day }
     }
+    and every home: Town {
+      if @word(home) is some(word) { word.day + distance(word.road.from, here) <= day }
+    }
 }
 
 // Listens to someone else, and keeps the later word of each town, rival and master.
@@ -76,6 +79,10 @@ pub fn News.hear(edit self, other: News) {
 
   claim every name: rivals.Name {
     @sighting(name) == (old self).sighting(name) or @sighting(name) == other.sighting(name)
+  }
+
+  claim every home: Town {
+    @word(home) == (old self).word(home) or @word(home) == other.word(home)
   }
 
   for at in 0..@reports.size {

@@ -46,6 +46,7 @@ pub spec fn World.is_news_on_time(self) -> Bool {
     and are_travelers_on_time(@travelers)
     and @player.knows_nothing_early(@day)
     and every rival in @rivals { rival.merchant.knows_nothing_early(@day) }
+    and every master in @masters { master.merchant.knows_nothing_early(@day) }
 }
 
 spec fn is_talk_on_time(places: [Place; 12], today: Int) -> Bool {
@@ -62,6 +63,7 @@ pub spec fn World.is_unheard(self, town: Town, report: Report) -> Bool {
     and is_unheard_in(@places, town, report)
     and every traveler in @travelers { traveler.news.about(town) != some(report) }
     and every rival in @rivals { rival.merchant.news.about(town) != some(report) }
+    and every master in @masters { master.merchant.news.about(town) != some(report) }
 }
 
 spec fn is_unheard_in(places: [Place; 12], town: Town, report: Report) -> Bool {
@@ -251,6 +253,15 @@ fn World.move_rival(edit self, name: rivals.Name) {
 }
 
 fn World.move_master(edit self, at: Size) {
+  claim @masters.size == (old @masters).size
+  claim every other in 0..@masters.size { other == at or @masters[other] == (old @masters)[other] }
+
+  claim invents_nothing(old self, self)
+  claim if is_talk_on_time(old @places, @day) { is_talk_on_time(@places, @day) }
+  claim if (old @masters)[at].merchant.knows_nothing_early(@day - 1) {
+    @masters[at].merchant.knows_nothing_early(@day)
+  }
+
   edit master = @masters[at]
   var rng = luck(@seed, @day, :master(master.home))
   has_traveled = master.merchant.travel_a_day(calendar.season(@day), edit rng) is not none
@@ -264,9 +275,37 @@ fn World.move_master(edit self, at: Size) {
   place.news.note_word(master.home, word)
 }
 
+fn World.move_masters(edit self) {
+  claim invents_nothing(old self, self)
+  spec is_on_time = is_talk_on_time(old @places, old @day)
+    and every master in old @masters { master.merchant.knows_nothing_early(old @day - 1) }
+  claim if is_on_time {
+    is_talk_on_time(@places, @day)
+      and every master in @masters { master.merchant.knows_nothing_early(@day) }
+  }
+
+  for moved in 0..@masters.size {
+    invariant @masters.size == (old @masters).size
+    invariant if is_on_time {
+      is_talk_on_time(@places, @day) and every at, master in @masters {
+        master.merchant.knows_nothing_early(if at < moved { @day } else { @day - 1 })
+      }
+    }
+
+    @move_master(moved)
+  }
+}
+
 // The player is leaving this town, and will remember how the masters in it stood. That also puts
 // any word of a branch's earlier caravan out of mind, even if it's from today.
 pub fn World.take_leave_of_masters(edit self, town: Town) {
+  claim invents_nothing(old self, self)
+  claim every day: Day {
+    if day >= @day and (old @player).news.could_reach(town, day) {
+      @player.news.could_reach(town, day)
+    }
+  }
+
   for master in @masters {
     if master.merchant.town() != some(town) { continue }
     @player.news.note_word(master.home, master.word(town, @place(town).steward, @day))
@@ -314,8 +353,7 @@ pub fn World.pass_day(edit self) -> Stage? {
     @move_rival(name)
   }
 
-  for at in 0..@masters.size { @move_master(at) }
-
+  @move_masters()
   @gossip()
   stage
 }
