@@ -2,7 +2,7 @@
 import bytes { Bytes }
 import ./atlas { Road, Town, is_no_shortcut }
 import ./calendar { Day }
-import ./caravan { Caravan, Refusal, Trade, can_trade, has_traded, market_worth }
+import ./caravan { Caravan, Refusal, Trade, can_trade, has_traded, is_sum, market_worth }
 import ./debt { Debt, sum_called }
 import ./house { Branch }
 import ./journal { Journal }
@@ -49,9 +49,12 @@ pub type Game {
 
 pub Game is Bytes { is_saved = true }
 
-// Returns what's in the purses of the player and their masters, less the debt.
+// Returns what the player, their masters and their stewards have, less the debt.
 spec fn Game.cash(self) -> Int {
-  @caravan().purse + @world.masters.sum(master => master.merchant.caravan.purse) - @debt.owed
+  @caravan().purse
+    + @world.masters.sum(master => master.merchant.caravan.purse)
+    + @world.places.sum(place => place.steward.takings)
+    - @debt.owed
 }
 
 // Returns how much of a ware is on the camels, hired or not, and in the stores.
@@ -59,6 +62,13 @@ spec fn Game.owned(self, ware: Ware) -> Int {
   @caravan().count(ware)
     + @branches.sum(branch => branch.store.of(ware))
     + @world.masters.sum(master => master.merchant.caravan.count(ware))
+}
+
+// No cowrie, camel or ware has been made or lost.
+spec fn owns_the_same(was: Game, now: Game) -> Bool {
+  now.cash() == was.cash()
+    and now.debt.owed == was.debt.owed
+    and every ware: Ware { now.owned(ware) == was.owned(ware) }
 }
 
 // It's the same day, wares have only changed hands with the town, and the player's cash has gained
@@ -227,6 +237,8 @@ fn Game.collect_rent(edit self, is_noted: Bool) {
 }
 
 fn Game.collect_takings(edit self) {
+  claim owns_the_same(old self, self)
+
   town = @town() else return
   takings = @world.places[Int(town)].steward.pay_out(edit @world.player.caravan)
   if takings > 0 {
@@ -305,6 +317,9 @@ pub fn Game.master_index(self, home: Town) -> Size? {
 pub fn Game.fit_out(edit self, road: Road, camels: Count, float: Cowries) {
   require @here().roads().has(road)
 
+  claim owns_the_same(old self, self)
+  claim if fails { identical(self, old self) } else { @caravan().count(:camels) >= 1 }
+
   opened = @branch_index() else fail Refusal.no_branch
   if @master_index(road.from) is not none { fail Refusal.has_caravan }
   if float == 0 or float % masters.float_step != 0 { fail Refusal.bad_float }
@@ -332,6 +347,14 @@ pub fn Game.toggle_hold(edit self) {
 
 // Returns the caravan that has joined the player's.
 pub fn Game.take_back(edit self, at: Size) -> Caravan {
+  claim owns_the_same(old self, self)
+  claim succeeds == ((old @world).masters[at].merchant.town() == (old self).town())
+  claim if fails {
+    identical(self, old self)
+  } else {
+    is_sum(@caravan(), (old self).caravan(), result)
+  }
+
   if @world.masters[at].merchant.town() != some(@here()) { fail Refusal.not_here }
 
   master = @world.masters.remove(at)

@@ -1,14 +1,14 @@
 // The masters whom the player hires, each to lead a caravan to and fro on one road.
 import ./atlas { Road, Town, is_no_shortcut }
 import ./calendar { Day }
-import ./caravan { Caravan }
+import ./caravan { Caravan, market_worth }
 import ./journey { Route }
 import ./market { Market }
 import ./merchant { Merchant }
 import ./news { News, Word }
 import ./rivals { days_of_rest, load_goods, main_cargo, sell_goods }
 import ./steward { Steward }
-import ./wares { Cowries }
+import ./wares { Cowries, Ware }
 
 // A float is a whole number of these.
 pub const float_step = 1000
@@ -74,8 +74,32 @@ pub fn Master.word(self, town: Town, steward: Steward, today: Day) -> Word {
   }
 }
 
+// Wares have only changed hands with the town, at no gain on the spot, and he's paid `outlay` too.
+spec fn has_dealt_fairly(
+  was: Caravan,
+  market_was: Market,
+  now: Caravan,
+  market: Market,
+  outlay: Int,
+) -> Bool {
+  now.purse + outlay - was.purse <= market_worth(market) - market_worth(market_was)
+    and every ware: Ware {
+      now.count(ware) + market.stall(ware).stock == was.count(ware) + market_was.stall(ware).stock
+    }
+}
+
 // Sells all of his goods, and hands over if he's home.
 pub fn Master.arrive(edit self, town: Town, edit market: Market, edit steward: Steward, day: Day) {
+  // What he hands over has come out of his purse, after a sale by the usual rules.
+  claim has_dealt_fairly(
+    old @merchant.caravan,
+    old market,
+    @merchant.caravan,
+    market,
+    steward.takings - old steward.takings,
+  )
+  claim if town == @home { @merchant.caravan.purse <= @float } else { steward == old steward }
+
   sell_goods(edit @merchant.caravan, edit market)
   if town == @home { steward.receive(edit @merchant.caravan, @float) }
   @ready = day + days_of_rest
@@ -83,6 +107,22 @@ pub fn Master.arrive(edit self, town: Town, edit market: Market, edit steward: S
 
 // Pays, loads and leaves, or else changes nothing.
 fn Master.try_to_leave(edit self, town: Town, edit market: Market) {
+  require @merchant.town() == some(town)
+
+  claim if @merchant.position is :on_road(trip) {
+    trip.route.has_guide
+      and trip.route.outlook(@merchant.caravan) is :enough
+      and has_dealt_fairly(
+        old @merchant.caravan,
+        old market,
+        @merchant.caravan,
+        market,
+        2 * trip.route.fee(),
+      )
+  } else {
+    self == old self and market == old market
+  }
+
   route = @route_from(town)
   var trader = copy @merchant, here = copy market
   {
@@ -105,6 +145,8 @@ pub fn Master.spend_day_in(
   steward: Steward,
   day: Day,
 ) -> Word? {
+  require @merchant.town() == some(town)
+
   if @is_held(town, steward) {
     @ready = max(@ready, day + 1)
   } else if day < @ready {

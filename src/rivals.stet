@@ -78,11 +78,18 @@ pub data Loading { purchases: List<Trade> = [], expected_proceeds: Int = 0 }
 
 // Buys goods for as long as the next unit should sell for more in `town`, by what's been heard.
 pub fn load_goods(edit caravan: Caravan, edit here: Market, heard: News, town: Town) -> Loading {
+  claim is_fair_exchange(old caravan, old here, caravan, here)
+  claim every ware in [Ware.water, :fodder, :camels] {
+    caravan.count(ware) == (old caravan).count(ware)
+  }
+
   var loading = Loading {}
 
   // Nobody takes cargo to a town that they've heard nothing of.
   var there = expected_market(heard, town) else return loading
   while best_buy(here, there) is some(ware) {
+    invariant is_fair_exchange(old caravan, old here, caravan, here)
+
     caravan.trade(edit here, :buy(ware)) catch _ { break }
     loading.purchases.push(:buy(ware))
     loading.expected_proceeds += there.stall(ware).bid(ware)

@@ -21,6 +21,10 @@ pub fn Steward.start_afresh(edit self) { self = Steward { takings: @takings } }
 
 // Takes whatever a master's purse has above his float.
 pub fn Steward.receive(edit self, edit caravan: Caravan, float: Cowries) {
+  claim caravan.purse == min(old caravan.purse, float) and caravan.load == old caravan.load
+  claim caravan.purse + @takings == old caravan.purse + old @takings
+  claim @handed_over - old @handed_over == @takings - old @takings
+
   surplus = max(caravan.purse - float, 0)
   caravan.pay(surplus) catch _ { panic("it's no more than the purse holds") }
   @takings += surplus
@@ -29,6 +33,9 @@ pub fn Steward.receive(edit self, edit caravan: Caravan, float: Cowries) {
 
 // Gives the player the takings, and returns how much they were.
 pub fn Steward.pay_out(edit self, edit caravan: Caravan) -> Cowries {
+  claim result == old @takings and @takings == 0
+  claim caravan.purse == old caravan.purse + result and caravan.load == old caravan.load
+
   caravan.earn(@takings)
   replace(edit @takings, 0)
 }
