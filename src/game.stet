@@ -1,6 +1,6 @@
 // One player's game: the world, and what they can do in it.
 import bytes { Bytes }
-import ./atlas { Road, Town, is_no_shortcut }
+import ./atlas { Road, Town, distance, is_no_shortcut }
 import ./calendar { Day }
 import ./caravan { Caravan, Refusal, Trade, can_trade, has_traded, is_sum, market_worth }
 import ./debt { Debt, sum_called }
@@ -13,7 +13,7 @@ import ./merchant { Merchant, has_spent_a_day }
 import ./news { News, Report, Word }
 import ./steward { Steward }
 import ./wares { Count, Cowries, Ware }
-import ./world { World, adds_only_the_truth }
+import ./world { World, adds_only_the_truth, have_all_kept_on }
 
 // The world runs for a year first, so that prices have settled and the news is as old as usual.
 pub const first_day = calendar.days_per_year
@@ -43,6 +43,10 @@ pub type Game {
   // A new game's news is on time, and nothing changes that.
   claim every pub method {
     if (old @world).is_news_on_time() { @world.is_news_on_time() }
+  }
+  // Masters always have the supplies that they need, so no day costs one a camel.
+  claim every pub method {
+    if (old @world).are_masters_provided() { @world.are_masters_provided() }
   }
   // A report begins as the truth about its town and its day, and is only ever copied.
   claim every pub method { adds_only_the_truth(old @world, @world) }
@@ -105,14 +109,19 @@ pub proof fn no_profit_on_the_spot(was: Game, now: Game) {
 }
 
 pub fn Game.new(seed: Int, purse: Cowries = starting_purse) -> Game {
-  claim result.world.is_news_on_time()
+  claim result.world.is_news_on_time() and result.world.masters.is_empty()
   claim never uses News.record except [World.pass_day]
 
   var caravan = Caravan.new(purse, starting_camels)
   caravan.add(:salt, starting_salt) catch _ { panic("the first load fits") }
 
   var world = World.new(seed, Merchant { caravan, position: :in_town(:taoudenni) })
-  for _ in 0..first_day { _ = world.pass_day() }
+  for _ in 0..first_day {
+    invariant world.masters.is_empty()
+
+    _ = world.pass_day()
+  }
+
   var game = Game { world }
   game.write("Your uncle has left you four camels, a load of salt and his debts.")
   game
@@ -144,6 +153,10 @@ pub fn Game.report(self, town: Town) -> Report? {
 // Returns the latest that the player knows of a master, which is how he stands if he's in their
 // town.
 pub fn Game.word_of(self, master: Master) -> Word? {
+  claim if @world.is_news_on_time() and @town() is some(here) and result is some(word) {
+    word.day + distance(word.road.from, here) <= @day()
+  }
+
   if @town() is some(town) and master.merchant.town() == some(town) {
     return master.word(town, @steward_here(), @day())
   }
@@ -204,6 +217,7 @@ pub fn Game.pass_day(edit self) {
   require @fate is none
 
   claim @day() == (old self).day() + 1 and has_spent_a_day(old @world.player, @world.player)
+  claim have_all_kept_on((old @world).masters, @world.masters)
   claim if @fate is some(:perished) { @caravan().count(:camels) == 0 }
   claim every days: Int {
     if days >= 1 and (old self).is_solvent_for(days) {

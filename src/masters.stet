@@ -36,6 +36,24 @@ pub fn Master.new(road: Road, caravan: Caravan, heard: News, today: Day) -> Mast
   }
 }
 
+// On the road, he has supplies for every day that the worst of luck could still bring.
+pub spec fn Master.is_provided(self) -> Bool {
+  :on_road(trip) = @merchant.position else return true
+  caravan = @merchant.caravan
+  needed = (trip.route.longest() - trip.covered - trip.delayed) * caravan.count(:camels)
+  trip.covered < trip.route.road.days
+    and trip.route.road.days + trip.delayed <= trip.route.longest()
+    and caravan.count(:water) >= needed
+    and caravan.count(:fodder) >= needed
+}
+
+// A master who was provided for still is, and has just the camels that he had.
+pub spec fn has_kept_his_camels(was: Master, now: Master) -> Bool {
+  if was.is_provided() {
+    now.is_provided() and now.merchant.caravan.count(:camels) == was.merchant.caravan.count(:camels)
+  }
+}
+
 // Returns his way from one end of his road to the other.
 fn Master.route_from(self, town: Town) -> Route {
   claim result.road.from == town and is_no_shortcut(result.road) and result.has_guide
@@ -98,6 +116,10 @@ pub fn Master.arrive(edit self, town: Town, edit market: Market, edit steward: S
     market,
     steward.takings - old steward.takings,
   )
+  claim every ware in [Ware.water, :fodder, :camels] {
+    @merchant.caravan.count(ware) == (old @merchant.caravan).count(ware)
+  }
+
   claim if town == @home { @merchant.caravan.purse <= @float } else { steward == old steward }
 
   sell_goods(edit @merchant.caravan, edit market)
@@ -109,6 +131,7 @@ pub fn Master.arrive(edit self, town: Town, edit market: Market, edit steward: S
 fn Master.try_to_leave(edit self, town: Town, edit market: Market) {
   require @merchant.town() == some(town)
 
+  claim has_kept_his_camels(old self, self)
   claim if @merchant.position is :on_road(trip) {
     trip.route.has_guide
       and trip.route.outlook(@merchant.caravan) is :enough
@@ -131,6 +154,10 @@ fn Master.try_to_leave(edit self, town: Town, edit market: Market) {
     route.provision(edit trader.caravan, edit here)
   } catch _ {
     return
+  }
+
+  prove every ware in wares.supplies {
+    trader.caravan.count(ware) >= route.longest() * trader.caravan.count(:camels)
   }
 
   _ = load_goods(edit trader.caravan, edit here, trader.news, route.road.to)

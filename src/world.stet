@@ -5,7 +5,7 @@ import ./calendar { Day }
 import ./caravan { Caravan }
 import ./economy { Economy }
 import ./journey { Stage }
-import ./masters { Master }
+import ./masters { Master, has_kept_his_camels }
 import ./merchant { Merchant, has_kept_pace, has_spent_a_day }
 import ./news { Cargo, News, Report }
 import ./rivals { Rival }
@@ -55,6 +55,19 @@ spec fn is_talk_on_time(places: [Place; 12], today: Int) -> Bool {
 
 spec fn are_travelers_on_time(travelers: [Traveler]) -> Bool {
   every traveler in travelers { traveler.news.could_reach(traveler.to, traveler.arrival) }
+}
+
+pub spec fn World.are_masters_provided(self) -> Bool {
+  every master in @masters { master.is_provided() }
+}
+
+// Each master has gone a day's journey at most, and lost no camel if he was provided for.
+pub spec fn have_all_kept_on(was: [Master], now: [Master]) -> Bool {
+  now.size == was.size and every at, master in now { has_kept_on(was[at], master) }
+}
+
+spec fn has_kept_on(was: Master, now: Master) -> Bool {
+  has_kept_pace(was.merchant, now.merchant) and has_kept_his_camels(was, now)
 }
 
 // Nobody in a town or on a road has this report of `town`.
@@ -158,6 +171,11 @@ fn World.gossip(edit self) {
     rival.merchant.position == was.position and rival.merchant.caravan == was.caravan
   }
 
+  claim @masters.size == (old @masters).size and every at, master in @masters {
+    was = (old @masters)[at].merchant
+    master.merchant.position == was.position and master.merchant.caravan == was.caravan
+  }
+
   claim invents_nothing(old self, self)
   claim if (old self).is_news_on_time() { @is_news_on_time() }
 
@@ -255,6 +273,7 @@ fn World.move_rival(edit self, name: rivals.Name) {
 fn World.move_master(edit self, at: Size) {
   claim @masters.size == (old @masters).size
   claim every other in 0..@masters.size { other == at or @masters[other] == (old @masters)[other] }
+  claim has_kept_on((old @masters)[at], @masters[at])
 
   claim invents_nothing(old self, self)
   claim if is_talk_on_time(old @places, @day) { is_talk_on_time(@places, @day) }
@@ -276,6 +295,7 @@ fn World.move_master(edit self, at: Size) {
 }
 
 fn World.move_masters(edit self) {
+  claim have_all_kept_on(old @masters, @masters)
   claim invents_nothing(old self, self)
   spec is_on_time = is_talk_on_time(old @places, old @day)
     and every master in old @masters { master.merchant.knows_nothing_early(old @day - 1) }
@@ -286,6 +306,14 @@ fn World.move_masters(edit self) {
 
   for moved in 0..@masters.size {
     invariant @masters.size == (old @masters).size
+    invariant every at, master in @masters {
+      if at < moved {
+        has_kept_on((old @masters)[at], master)
+      } else {
+        master == (old @masters)[at]
+      }
+    }
+
     invariant if is_on_time {
       is_talk_on_time(@places, @day) and every at, master in @masters {
         master.merchant.knows_nothing_early(if at < moved { @day } else { @day - 1 })
@@ -316,6 +344,7 @@ pub fn World.take_leave_of_masters(edit self, town: Town) {
 pub fn World.pass_day(edit self) -> Stage? {
   claim @day == old @day + 1 and has_spent_a_day(old @player, @player)
   claim every at, rival in @rivals { has_kept_pace((old @rivals)[at].merchant, rival.merchant) }
+  claim have_all_kept_on(old @masters, @masters)
   claim if (old self).is_news_on_time() { @is_news_on_time() }
   claim adds_only_the_truth(old self, self)
 
@@ -372,4 +401,23 @@ pub fn is_rival_unswayed(edit one: World, edit other: World, name: rivals.Name) 
   one.move_rival(name)
   other.move_rival(name)
   one.rivals[Int(name)] == other.rivals[Int(name)]
+}
+
+// The same for a master. Only the market and the steward of a town that he could be in today can
+// sway him, so an order for him waits at his branch.
+pub fn is_master_unswayed(edit one: World, edit other: World, at: Size, other_at: Size) -> Bool {
+  proved require one.seed == other.seed and one.day == other.day
+  proved require at < one.masters.size and other_at < other.masters.size
+  proved require one.masters[at] == other.masters[other_at]
+  spec trader = (old one).masters[at].merchant
+  spec town = trader.destination()
+  proved require (trader.position is :on_road(trip) and trip.covered + 1 < trip.route.road.days)
+    or (one.place(town).economy.market == other.place(town).economy.market
+      and one.place(town).steward == other.place(town).steward)
+
+  claim result
+
+  one.move_master(at)
+  other.move_master(other_at)
+  one.masters[at] == other.masters[other_at]
 }
