@@ -818,3 +818,25 @@ test "the help has a second page, on hired caravans" {
 
   expect player.press(left).contains("For a first journey")
 }
+
+test "the lenders' warning counts neither a master's purse nor takings that are waiting" {
+  var player = player_of(game_with_master())
+  bring_nearly_home(edit player.app.game, 500_000)
+  move_to(edit player.app.game, :timbuktu)
+  while player.app.game.world.masters[0].merchant.town() != :timbuktu { _ = player.press("r") }
+  set_debt(edit player.app.game, 39_999)
+  expect player.press(each("r", "t\r")).contains("in 1 day, and you'd have only 30,000.")
+}
+
+test "whatever is pressed in the caravans' panel, the house keeps its sixteen camels" (
+  choices: List<u8>,
+) {
+  var player = player_of(game_in_gao())
+  keys = ["\r", "b", "o", "c", "C", "+", "-", "x", up, down, left, right, "r", "rrrrrr"]
+  _ = player.press(choose_outfit)
+  for choice in choices.first_items(40) {
+    expect not player.press(keys[choice % keys.size]).contains("…")
+    hired = player.app.game.world.masters.sum(master => master.merchant.caravan.count(:camels))
+    expect player.count(:camels) >= 11 and player.count(:camels) + hired == 16
+  }
+}
