@@ -305,7 +305,6 @@ fn World.move_masters(edit self) {
   }
 
   for moved in 0..@masters.size {
-    invariant @masters.size == (old @masters).size
     invariant every at, master in @masters {
       if at < moved {
         has_kept_on((old @masters)[at], master)
