@@ -1,8 +1,10 @@
 # Notes
 
 ## Open questions about the spec
-- Should a hired caravan's `&` vanish once he's due, as a rival's letter does? The map is to mark
-  each one, so for now it stays, beside the town where the latest word had him or had him going.
+- Should I be told at once when a distant caravan is stuck? The ticket asks for a line when a master
+  has to wait, but rule 12 forbids learning that sooner than a traveler could. So for now the line
+  comes that day only if I'm in his town, and otherwise when word of it reaches me. A wait brings no
+  line if I first hear that he has got away.
 
 ## What must always hold
 1. A price depends only on what the town has and what it needs. Selling to a town never raises it,
@@ -27,6 +29,10 @@
     a camel.
 14. A game in which I fit out no caravan goes as it did before there were any, seed for seed, and
     older saves carry on.
+15. I'm never told twice of one stay, and never that a caravan is stuck when he only rested or was
+    held.
+16. Being told changes nothing else. Prices, news, hazards and what masters do are as they were before
+    there were such lines, seed for seed.
 
 ## Other rules that a player would notice
 - "Saving along the way" means both the game and money. Water, fodder and camels are priced by stock
@@ -73,6 +79,18 @@
 - A master starts with my news, and swaps news in towns. Word of each departure, and of each day that
   he waits or is held, spreads from that town. Whoever hears of his cargo allows for it. His arrival
   and his rest aren't news, but I remember how he stood when I left a town that he was in.
+- A caravan's `&` stays on the map once he's due, beside the town where the latest word had him or had
+  him going.
+- When a day has passed and the latest that I've seen or heard of a master is that he's waiting, the
+  journal says as bad news that he's stuck, with his branch, that town and his purse. It's dated the
+  day that I'm told, and he may have got away since the word set out.
+- There's one such line for each stay in a town, whatever holds or restarts come between. A later
+  stay gets its own, even if I never heard that he'd left, and so does the branch's next caravan.
+- Those lines follow the day's rent and takings, in the order that the branches were opened, and come
+  before anything about the lenders. Like any others, they count toward the journal's twelve lines.
+- A wait that I know of in a save from before those lines gets its line once a day passes. Word in
+  such a save can't tell apart two stays in one town with the same purse, so the second's line waits
+  for fresh word.
 - A caravan's float, date and sum handed over are shown only at its branch.
 - Luck follows from the game's seed and the date, so reloading doesn't change it. Each town, each
   merchant and each branch's master has its own.
