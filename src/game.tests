@@ -1,7 +1,9 @@
+import crc
 import random { Rng }
 import ./masters { gao_to_timbuktu }
 import ./news
 import ./rivals
+import ./saves { old_game_with_twelve }
 
 pub const new_game = Game.new(1)
 
@@ -471,4 +473,60 @@ pub fn hire_everywhere(edit game: Game, camels: Count, float: Cowries) {
   }
 
   (game.world.player.caravan, game.world.player.position) = (caravan, position)
+}
+
+// Returns a game with a caravan from every town, on floats that will leave many of them stuck.
+pub fn game_with_twelve(seed: Int) -> Game {
+  var game = Game.new(seed)
+  stock_every_town(edit game, 0)
+  hire_everywhere(edit game, camels: 6, float: 21_000)
+  set_caravan(edit game, Caravan.new(1_000_000, 4))
+  _ = game.repay(game.debt.owed)
+  game.celebrate()
+  game
+}
+
+// Passes a day, on which a player who's in a town may set out on any road that they can supply.
+pub fn roam(edit game: Game, edit rng: Rng) {
+  if game.town() is some(town) and rng.below(4) == 0 {
+    road = rng.choice(town.roads()) else panic("there are roads")
+    game.leave_for(road.to) catch :sold_out {}
+  }
+
+  game.pass_day()
+}
+
+// Roams for a year, and returns a checksum of each day's markets, talk, takings and merchants.
+fn checksum_of_year(start: Game) -> u32 {
+  var game = copy start, rng = random.new(1), checksum: u32 = 0
+  for _ in 0..calendar.days_per_year {
+    roam(edit game, edit rng)
+    for place in game.world.places {
+      stocks = Ware.all.map(ware => place.economy.market.stall(ware).stock)
+      checksum = crc.crc32(checksum, "{stocks} {place.steward.takings} {dates_of(place.news)}")
+    }
+
+    traders = [game.world.player]
+      + game.world.rivals.map(rival => rival.merchant)
+      + game.world.masters.map(master => master.merchant)
+    for trader in traders {
+      load = Ware.all.map(ware => trader.caravan.count(ware))
+      town = trader.town()?.title else "the road"
+      checksum = crc.crc32(checksum, "{town} {trader.caravan.purse} {load} {dates_of(trader.news)}")
+    }
+  }
+
+  checksum
+}
+
+fn dates_of(heard: News) -> List<Int> {
+  Town.all.map(town => heard.about(town)?.day else -1)
+    + Town.all.map(home => heard.word(home)?.day else -1)
+    + rivals.Name.all.map(name => heard.sighting(name)?.day else -1)
+}
+
+// The checksums were recorded with the version before the journal told of stuck caravans.
+test "twelve caravans, and the world around them, go as they did before the journal told of them" {
+  expect checksum_of_year(game_with_twelve(1)) == 1243739512
+  expect checksum_of_year(old_game_with_twelve()) == 393924518
 }

@@ -8,10 +8,22 @@ with Fs, Disk, FileInfo, FileControl = FakeDisk.new()
 // The version before hired caravans wrote this: seed 2, with one branch, four days out on a road.
 const old_save: [u8] = embed "golden/before_caravans.save.gz"
 
-pub fn old_game() -> Game {
-  saved = gzip.decompress(old_save) catch _ { panic("it was compressed by gzip") }
+// The version before the journal told of stuck caravans wrote these two. In the first, the player
+// is in Gao, beside a caravan for Kano that has waited four days with 1,000. In the second, they're
+// in Timbuktu, ten months after fitting out six camels and 21,000 in every town.
+const one_waiting_save: [u8] = embed "golden/one_waiting.save.gz"
+const twelve_caravans_save: [u8] = embed "golden/twelve_caravans.save.gz"
+
+fn open_old(compressed: [u8]) -> Game {
+  saved = gzip.decompress(compressed) catch _ { panic("it was compressed by gzip") }
   decode(saved) else panic("an old save has to open")
 }
+
+pub fn old_game() -> Game { open_old(old_save) }
+
+pub fn old_game_with_one_waiting() -> Game { open_old(one_waiting_save) }
+
+pub fn old_game_with_twelve() -> Game { open_old(twelve_caravans_save) }
 
 test "a game that's saved on the road goes on just as it would have" {
   var game = Game.new(2, purse: 100_000)
@@ -41,6 +53,13 @@ test "a game with a caravan on the road, one held and takings waiting goes on as
 
 test "an older save opens with no hired caravans" {
   expect old_game().world.masters.is_empty() and old_game().branches.size == 1
+}
+
+test "an older save with a waiting caravan opens with its journal as it was" {
+  expect old_game_with_one_waiting().journal.entries.map(entry => entry.text) == [
+    "Your uncle has left you four camels, a load of salt and his debts.",
+    "You fit out a caravan to work the road to Kano.",
+  ]
 }
 
 test "a damaged or shortened file is refused" (position: u16, flipped_bit: u8) {
