@@ -1,4 +1,5 @@
 // The masters whom the player hires, each to lead a caravan to and fro on one road.
+import bytes { Bytes }
 import ./atlas { Road, Town, is_no_shortcut }
 import ./calendar { Day }
 import ./caravan { Caravan, market_worth }
@@ -14,7 +15,7 @@ import ./wares { Cowries, Ware }
 pub const float_step = 1000
 
 // `home` is the town of his branch, and `away` the other end of his road. He stays in town until
-// `ready`.
+// `ready`. `first_ready` is what that was when his latest stay began, before any hold put it off.
 pub data Master {
   home: Town,
   away: Town,
@@ -22,7 +23,30 @@ pub data Master {
   fitted_out: Day,
   merchant: Merchant,
   ready: Day,
+  first_ready: Day,
 }
+
+pub Master is Bytes {
+  version = 2
+
+  // If a hold has moved `ready`, the player was there to order it, and has no word from before.
+  fn upgrade(take old: MasterV1) -> Master {
+    MasterV1 { home, away, float, fitted_out, merchant: trader, ready } = take old
+    Master { home, away, float, fitted_out, merchant: trader, ready, first_ready: ready }
+  }
+}
+
+// This is a master as he was saved before the journal told of stuck caravans.
+data MasterV1 {
+  home: Town,
+  away: Town,
+  float: Cowries,
+  fitted_out: Day,
+  merchant: Merchant,
+  ready: Day,
+}
+
+pub MasterV1 is Bytes
 
 // The caravan's purse is his float.
 pub fn Master.new(road: Road, caravan: Caravan, heard: News, today: Day) -> Master {
@@ -33,6 +57,7 @@ pub fn Master.new(road: Road, caravan: Caravan, heard: News, today: Day) -> Mast
     fitted_out: today,
     merchant: Merchant { caravan, position: :in_town(road.from), news: heard },
     ready: today + 1,
+    first_ready: today + 1,
   }
 }
 
@@ -89,6 +114,7 @@ pub fn Master.word(self, town: Town, steward: Steward, today: Day) -> Word {
     activity,
     cargo: main_cargo(@merchant.caravan),
     purse: @merchant.caravan.purse,
+    first_ready: @first_ready,
   }
 }
 
@@ -125,6 +151,7 @@ pub fn Master.arrive(edit self, town: Town, edit market: Market, edit steward: S
   sell_goods(edit @merchant.caravan, edit market)
   if town == @home { steward.receive(edit @merchant.caravan, @float) }
   @ready = day + days_of_rest
+  @first_ready = @ready
 }
 
 // Pays, loads and leaves, or else changes nothing.

@@ -52,7 +52,7 @@ test "a master pays his fees, buys supplies, and loads by what he's heard" {
 
   cargo = if grain > 0 { some(Cargo { ware: :grain, count: grain }) } else { none }
   expect master.spend_day_in(:gao, edit market, Steward.new(), 1)
-    == Word { day: 1, road: gao_to_timbuktu, activity: :leaving, cargo, purse }
+    == Word { day: 1, road: gao_to_timbuktu, activity: :leaving, cargo, purse, first_ready: 1 }
   expect master.merchant.position is :on_road(trip) and trip.route.has_guide
   expect Ware.all.map(ware => master.count(ware)) == [0, grain, 0, 0, 30, 30, 5]
   expect master.merchant.caravan.purse == purse and market.stall(:grain).stock == 300 - grain
@@ -149,4 +149,27 @@ test "a master allows for another's cargo, unless his news of the town is from a
   })
 
   expect master.spend_day_in(:gao, edit market, Steward.new(), 6)?.cargo?.count == grain
+}
+
+test "word tells one stay from the next, in the same town and with the same purse" {
+  var master = master_with(1000), market = gao, keeper = Steward.new()
+  first = master.spend_day_in(:gao, edit market, keeper, 1) else panic("he waits")
+  _ = master.spend_day_in(:gao, edit market, holding_steward(), 2)
+  after_hold = master.spend_day_in(:gao, edit market, keeper, 3) else panic("he waits")
+  expect not first.is_of_later_stay(first) and not after_hold.is_of_later_stay(first)
+
+  master.arrive(:gao, edit market, edit keeper, 20)
+  next = master.spend_day_in(:gao, edit market, keeper, 22) else panic("he waits")
+  expect next.is_of_later_stay(after_hold) and not first.is_of_later_stay(next)
+}
+
+test "word from an older save is of a later stay if his town or his purse has changed" {
+  first = Word { day: 1, road: gao_to_timbuktu, activity: :waiting, cargo: none, purse: 1000 }
+  expect not Word { ..first, day: 20 }.is_of_later_stay(first)
+
+  next = each(
+    Word { ..first, day: 20, purse: 999 },
+    Word { ..first, day: 20, road: gao_to_timbuktu.reversed() },
+  )
+  expect next.is_of_later_stay(first) and not first.is_of_later_stay(next)
 }

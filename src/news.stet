@@ -20,7 +20,22 @@ pub fn Sighting.due(self) -> Day { @day + @road.days }
 pub type Activity = leaving | resting | waiting | held
 
 // A hired master was seen in the town where `road` starts, which was the next that he'd take.
-pub data Word { day: Day, road: Road, activity: Activity, cargo: Cargo?, purse: Cowries }
+// `first_ready` is the day that he was first due to leave it, which word in an older save lacks.
+pub data Word {
+  day: Day,
+  road: Road,
+  activity: Activity,
+  cargo: Cargo?,
+  purse: Cowries,
+  first_ready: Day? = none,
+}
+
+// Returns whether this is from a later stay than a word of him waiting. Older word has only his
+// town and his purse to go by, neither of which changes while he waits.
+pub fn Word.is_of_later_stay(self, waiting: Word) -> Bool {
+  if @first_ready is some(day) { return day > waiting.day }
+  @day > waiting.day and (@road.from != waiting.road.from or @purse != waiting.purse)
+}
 
 // Returns none unless he was seen setting out.
 pub fn Word.departure(self) -> Sighting? {
