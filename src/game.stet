@@ -239,6 +239,7 @@ pub fn Game.pass_day(edit self) {
 
   @collect_rent(is_noted: has_traveled)
   @collect_takings()
+  @note_stuck_caravans()
   @charge_interest()
 }
 
@@ -257,6 +258,14 @@ fn Game.collect_takings(edit self) {
   takings = @world.places[Int(town)].steward.pay_out(edit @world.player.caravan)
   if takings > 0 {
     @write("Your steward hands you {takings.with_commas()} in takings.")
+  }
+}
+
+// This goes by what the player has seen or heard, so it can't outrun a traveler.
+fn Game.note_stuck_caravans(edit self) {
+  for master in @world.masters {
+    word = @word_of(master) else continue
+    @journal.write_if_stuck(@day(), master.home, word)
   }
 }
 

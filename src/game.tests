@@ -1,9 +1,10 @@
 import crc
 import random { Rng }
-import ./masters { gao_to_timbuktu }
+import ./journal { Entry }
+import ./masters { gao_to_timbuktu, grain_market }
 import ./news
 import ./rivals
-import ./saves { old_game_with_twelve }
+import ./saves { old_game_with_one_waiting, old_game_with_twelve, reopened }
 
 pub const new_game = Game.new(1)
 
@@ -529,4 +530,183 @@ fn dates_of(heard: News) -> List<Int> {
 test "twelve caravans, and the world around them, go as they did before the journal told of them" {
   expect checksum_of_year(game_with_twelve(1)) == 1243739512
   expect checksum_of_year(old_game_with_twelve()) == 393924518
+}
+
+fn Game.lines_today(self) -> List<Text> {
+  @journal.entries.filter(entry => entry.day == @day()).map(entry => entry.text)
+}
+
+fn Game.stuck_lines_today(self) -> List<Text> {
+  @lines_today().filter(line => line.contains("stuck"))
+}
+
+// Returns the lines about stuck caravans that these days bring.
+fn Game.rest(edit self, days: Int) -> List<Text> {
+  var lines = List<Text>()
+  for _ in 0..days {
+    @pass_day()
+    lines += @stuck_lines_today()
+  }
+
+  lines
+}
+
+// The player is in Gao on 24 October, and has just fitted out a caravan that can't pay its fees.
+pub fn game_with_poor_master() -> Game {
+  var game = game_in_gao()
+  while calendar.short_date(game.day()) != "24 Oct" { game.pass_day() }
+  game.fit_out(game.road_to(:kano).road, 5, 1000)
+  game
+}
+
+pub const stuck_in_gao = "Your Gao caravan is stuck in Gao with 1,000."
+const stuck_in_timbuktu = "Your Gao caravan is stuck in Timbuktu with 500."
+
+test "a master who can't leave gets one line, however long he waits, even after quitting" {
+  var game = game_with_poor_master()
+  expect not game.has_written("stuck") and game.rest(1) == [stuck_in_gao]
+  expect game.journal.entries.last() == Entry { day: game.day(), text: stuck_in_gao, is_bad: true }
+  expect calendar.short_date(game.day()) == "25 Oct" and game.rest(30).is_empty()
+
+  // It's remembered even once the line has dropped out of the journal.
+  while game.has_written("stuck") { game.write("Something else happens.") }
+  game = reopened(game)
+  expect game.rest(30).is_empty()
+}
+
+test "the branch's next caravan gets a line of its own, though it's just like the last" {
+  var game = game_with_poor_master()
+  expect game.rest(1) == [stuck_in_gao]
+  _ = game.take_back(0)
+  game.fit_out(game.road_to(:kano).road, 5, 1000)
+  expect game.rest(1) == [stuck_in_gao] and calendar.short_date(game.day()) == "26 Oct"
+}
+
+test "a hold brings no line, and lifting it brings no second one" {
+  var game = game_with_poor_master()
+  game.toggle_hold()
+  expect game.rest(7).is_empty()
+  game.toggle_hold()
+  expect game.rest(1) == [stuck_in_gao]
+  days = each(0, 1, 5)
+  game.toggle_hold()
+  expect game.rest(days).is_empty()
+  game.toggle_hold()
+  expect game.rest(5).is_empty()
+}
+
+// Rests a day on which the masters find Gao with this much water, and 3,400 fodder.
+fn Game.rest_with_water(edit self, stock: Count) -> List<Text> {
+  edit stalls = @world.place(:gao).economy.market
+  stalls = grain_market(300, 130)
+  stalls.stall(:water).stock = stock
+  world.pass_day_for_masters(edit @world)
+  @note_stuck_caravans()
+  @stuck_lines_today()
+}
+
+test "a master with just the fees and the supplies gets no line, and with a cowrie less he does" {
+  var game = game_with_master(), poorer = game_with_master()
+  game.world.masters[0].merchant.caravan = Caravan.new(1710, 5)
+  poorer.world.masters[0].merchant.caravan = Caravan.new(1709, 5)
+  expect game.rest_with_water(4000).is_empty() and game.master().merchant.town() is none
+  expect poorer.rest_with_water(4000) == ["Your Gao caravan is stuck in Gao with 1,709."]
+}
+
+test "getting away brings no line, and being stuck in the same town again brings a new one" {
+  var game = game_with_master()
+  expect game.rest_with_water(29) == ["Your Gao caravan is stuck in Gao with 20,000."]
+  expect game.rest_with_water(4000).is_empty() and game.master().merchant.town() is none
+  while game.master().merchant.town() != :gao { expect game.rest(1).is_empty() }
+
+  purse = game.master().merchant.caravan.purse
+  expect game.rest_with_water(0).is_empty()
+  expect game.rest_with_water(0) == ["Your Gao caravan is stuck in Gao with {purse.with_commas()}."]
+}
+
+// The player is resting in this town, and the master has just reached Timbuktu, and has 500.
+fn game_after_poor_sale(town: Town) -> Game {
+  var game = game_with_master()
+  move_to(edit game, town)
+  game.await_master(:timbuktu)
+  edit caravan = game.world.masters[0].merchant.caravan
+  caravan.pay(caravan.purse - 500)
+  expect calendar.short_date(game.day()) == "7 Nov" and not game.has_written("stuck")
+  game
+}
+
+test "a master isn't stuck until he has had his rest" {
+  var game = game_after_poor_sale(:timbuktu)
+  expect game.rest(1).is_empty() and game.rest(1) == [stuck_in_timbuktu]
+}
+
+test "one day's lines go in the order that the branches were opened" {
+  var game = game_after_poor_sale(:timbuktu)
+  give(edit game, house.price(1))
+  game.found_branch()
+  _ = game.trade(:sell(:salt), 70)
+  expect game.rest(1).is_empty()
+  game.fit_out(game.road_to(:taoudenni).road, 5, 1000)
+  expect game.rest(1)
+    == [stuck_in_timbuktu, "Your Timbuktu caravan is stuck in Timbuktu with 1,000."]
+}
+
+test "the line follows the day's rent and takings, and comes before the lenders" {
+  var game = game_with_poor_master(), scout = game_with_master(), giver = Caravan.new(6500, 1)
+  game.world.place(:gao).steward.receive(edit giver, 0)
+  set_debt(edit game, debt.warning_level - 1)
+  bring_nearly_home(edit scout, 30_000)
+  game.world.player = scout.master().merchant
+  game.pass_day()
+  expect game.lines_today().last_items(4) == [
+    "Your steward hands you 60 in rent.",
+    "Your steward hands you 6,500 in takings.",
+    stuck_in_gao,
+    "The lenders are losing patience, and will soon call in your debt.",
+  ]
+}
+
+test "the line about a distant caravan comes with the first word that he's waiting" {
+  var game = game_after_poor_sale(:gao)
+  stuck_on = game.day() + 2
+  while game.latest_word().activity != :waiting {
+    expect not game.has_written("stuck")
+    game.pass_day()
+  }
+
+  expect game.day() >= stuck_on + 5 and game.stuck_lines_today() == [stuck_in_timbuktu]
+
+  // Neither more word of him, nor finding him there, brings another.
+  expect game.rest(30).is_empty()
+  game.leave_for(:timbuktu)
+  expect game.rest(30).is_empty() and game.town() == game.master().merchant.town()
+}
+
+test "a caravan that's already waiting in an older save gets its one line" {
+  var game = old_game_with_one_waiting()
+  expect game.rest(1) == [stuck_in_gao] and game.rest(30).is_empty()
+}
+
+test "an older save tells of each wait that's been heard of, and of later ones as word comes" {
+  var game = old_game_with_twelve()
+  expect game.rest(1) == [
+    "Your Taoudenni caravan is stuck in Sijilmasa with 1,544.",
+    "Your Timbuktu caravan is stuck in Timbuktu with 1,891.",
+    "Your Walata caravan is stuck in Taoudenni with 1,713.",
+    "Your Ouadane caravan is stuck in Sijilmasa with 4,729.",
+    "Your Tuat caravan is stuck in Tuat with 3,493.",
+    "Your Ghadames caravan is stuck in Ghat with 3,263.",
+    "Your Ghat caravan is stuck in Ghadames with 2,859.",
+    "Your Agadez caravan is stuck in Bilma with 1,633.",
+    "Your Kano caravan is stuck in Agadez with 2,789.",
+    "Your Gao caravan is stuck in Gao with 511.",
+  ]
+
+  // These four were already waiting there when the game was saved.
+  expect game.rest(60).sorted() == [
+    "Your Ghadames caravan is stuck in Ghadames with 18.",
+    "Your Ghat caravan is stuck in Ghat with 3.",
+    "Your Kano caravan is stuck in Kano with 43.",
+    "Your Sijilmasa caravan is stuck in Sijilmasa with 17.",
+  ]
 }

@@ -1,8 +1,10 @@
 // The player's diary of the road.
 import bytes { Bytes }
+import ./atlas { Town }
 import ./calendar { Day }
 import ./caravan { Caravan }
 import ./journey { Stage }
+import ./news { Word }
 import ./wares
 
 // The screen never shows more than this many.
@@ -10,7 +12,11 @@ const max_entries = 12
 
 pub data Entry { day: Day, text: Text, is_bad: Bool = false }
 
-pub type Journal { pub readonly entries: List<Entry> = [] }
+pub type Journal {
+  pub readonly entries: List<Entry> = [],
+  // For each branch, the word behind the last line about its caravan being stuck.
+  told: [Word?; 12] = [none; 12],
+}
 
 pub Journal is Bytes
 
@@ -41,4 +47,17 @@ pub fn Journal.write_stage(edit self, day: Day, stage: Stage, before: Caravan, a
   }
 
   if not lost_goods.is_empty() { @write(day, "You lose {lost_goods}.", is_bad: true) }
+}
+
+// Records that the caravan from `home` is stuck, if this word says so and its stay has had no line.
+pub fn Journal.write_if_stuck(edit self, day: Day, home: Town, word: Word) {
+  if word.activity is not :waiting { return }
+  if @told[Int(home)] is some(last) and not word.is_of_later_stay(last) { return }
+
+  @told[Int(home)] = word
+  @write(
+    day,
+    "Your {home.title} caravan is stuck in {word.road.from.title} with {word.purse.with_commas()}.",
+    is_bad: true,
+  )
 }

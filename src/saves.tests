@@ -19,6 +19,9 @@ fn open_old(compressed: [u8]) -> Game {
   decode(saved) else panic("an old save has to open")
 }
 
+// Returns the game as it is after quitting and coming back.
+pub fn reopened(game: Game) -> Game { decode(encode(game)) else panic("it was just saved") }
+
 pub fn old_game() -> Game { open_old(old_save) }
 
 pub fn old_game_with_one_waiting() -> Game { open_old(one_waiting_save) }

@@ -8,6 +8,7 @@ import ./caravan { Caravan }
 import ./game {
   bring_nearly_home, change_distant_towns, game_in_gao, game_with_master, move_to, give,
   hire_everywhere, raid_master, new_game, set_caravan, set_debt, stock_every_town,
+  game_with_poor_master, stuck_in_gao,
 }
 import ./house
 import ./masters
@@ -839,4 +840,30 @@ test "whatever is pressed in the caravans' panel, the house keeps its sixteen ca
     hired = player.app.game.world.masters.sum(master => master.merchant.caravan.count(:camels))
     expect player.count(:camels) >= 11 and player.count(:camels) + hired == 16
   }
+}
+
+fn Player.shows_bad_news(edit self, keys: Str, line: Str) -> Bool {
+  @frame(keys).runs().any(row => row.any(run => run.text == line and run.style == styles.caution))
+}
+
+test "a stuck caravan is bad news under the map, in the journal and on the road" {
+  var player = player_of(game_with_poor_master())
+  expect not player.press("").contains("stuck")
+  for keys in ["r", "j", "matp\r"] {
+    expect player.shows_bad_news(keys, stuck_in_gao)
+    expect player.press("").contains("25 Oct  {stuck_in_gao}")
+  }
+
+  expect player.app.game.town() is none
+}
+
+test "the longest line about a stuck caravan fits the smallest screen" {
+  var player = Player()
+  give(edit player.app.game, house.price(0))
+  player.app.game.found_branch()
+
+  // No town has the water for this many.
+  hire_everywhere(edit player.app.game, camels: 1000, float: 4_000_000_000)
+  line = "Your Taoudenni caravan is stuck in Taoudenni with 4,000,000,000."
+  expect player.shows_bad_news("r", line) and player.shows_bad_news("j", line)
 }

@@ -362,3 +362,10 @@ test "masters buy after the rivals, and in the order of the list" {
   expect world.rivals[0].merchant.town() is none and first.load == second.load
   expect alone.masters[0].merchant.caravan.purse > first.purse > second.purse
 }
+
+// Passes a day on which only the masters act, so that they find the markets as a test left them.
+pub fn pass_day_for_masters(edit world: World) {
+  world.day += 1
+  world.move_masters()
+  world.gossip()
+}
