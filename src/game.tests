@@ -710,3 +710,70 @@ test "an older save tells of each wait that's been heard of, and of later ones a
     "Your Sijilmasa caravan is stuck in Sijilmasa with 17.",
   ]
 }
+
+test "a day's journal is the same when distant masters have lost everything" {
+  var game = game_with_twelve(2), rng = random.new(2)
+  for _ in 0..200 {
+    roam(edit game, edit rng)
+    if game.town() is none { continue }
+    var honest = copy game, twin = copy game
+    change_distant_towns(edit twin)
+    expect twin.rest(1) == honest.rest(1) and twin.journal == honest.journal
+  }
+}
+
+// What really happened, as an onlooker would have it. A master's rest ends on `rested`.
+data Stay { home: Town, town: Town, rested: Day, purse: Cowries }
+
+fn stay_of(master: Master, rested: Day) -> Stay {
+  town = master.merchant.town() else panic("he's in a town")
+  Stay { home: master.home, town, rested, purse: master.merchant.caravan.purse }
+}
+
+// Now and then changes the hold on this town's caravan, or replaces it. Returns any new master.
+fn Game.meddle(edit self, edit rng: Rng) -> Master? {
+  at = try @master_index(try @town())
+  if rng.below(3) == 0 { @toggle_hold() }
+  if rng.below(4) > 0 or @world.masters[at].merchant.town() != @town() { return none }
+  _ = @take_back(at)
+  set_caravan(edit self, Caravan.new(1_000_000, 10))
+  @fit_out(try rng.choice(@here().roads()), 6, 1000 * rng.between(1, 12))
+  @world.masters[at]
+}
+
+test "over two years, each wait that's heard of gets one line, and nothing else gets any" {
+  seed = each(1..=4)
+  var game = game_with_twelve(seed), rng = random.new(seed)
+  var stays = Map.of(game.world.masters, master => (master.home, stay_of(master, first_day + 1)))
+  var waits = Map<(Town, Day), Stay>(), told = List<Stay>()
+  for _ in 0..2 * calendar.days_per_year {
+    if game.meddle(edit rng) is some(hired) { stays[hired.home] = stay_of(hired, game.day() + 1) }
+    were_on_road = game.world.masters.map(master => master.merchant.town() is none)
+    roam(edit game, edit rng)
+
+    var expected = List<Text>()
+    for at, master in game.world.masters {
+      home = master.home
+      if master.merchant.town() is some(town) {
+        if were_on_road[at] { stays[home] = stay_of(master, game.day() + 2) }
+        is_held = town == home and game.world.place(home).steward.is_holding
+        if not is_held and game.day() >= stays[home].rested {
+          waits[(home, game.day())] = stays[home]
+        }
+      }
+
+      heard = game.word_of(master) else panic("he's been seen")
+      stay = waits.get((home, heard.day)) else continue
+      if told.has(stay) { continue }
+      expect heard.day + distance(stay.town, game.here()) <= game.day()
+      told.push(stay)
+      expected.push(
+        "Your {home.title} caravan is stuck in {stay.town.title} with {stay.purse.with_commas()}."
+      )
+    }
+
+    expect game.stuck_lines_today() == expected
+  }
+
+  expect told.size > Town.all.size
+}
