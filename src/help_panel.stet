@@ -33,7 +33,7 @@ pub fn caravans(edit app: App) {
       "Each branch may hire one master. There, press k, choose a road, some of your camels and a float in thousands, and press Enter. He leaves the next day."
     )
     ui.text(
-      "He goes to and fro. Each time, he pays a guide and the same again as his wage, buys supplies for the worst days, and loads what he's heard will pay. If he can't have the fees and supplies, he waits. He sells all on arrival, and rests two days. He never borrows, or buys, sells or loses a camel."
+      "He goes to and fro. Each time, he pays a guide and the same again as his wage, buys supplies for the worst days, and loads what he's heard will pay. If he can't have the fees and supplies, he waits, and your journal says that he's stuck once you hear of it. He sells all on arrival, and rests two days. He never borrows, or buys, sells or loses a camel."
     )
     ui.text(
       "At home he leaves all above his float with your steward, for you to collect with the rent. The lenders count neither that nor his purse."
@@ -42,7 +42,7 @@ pub fn caravans(edit app: App) {
       "At his branch, o holds him once he's home, or lifts the hold. In any town where you both are, b takes back his camels, load and purse."
     )
     ui.text(
-      "He carries news, and word spreads when he leaves, waits or is held. Others allow for his cargo. The panel gives the latest that you've seen or heard, and its age, and & on the map is where that puts him. His branch also shows his float, his date of fitting out, and all that he has handed over."
+      "He carries news, and word spreads when he leaves, waits or is held. Others allow for his cargo. The panel and & on the map go by your latest word. His branch also shows his float, his first day, and all that he has handed over."
     )
   })
 

@@ -817,6 +817,7 @@ test "the help has a second page, on hired caravans" {
     expect screen.contains(text)
   }
 
+  expect screen.contains("your journal says") and screen.contains("stuck once you hear of it")
   expect player.press(left).contains("For a first journey")
 }
 
