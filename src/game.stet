@@ -263,6 +263,8 @@ fn Game.collect_takings(edit self) {
 
 // This goes by what the player has seen or heard, so it can't outrun a traveler.
 fn Game.note_stuck_caravans(edit self) {
+  claim identical(self, Game { ..old self, journal: @journal })
+
   for master in @world.masters {
     word = @word_of(master) else continue
     @journal.write_if_stuck(@day(), master.home, word)

@@ -17,8 +17,22 @@ pub type Journal {
   // For each branch, the word behind the last line about its caravan being stuck.
   told: [Word?; 12] = [none; 12],
 }
+  // A stay that's been told of is never forgotten, even when its line drops out.
+  claim every pub method {
+    every home: Town {
+      every stay: Day {
+        if (old self).is_done_with(home, stay) { @is_done_with(home, stay) }
+      }
+    }
+  }
 
 pub Journal is Bytes
+
+// There's been a line for the stay in which this branch's master was first ready on that day, or
+// for a later one.
+spec fn Journal.is_done_with(self, home: Town, first_ready: Day) -> Bool {
+  @told[Int(home)] is some(last) and first_ready <= last.day
+}
 
 pub fn Journal.new() -> Journal { Journal {} }
 
@@ -51,6 +65,16 @@ pub fn Journal.write_stage(edit self, day: Day, stage: Stage, before: Caravan, a
 
 // Records that the caravan from `home` is stuck, if this word says so and its stay has had no line.
 pub fn Journal.write_if_stuck(edit self, day: Day, home: Town, word: Word) {
+  claim if word.activity is not :waiting { identical(self, old self) }
+  claim if word.activity is :waiting and word.first_ready is some(stay) and stay <= word.day {
+    @is_done_with(home, stay)
+      and if (old self).is_done_with(home, stay) {
+        identical(self, old self)
+      } else {
+        @entries.last() is some(line) and line.day == day and line.is_bad
+      }
+  }
+
   if word.activity is not :waiting { return }
   if @told[Int(home)] is some(last) and not word.is_of_later_stay(last) { return }
 

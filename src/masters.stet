@@ -97,6 +97,10 @@ fn Master.is_held(self, town: Town, steward: Steward) -> Bool {
 // Returns what someone in `town` sees of him, when he's there or has left it today.
 pub fn Master.word(self, town: Town, steward: Steward, today: Day) -> Word {
   claim result.day == today and result.road.from == town and result.purse == @merchant.caravan.purse
+  claim (result.activity is :waiting)
+    == (@merchant.town() is not none
+      and today >= @ready
+      and not (town == @home and steward.is_holding))
 
   activity: news.Activity = if @merchant.town() is none {
     :leaving

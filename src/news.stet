@@ -33,8 +33,9 @@ pub data Word {
 // Returns whether this is from a later stay than a word of him waiting. Older word has only his
 // town and his purse to go by, neither of which changes while he waits.
 pub fn Word.is_of_later_stay(self, waiting: Word) -> Bool {
+  if @day <= waiting.day { return false }
   if @first_ready is some(day) { return day > waiting.day }
-  @day > waiting.day and (@road.from != waiting.road.from or @purse != waiting.purse)
+  @road.from != waiting.road.from or @purse != waiting.purse
 }
 
 // Returns none unless he was seen setting out.
