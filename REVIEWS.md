@@ -1,0 +1,50 @@
+# Reviews
+
+## 6 January 2027, at d9cc146
+No bug found.
+
+### For the owner to decide
+These follow from NOTES.md, and the first three from its open question. The figures are from the
+tests' `game_with_twelve` (six camels and 21,000 from every town), on seeds 1 to 30 for two years each,
+with a player who wanders by `roam` on the same seed. Masters were stuck in 418 stays, and 386 lines
+were written.
+
+1. **A distant caravan stands idle for weeks before its line comes.** The median was 28 days, and the
+   longest 69. For a player who stays in Taoudenni, they were 18 and 58. The ticket's complaint was
+   that "months go by". Should the line come at once, as an exception to rule 12?
+2. **Some waits never get a line,** though the ticket asks for one for each stay. There were 22 that
+   still had none four months after they ended. All but two lasted five days or fewer. The longest
+   was 17 days: the Ghat caravan on seed 3, from 29 Mar 1353.
+3. **A line can be out of date, and doesn't say so.** It says "is stuck", under today's date, and 13
+   came after he had left. Open src/golden/twelve_caravans.save.gz and rest a day: "Your Kano caravan
+   is stuck in Agadez with 2,789.", when he's in Kano with 43. A player could cross the desert to the
+   wrong town. Only `k` gives the word's age. Should the line give it too?
+4. **A line may never show under the map,** which has room for three. Up to five came on one day, and
+   the first two of those are then only in `j`, with nothing to say that there are more.
+
+### What I tried
+- **Stuck lines.** In those games, and 30 more with the player at rest, no stay was told of twice, and
+  every line was of a real wait.
+- **The built program at 80 by 24.** Two caravans stuck in one town, taking back and fitting out
+  twice over, the panels with twelve caravans and stores, selling every camel, and Space at the same
+  moment as the road's timer, both on arriving and on perishing.
+- **Long play.** Over 30,000 random keys from three starting games, with resizing, and 100 years of
+  rest with twelve caravans, then quitting and coming back.
+- **Saves.** One cut short, one of zeros, one replaced during play and then put back, starting again
+  while it was replaced, and a closed terminal. Also links to the save and to its folder, a dangling
+  link, an empty or relative `XDG_DATA_HOME`, and the largest seed. Nothing was lost. A save that
+  links out of its folder, and `--dir "a b/é/../c/"` where none of those exist, are refused at the
+  start with "access is denied".
+
+### What's called proved
+README.md said more than the claims do, in these places:
+- **Rivals' and masters' dealings, and handing over,** are proved of each step, and not of the day that
+  calls them. In a scratch copy, I had the day give a departing rival free cowries, by `Caravan.join`,
+  and have masters hand their takings to a copy of the steward, which loses them.
+- **Word of a rival** is on time only by the date that it bears. In that copy, I also dated it day 0.
+  With all three slips, 183 of the 184 claims were still proved. The search for the other, on rivals'
+  choices, was inconclusive.
+- **The quickest ways** between towns, which the claims about news measure by, are only tested.
+- **A rival on the road** may, by the claim, be swayed by the market that they're heading for.
+- **A stuck caravan.** No claim says how long a master rests, or that one who's called waiting has
+  tried to leave.
