@@ -48,3 +48,39 @@ README.md said more than the claims do, in these places:
 - **A rival on the road** may, by the claim, be swayed by the market that they're heading for.
 - **A stuck caravan.** No claim says how long a master rests, or that one who's called waiting has
   tried to leave.
+
+## 6 January 2027, at c0d3406
+No bug found. This review looked where the one above didn't, and didn't check again what's called
+proved.
+
+### For the owner to decide
+1. **The moneylender quotes 40,000, and takes up to 53 more.** With `--seed 1`, press `l`, `b` five
+   times, and `r` 213 times. The panel says "You owe 39,970. In 1 day that will be 40,000", but the sum
+   is 40,024. So a purse of 40,010 looks safe there, and isn't. Nobody is ruined unwarned, since resting
+   or leaving then asks, with the true sum. Should the panel give it too?
+2. **A debt that's called in and paid is never given a figure.** With that debt and 50,000, `r` leaves
+   9,976, and the journal says only "The lenders call in your debt." and "You are free of debt." A day's
+   rest at a branch also adds 60 in rent without a word. README.md lists "a key which moves cowries says
+   how many" as tested, but that test meets neither case. Should the journal give the sum?
+
+### What I tried
+- **A whole day's money,** which README.md says isn't proved. For 21,600 days on 20 seeds, with twelve
+  caravans, holds, replacements and reloads, I worked out each rival's and master's sales, purchases and
+  fees apart from the game's trading code. Every purse and market agreed at the end of every day, and
+  nobody left short of supplies.
+- **Rivals in the long run.** In 120 games of 20 years, with no masters, twelve small ones or twelve rich
+  ones, every rival was still traveling at the end.
+- **New games.** On 1,500 seeds, the help's first journey could be provisioned and begun, and there was
+  news of every town.
+- **Saves from earlier builds.** I built a411bce, 4bc6ee1, 8b810f9 and d44ba5b, and saved with each in a
+  town, on the road, perished and ruined. All sixteen opened and played on.
+- **Space on the road.** Over 20 two-year games of constant travel, none of 240 stuck lines had dropped
+  out of the journal by the journey's end. Three were only in `j`, as in point 4 above.
+- **Stopping.** 80 kills just after `q` left a good save and no stray file. SIGTERM, SIGINT, SIGQUIT and
+  SIGHUP each saved and put the terminal back. Ctrl-Z on the road kept a second copy out, and play went
+  on after `fg`. Of three copies started at once, just one got the game, 20 times in 20.
+- **Terminals and keys.** Sizes from 10 by 3 to 400 by 120, `NO_COLOR`, `TERM` as `dumb`, `vt100` or
+  unset, piped input and output, a paste that holds game keys, Tab, Home, End and Page Down.
+- **Arguments and folders.** Negative seeds, odd values of `--dir`, a `HOME` that's missing or linked,
+  and a save that's empty, a folder or 2 GB long. Each worked or was refused with a reason. A named pipe
+  in the save's place makes the start wait in silence, but no player is likely to have one.
