@@ -84,3 +84,14 @@ proved.
 - **Arguments and folders.** Negative seeds, odd values of `--dir`, a `HOME` that's missing or linked,
   and a save that's empty, a folder or 2 GB long. Each worked or was refused with a reason. A named pipe
   in the save's place makes the start wait in silence, but no player is likely to have one.
+- **Whether the screen tells the truth.** A random player that read only the built program's screen
+  set out 681 times, from new games and two older saves, often short of supplies. Each journey went as
+  its warning said, and none of the 179 lost games came unwarned. Prices followed from "Town has" and
+  "Needs", 654 quotes for a whole load were paid exactly, and `c` always left enough for `p`. The guide's
+  fee and the interest were right too.
+- **News on the screen.** In those games, the market, the roads and the news gave the same distant prices.
+  No price or word of a rival came sooner than the quickest roads allow, by a table of my own. The 552
+  reports of a town on a day when the player left it matched what they had seen there.
+- **A folder removed during play,** with a long name. The reason took two rows, and twelve caravans and
+  the help still fitted. When a second copy made the folder again, the first saved its game there and
+  said so in the question about quitting, and the second left that save alone.
