@@ -1,10 +1,7 @@
 # Notes
 
 ## Open questions about the spec
-- Should I be told at once when a distant caravan is stuck? The ticket asks for a line when a master
-  has to wait, but rule 12 forbids learning that sooner than a traveler could. So for now the line
-  comes that day only if I'm in his town, and otherwise when word of it reaches me. A wait brings no
-  line if I first hear that he has got away.
+None.
 
 ## What must always hold
 1. A price depends only on what the town has and what it needs. Selling to a town never raises it,
@@ -83,7 +80,8 @@
   him going.
 - When a day has passed and the latest that I've seen or heard of a master is that he's waiting, the
   journal says as bad news that he's stuck, with his branch, that town and his purse. It's dated the
-  day that I'm told, and he may have got away since the word set out.
+  day that I'm told, and he may have got away since the word set out. A wait that's over by the first
+  word that I get brings no line.
 - There's one such line for each stay in a town, whatever holds or restarts come between. A later
   stay gets its own, even if I never heard that he'd left, and so does the branch's next caravan.
 - Those lines follow the day's rent and takings, in the order that the branches were opened, and come
