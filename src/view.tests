@@ -12,7 +12,7 @@ import ./game {
 }
 import ./house
 import ./masters
-import ./saves { old_game }
+import ./saves { old_game, old_game_with_twelve }
 import ./wares { Ware }
 
 const up = "\x1b[A"
@@ -867,4 +867,24 @@ test "the longest line about a stuck caravan fits the smallest screen" {
   hire_everywhere(edit player.app.game, camels: 1000, float: 4_000_000_000)
   line = "Your Taoudenni caravan is stuck in Taoudenni with 4,000,000,000."
   expect player.shows_bad_news("r", line) and player.shows_bad_news("j", line)
+}
+
+// Returns the journal's lines that are on the screen under this date.
+fn lines_dated(screen: Str, date: Str) -> List<Text> {
+  screen.replace("│", "").lines().filter_map(row => "{try row.trim().strip_prefix("{date}  ")}")
+}
+
+test "old word of a stuck caravan gives its age, which stays as it was written" {
+  var player = player_of(old_game_with_twelve())
+  lines = lines_dated(player.press("rj"), "21 Aug")
+  expect lines.size == 10
+  expect lines.first_items(2) == [
+    "28d ago: Taoudenni caravan stuck in Sijilmasa with 1,544.",
+    "Your Timbuktu caravan is stuck in Timbuktu with 1,891.",
+  ]
+  expect lines.last_items(2) == [
+    "26d ago: Kano caravan stuck in Agadez with 2,789.",
+    "11d ago: Gao caravan stuck in Gao with 511.",
+  ]
+  expect lines_dated(player.press("r"), "21 Aug").last_items(2) == lines.last_items(2)
 }
