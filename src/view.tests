@@ -1,6 +1,7 @@
 // A Session runs the view with no terminal.
 
 import crc
+import random
 import extra/tui
 import ./app { Notice }
 import ./atlas { Town }
@@ -8,7 +9,7 @@ import ./caravan { Caravan }
 import ./game {
   bring_nearly_home, change_distant_towns, game_in_gao, game_with_master, move_to, give,
   hire_everywhere, raid_master, new_game, set_caravan, set_debt, stock_every_town,
-  game_with_poor_master, stuck_in_gao,
+  game_with_poor_master, game_with_twelve, roam, stuck_in_gao,
 }
 import ./house
 import ./masters
@@ -887,4 +888,32 @@ test "old word of a stuck caravan gives its age, which stays as it was written" 
     "11d ago: Gao caravan stuck in Gao with 511.",
   ]
   expect lines_dated(player.press("r"), "21 Aug").last_items(2) == lines.last_items(2)
+}
+
+test "a line about a stuck caravan is true on its date, or else gives the age that k shows" {
+  seed = each(1..=4)
+  var player = player_of(game_with_twelve(seed)), rng = random.new(seed), ages = Set<Text>()
+  for _ in 0..360 {
+    roam(edit player.app.game, edit rng)
+    today = copy player.app.game
+    for entry in today.journal.entries {
+      if entry.day != today.day() or not entry.text.contains("stuck") { continue }
+      master = today.world.masters.first_where(
+        each => entry.text.contains("{each.home.title} caravan")
+      ) else panic("the line names a caravan")
+      player.app.open(:caravans)
+      row = player.line_for("{master.home.title}-{master.away.title}")
+      [_, _, age, _, town, ..] = row.words().list() else panic("the row has these columns")
+      expect entry.text.contains("stuck in {town} ")
+      if age == "today" {
+        expect master.merchant.town() == today.here() and entry.text.starts_with("Your ")
+      } else {
+        expect entry.text.starts_with("{age} ago: ")
+      }
+
+      ages.add(age)
+    }
+  }
+
+  expect ages.size > 3
 }
