@@ -30,6 +30,7 @@ None.
     held.
 16. Being told changes nothing else. Prices, news, hazards and what masters do are as they were before
     there were such lines, seed for seed.
+17. Old word of a stuck caravan always gives its age.
 
 ## Other rules that a player would notice
 - "Saving along the way" means both the game and money. Water, fodder and camels are priced by stock
@@ -80,8 +81,8 @@ None.
   him going.
 - When a day has passed and the latest that I've seen or heard of a master is that he's waiting, the
   journal says as bad news that he's stuck, with his branch, that town and his purse. It's dated the
-  day that I'm told, and he may have got away since the word set out. A wait that's over by the first
-  word that I get brings no line.
+  day that I'm told. Word from an earlier day begins with its age on that date, as in "26d ago:", which
+  stays as written. A wait that's over by the first word that I get brings no line.
 - There's one such line for each stay in a town, whatever holds or restarts come between. A later
   stay gets its own, even if I never heard that he'd left, and so does the branch's next caravan.
 - Those lines follow the day's rent and takings, in the order that the branches were opened, and come

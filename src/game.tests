@@ -674,7 +674,9 @@ test "the line about a distant caravan comes with the first word that he's waiti
     game.pass_day()
   }
 
-  expect game.day() >= stuck_on + 5 and game.stuck_lines_today() == [stuck_in_timbuktu]
+  age = game.day() - game.latest_word().day
+  expect game.day() >= stuck_on + 5
+  expect game.stuck_lines_today() == ["{age}d ago: Gao caravan stuck in Timbuktu with 500."]
 
   // Neither more word of him, nor finding him there, brings another.
   expect game.rest(30).is_empty()
@@ -690,24 +692,24 @@ test "a caravan that's already waiting in an older save gets its one line" {
 test "an older save tells of each wait that's been heard of, and of later ones as word comes" {
   var game = old_game_with_twelve()
   expect game.rest(1) == [
-    "Your Taoudenni caravan is stuck in Sijilmasa with 1,544.",
+    "28d ago: Taoudenni caravan stuck in Sijilmasa with 1,544.",
     "Your Timbuktu caravan is stuck in Timbuktu with 1,891.",
-    "Your Walata caravan is stuck in Taoudenni with 1,713.",
-    "Your Ouadane caravan is stuck in Sijilmasa with 4,729.",
-    "Your Tuat caravan is stuck in Tuat with 3,493.",
-    "Your Ghadames caravan is stuck in Ghat with 3,263.",
-    "Your Ghat caravan is stuck in Ghadames with 2,859.",
-    "Your Agadez caravan is stuck in Bilma with 1,633.",
-    "Your Kano caravan is stuck in Agadez with 2,789.",
-    "Your Gao caravan is stuck in Gao with 511.",
+    "10d ago: Walata caravan stuck in Taoudenni with 1,713.",
+    "28d ago: Ouadane caravan stuck in Sijilmasa with 4,729.",
+    "23d ago: Tuat caravan stuck in Tuat with 3,493.",
+    "40d ago: Ghadames caravan stuck in Ghat with 3,263.",
+    "34d ago: Ghat caravan stuck in Ghadames with 2,859.",
+    "39d ago: Agadez caravan stuck in Bilma with 1,633.",
+    "26d ago: Kano caravan stuck in Agadez with 2,789.",
+    "11d ago: Gao caravan stuck in Gao with 511.",
   ]
 
   // These four were already waiting there when the game was saved.
   expect game.rest(60).sorted() == [
-    "Your Ghadames caravan is stuck in Ghadames with 18.",
-    "Your Ghat caravan is stuck in Ghat with 3.",
-    "Your Kano caravan is stuck in Kano with 43.",
-    "Your Sijilmasa caravan is stuck in Sijilmasa with 17.",
+    "20d ago: Kano caravan stuck in Kano with 43.",
+    "25d ago: Sijilmasa caravan stuck in Sijilmasa with 17.",
+    "32d ago: Ghat caravan stuck in Ghat with 3.",
+    "37d ago: Ghadames caravan stuck in Ghadames with 18.",
   ]
 }
 
@@ -720,6 +722,10 @@ test "a day's journal is the same when distant masters have lost everything" {
     change_distant_towns(edit twin)
     expect twin.rest(1) == honest.rest(1) and twin.journal == honest.journal
   }
+}
+
+pub fn tell_if_stuck(edit game: Game, home: Town, word: Word) {
+  game.journal.write_if_stuck(game.day(), home, word)
 }
 
 // What really happened, as an onlooker would have it. A master's rest ends on `rested`.
@@ -767,9 +773,14 @@ test "over two years, each wait that's heard of gets one line, and nothing else 
       if told.has(stay) { continue }
       expect heard.day + distance(stay.town, game.here()) <= game.day()
       told.push(stay)
-      expected.push(
-        "Your {home.title} caravan is stuck in {stay.town.title} with {stay.purse.with_commas()}."
-      )
+      age = game.day() - heard.day
+      subject = if age == 0 {
+        "Your {home.title} caravan is"
+      } else {
+        "{age}d ago: {home.title} caravan"
+      }
+
+      expected.push("{subject} stuck in {stay.town.title} with {stay.purse.with_commas()}.")
     }
 
     expect game.stuck_lines_today() == expected

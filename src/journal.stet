@@ -79,9 +79,15 @@ pub fn Journal.write_if_stuck(edit self, day: Day, home: Town, word: Word) {
   if @told[Int(home)] is some(last) and not word.is_of_later_stay(last) { return }
 
   @told[Int(home)] = word
-  @write(
-    day,
-    "Your {home.title} caravan is stuck in {word.road.from.title} with {word.purse.with_commas()}.",
-    is_bad: true,
-  )
+  @write(day, stuck_line(home, word, day), is_bad: true)
+}
+
+// Word from an earlier day gives its age, since he may have got away by now.
+fn stuck_line(home: Town, word: Word, today: Day) -> Text {
+  plight = "stuck in {word.road.from.title} with {word.purse.with_commas()}"
+  if word.day == today {
+    "Your {home.title} caravan is {plight}."
+  } else {
+    "{today - word.day}d ago: {home.title} caravan {plight}."
+  }
 }

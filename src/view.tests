@@ -9,10 +9,11 @@ import ./caravan { Caravan }
 import ./game {
   bring_nearly_home, change_distant_towns, game_in_gao, game_with_master, move_to, give,
   hire_everywhere, raid_master, new_game, set_caravan, set_debt, stock_every_town,
-  game_with_poor_master, game_with_twelve, roam, stuck_in_gao,
+  game_with_poor_master, game_with_twelve, roam, stuck_in_gao, tell_if_stuck,
 }
 import ./house
 import ./masters
+import ./news { Word }
 import ./saves { old_game, old_game_with_twelve }
 import ./wares { Ware }
 
@@ -916,4 +917,18 @@ test "a line about a stuck caravan is true on its date, or else gives the age th
   }
 
   expect ages.size > 3
+}
+
+test "the longest line about old word of a stuck caravan fits too" {
+  var player = Player()
+  tell_if_stuck(edit player.app.game, :taoudenni, Word {
+    day: new_game.day() - 128,
+    road: Town.sijilmasa.roads()[0],
+    activity: :waiting,
+    cargo: none,
+    purse: 4_000_000_000,
+  })
+
+  line = "128d ago: Taoudenni caravan stuck in Sijilmasa with 4,000,000,000."
+  expect player.shows_bad_news("", line) and player.shows_bad_news("j", line)
 }
