@@ -484,6 +484,21 @@ test "the moneylender lends up to the limit, and takes repayments" {
   expect player.press("a").contains("owe 13,000  0 cowries")
 }
 
+test "the moneylender gives the very sum that will be called in" {
+  var player = Player()
+  for (keys, words) in [
+    ("l", "You owe 20,000. In 514 days that will be 40,035, and they'll call it in,"),
+    ("b", "You owe 22,000. In 444 days that will be 40,051,"),
+    ("bbbb", "You owe 30,000. In 214 days that will be 40,024,"),
+  ] {
+    expect player.press(keys).contains(words)
+  }
+
+  expect player.press("r".repeat(213)).contains("You owe 39,970. In 1 day that will be 40,024,")
+  set_debt(edit player.app.game, 39_946)
+  expect player.press("").contains("You owe 39,946. In 1 day that will be 40,000,")
+}
+
 test "a branch is built for its price, and then has a storeroom" {
   var player = Player()
   expect player.press("hb").contains("You haven't the cowries.")
