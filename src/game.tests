@@ -14,6 +14,18 @@ pub fn give(edit game: Game, amount: Cowries) { game.world.player.caravan.earn(a
 
 pub fn set_debt(edit game: Game, owed: Cowries) { game.debt = debt.debt_of(owed) }
 
+// Returns how many days the lenders take to call in the debt. The rest of the world stands still,
+// since a small debt takes nearly ten years.
+pub fn wait_for_lenders(edit game: Game) -> Count {
+  var days = 0
+  while game.debt.owed > 0 and game.fate is none {
+    game.charge_interest()
+    days += 1
+  }
+
+  days
+}
+
 pub fn change_distant_towns(edit game: Game) {
   game.world = world.changed_beyond(game.here(), game.world)
 }

@@ -6,10 +6,11 @@ import extra/tui
 import ./app { Notice }
 import ./atlas { Town }
 import ./caravan { Caravan }
+import ./debt
 import ./game {
   bring_nearly_home, change_distant_towns, game_in_gao, game_with_master, move_to, give,
   hire_everywhere, raid_master, new_game, set_caravan, set_debt, stock_every_town,
-  game_with_poor_master, game_with_twelve, roam, stuck_in_gao, tell_if_stuck,
+  game_with_poor_master, game_with_twelve, roam, stuck_in_gao, tell_if_stuck, wait_for_lenders,
 }
 import ./house
 import ./masters
@@ -497,6 +498,22 @@ test "the moneylender gives the very sum that will be called in" {
   expect player.press("r".repeat(213)).contains("You owe 39,970. In 1 day that will be 40,024,")
   set_debt(edit player.app.game, 39_946)
   expect player.press("").contains("You owe 39,946. In 1 day that will be 40,000,")
+}
+
+type Owed = Int where 1 <= it < debt.foreclosure_level
+
+test "a debt that's left alone is called in just when, and for just what, the moneylender said" (
+  owed: Owed,
+) {
+  var player = Player()
+  set_debt(edit player.app.game, owed)
+  give(edit player.app.game, 50_000)
+  purse = player.app.game.caravan().purse
+  quote = player.press("l")
+
+  days = wait_for_lenders(edit player.app.game)
+  taken = purse - player.app.game.caravan().purse
+  expect quote.contains("In {days.with_noun("day", "days")} that will be {taken.with_commas()},")
 }
 
 test "a branch is built for its price, and then has a storeroom" {
