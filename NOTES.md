@@ -31,6 +31,8 @@ None.
 16. Being told changes nothing else. Prices, news, hazards and what masters do are as they were before
     there were such lines, seed for seed.
 17. Old word of a stuck caravan always gives its age.
+18. The sum and the day that the moneylender gives are exactly what's called in, and when, if I leave
+    the debt alone.
 
 ## Other rules that a player would notice
 - "Saving along the way" means both the game and money. Water, fodder and camels are priced by stock

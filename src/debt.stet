@@ -46,17 +46,36 @@ pub fn Debt.pass_day(edit self) { @owed += @owed.ceil_div(interest_divisor) }
 
 pub fn Debt.is_called_in(self) -> Bool { @owed >= foreclosure_level }
 
-// Returns how long the debt can be left alone, or none if there is none.
-pub fn Debt.days_of_grace(self) -> Count? {
+// The lenders will call in `sum` after this many days.
+pub data Call { sum: Cowries, days: Count }
+
+// Returns what will come of leaving the debt alone, or none if there is no debt.
+pub fn Debt.coming_call(self) -> Call? {
+  claim (result is none) == (@owed == 0)
+  claim if result is some(call) and @owed < foreclosure_level {
+    call.sum >= foreclosure_level
+      and sum_called(@owed, call.days) == call.sum
+      and sum_called(@owed, call.days - 1) == 0
+  }
+
   if @owed == 0 { return none }
 
   var future = copy self, days = 0
   while not future.is_called_in() {
+    invariant if future.owed < foreclosure_level {
+      every day: Int {
+        sum_called(@owed, day) == sum_called(future.owed, day - days)
+      }
+    } else {
+      @owed >= foreclosure_level
+        or (sum_called(@owed, days) == future.owed and sum_called(@owed, days - 1) == 0)
+    }
+
     future.pass_day()
     days += 1
   }
 
-  days
+  Call { sum: future.owed, days }
 }
 
 // Returns the sum that the lenders will call in within this many days, or 0 if they won't.
@@ -98,5 +117,5 @@ test "loans stop at the limit, and repayments at the purse or the debt" {
   caravan.earn(25_000)
   expect debt.repay(edit caravan, 50_000) == 20_040
   debt.pass_day()
-  expect debt.owed == 0 and debt.days_of_grace() is none
+  expect debt.owed == 0 and debt.coming_call() is none
 }

@@ -93,7 +93,7 @@ test "the journal says when a rival got there first" {
 
 test "a debt that's left alone ruins the player on the day that was foretold" {
   var game = copy new_game
-  grace = game.debt.days_of_grace() else panic("there's a debt")
+  grace = game.debt.coming_call()?.days else panic("there's a debt")
   while game.fate is none { game.pass_day() }
   expect game.fate == :ruined and game.day() == first_day + grace
   expect game.has_written("losing patience")

@@ -12,10 +12,9 @@ pub fn show(edit app: App) {
     ui.text(
       "The lenders advance up to {debt.credit_limit.with_commas()} cowries, at about 4% a month."
     )
-    days =
-      app.game.debt.days_of_grace() else return ui.label("You owe nothing.", style: styles.good)
+    call = app.game.debt.coming_call() else return ui.label("You owe nothing.", style: styles.good)
     ui.text(
-      "You owe {owed.with_commas()}. In {days.with_noun("day", "days")} that will be {debt.foreclosure_level.with_commas()}, and they'll call it in, wherever you are. If your purse can't cover it then, you're ruined.",
+      "You owe {owed.with_commas()}. In {call.days.with_noun("day", "days")} that will be {call.sum.with_commas()}, and they'll call it in, wherever you are. If your purse can't cover it then, you're ruined.",
       style: if owed >= debt.warning_level { styles.danger } else { styles.plain },
     )
   })
