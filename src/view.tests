@@ -964,3 +964,42 @@ test "the longest line about old word of a stuck caravan fits too" {
   line = "128d ago: Taoudenni caravan stuck in Sijilmasa with 4,000,000,000."
   expect player.shows_bad_news("", line) and player.shows_bad_news("j", line)
 }
+
+// Returns a player whose debt will be called in tomorrow, at 40,024.
+fn last_day_debtor(start: Game, purse: Int) -> Player {
+  var player = player_of(start)
+  set_debt(edit player.app.game, 39_970)
+  set_caravan(edit player.app.game, Caravan.new(purse, 4))
+  player
+}
+
+const called_in = "The lenders call in your debt of 40,024."
+const rent_answer = "Your steward hands you 60 in rent."
+
+test "the journal gives the sum that's called in, whether or not it can be paid" {
+  var rich = last_day_debtor(new_game, 50_000), poor = last_day_debtor(new_game, 17_000)
+  expect lines_dated(rich.press("r"), "2 Nov") == [called_in, "You are free of debt."]
+  expect rich.app.game.caravan().purse == 9976
+  expect lines_dated(poor.press("ry"), "2 Nov") == [called_in] and poor.app.game.fate == :ruined
+}
+
+// Presses the keys, and returns the answer, which has to have a row of the screen to itself.
+fn Player.answer(edit self, keys: Str) -> Text? {
+  screen = @press(keys)
+  said = try @app.notice
+  expect screen.lines().has(" {said.text}")
+  said.text
+}
+
+test "a rest at a branch is answered with the rent, which stays out of the journal" {
+  var player = player_of(game_in_gao())
+  expect player.answer("r") == rent_answer
+  expect player.app.game.journal == game_in_gao().journal
+}
+
+test "the rent is told on a rest that needed a yes, whether it saves the player or not" {
+  (purse, is_ruined) = each((39_964, false), (39_963, true))
+  var player = last_day_debtor(game_in_gao(), purse)
+  expect player.answer("r") is none and player.answer("y") == rent_answer
+  expect (player.app.game.fate == :ruined) == is_ruined
+}
