@@ -287,6 +287,12 @@ pub fn bring_nearly_home(edit game: Game, purse: Cowries) {
   trader.position = :on_road(trip)
 }
 
+// Leaves this much with the steward of the player's town.
+pub fn leave_takings(edit game: Game, takings: Cowries) {
+  var giver = Caravan.new(takings, 1)
+  game.world.place(game.here()).steward.receive(edit giver, 0)
+}
+
 test "takings wait with the steward, and are collected once, with the rent" {
   var game = game_with_master()
   (purse, takings) = each((26_500, 6500), (18_000, 0))

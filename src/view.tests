@@ -11,6 +11,7 @@ import ./game {
   bring_nearly_home, change_distant_towns, game_in_gao, game_with_master, move_to, give,
   hire_everywhere, raid_master, new_game, set_caravan, set_debt, stock_every_town,
   game_with_poor_master, game_with_twelve, roam, stuck_in_gao, tell_if_stuck, wait_for_lenders,
+  leave_takings,
 }
 import ./house
 import ./masters
@@ -300,24 +301,59 @@ fn Situation.player(self, panel: Panel) -> Player {
   player
 }
 
+// What the next day has in store for the purse. `takings` are waiting only if there's a branch.
+data Dues { has_branch: Bool, takings: u16, is_debt_due: Bool, is_rich: Bool }
+
+fn Dues.arrange(self, edit game: Game) {
+  if @is_rich { give(edit game, debt.foreclosure_level) }
+  if @is_debt_due { set_debt(edit game, 39_970) }
+  if not @has_branch { return }
+  give(edit game, house.price(0))
+  game.found_branch()
+  leave_takings(edit game, @takings)
+}
+
+// Returns how many cowries today's lines in the journal say that the player gained.
+fn gain_in_journal(game: Game) -> Int {
+  game.journal.entries.filter(entry => entry.day == game.day()).sum(entry => {
+    figure =
+      entry.text.replace(",", "").replace(".", "").words().filter_map(word => word.to_int()).sum()
+    if entry.text.starts_with("Your steward hands you") { return figure }
+    if entry.text.starts_with("The lenders call in") and game.fate is none { -figure } else { 0 }
+  })
+}
+
+fn Player.expect_figures_for(edit self, key: tui.Event) {
+  earlier_screen = @press("")
+  purse = @app.game.caravan().purse
+  @session.send_event(key)
+  said = @answer("") else ""
+  amount = (@app.game.caravan().purse - purse - gain_in_journal(@app.game)).abs().with_commas()
+
+  // A branch's price and a guide's fee are given beforehand.
+  expect amount == "0"
+    or said.contains(" {amount}.")
+    or said.contains(" {amount} in rent.")
+    or earlier_screen.contains("would cost {amount}.")
+    or earlier_screen.contains("Your guide takes {amount} ")
+  expect not @press("").contains("…")
+}
+
 test "no key in a town takes or gives cowries without saying how many" (
   situation: Situation,
+  dues: Dues,
   panel: Panel,
 ) {
   var first = situation.player(panel)
-  earlier_screen = first.press("")
+  dues.arrange(edit first.app.game)
+  _ = first.press("")
   for key in first.live_events() {
-    var player = situation.player(panel)
-    player.session.send_event(key)
-    screen = player.press("")
-    amount = (player.app.game.caravan().purse - situation.purse).abs().with_commas()
-
-    // A branch's price and a guide's fee are given beforehand.
-    expect amount == "0"
-      or (player.app.notice is some(said) and said.text.contains(" {amount}."))
-      or earlier_screen.contains("would cost {amount}.")
-      or earlier_screen.contains("Your guide takes {amount} ")
-    expect not screen.contains("…")
+    var player = Player()
+    player.app = first.app
+    player.expect_figures_for(key)
+    if player.app.question is some(:rest_unready | :leave_unready) {
+      player.expect_figures_for(:key(:char('y'), :plain))
+    }
   }
 }
 
