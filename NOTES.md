@@ -33,6 +33,7 @@ None.
 17. Old word of a stuck caravan always gives its age.
 18. The sum and the day that the moneylender gives are exactly what's called in, and when, if I leave
     the debt alone.
+19. I'm told how many cowries each key in a town moves.
 
 ## Other rules that a player would notice
 - "Saving along the way" means both the game and money. Water, fodder and camels are priced by stock
@@ -55,6 +56,9 @@ None.
   The question gives the sum, the days, the purse and the supply warning, and speaks of dying camels
   only if supplies aren't sure to last. One yes answers both.
 - Resting needs a yes by the same rule, for one day and with no fee.
+- The journal gives the sum that the lenders call in, whether or not I can pay it.
+- The rent for a day's rest is the answer to that key, even if the day ruins me, and isn't in the
+  journal. Rent that I collect on arrival is. A branch's price and a guide's fee are given beforehand.
 - Branches cost 30,000, 60,000 and so on, and can't be sold. Stored goods don't spoil. Rent is paid
   only when the player is in that town. Play goes on after a win.
 - Rivals have no debts or branches. They sell all their goods on arrival, rest two days, and leave

@@ -3,6 +3,7 @@ import random
 import ./caravan { Refusal, Trade }
 import ./debt { Shortfall, sum_called }
 import ./game { Game }
+import ./house
 import ./journey { Route }
 import ./masters { float_step }
 import ./wares { Count, Cowries, Ware }
@@ -191,11 +192,16 @@ pub fn App.rest(edit self) {
     identical(@game, old @game) and @question == some(:rest_unready)
   }
 
-  if @shortfall_at_rest() is none { @game.pass_day() } else { @question = :rest_unready }
+  if @shortfall_at_rest() is none { @rest_anyway() } else { @question = :rest_unready }
 }
 
+// A day's rent is told in the answer, since in the journal it would crowd out the news.
 pub fn App.rest_anyway(edit self) {
   @question = none
+  if @game.branch_here() is some(branch) {
+    @notice = Notice { text: house.rent_line(branch.rent_due(@game.day() + 1)) }
+  }
+
   @game.pass_day()
 }
 

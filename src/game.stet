@@ -246,9 +246,7 @@ pub fn Game.pass_day(edit self) {
 fn Game.collect_rent(edit self, is_noted: Bool) {
   at = @branch_index() else return
   rent = @branches[at].collect_rent(edit @world.player.caravan, @world.day)
-  if is_noted {
-    @write("Your steward hands you {rent.with_commas()} in rent.")
-  }
+  if is_noted { @write(house.rent_line(rent)) }
 }
 
 fn Game.collect_takings(edit self) {
@@ -283,7 +281,11 @@ fn Game.charge_interest(edit self) {
   }
 
   if not @debt.is_called_in() { return }
-  @journal.write(@world.day, "The lenders call in your debt.", is_bad: true)
+  @journal.write(
+    @world.day,
+    "The lenders call in your debt of {@debt.owed.with_commas()}.",
+    is_bad: true,
+  )
   if @caravan().purse >= @debt.owed { _ = @repay(@debt.owed) } else { @fate = :ruined }
 }
 

@@ -33,6 +33,8 @@ pub fn Branch.collect_rent(edit self, edit caravan: Caravan, today: Day) -> Cowr
   rent
 }
 
+pub fn rent_line(rent: Cowries) -> Text { "Your steward hands you {rent.with_commas()} in rent." }
+
 // Moves goods into the store, or out of it if `count` is negative.
 pub fn Branch.put_away(edit self, edit caravan: Caravan, ware: Ware, count: Int) {
   claim if succeeds { @store.of(ware) == (old @store).of(ware) + count }

@@ -86,6 +86,7 @@ fn screen(edit app: App, columns: Size, rows: Size) {
   ui.canvas((edit frame) => map.draw(edit frame, scene(app), rows - rows_around_map))
   if app.game.fate is some(fate) {
     journal_panel.latest(app.game, journal_rows + 2)
+    if app.notice is not none { notice(app) }
     the_end(edit app, fate)
   } else if app.game.town() is none {
     on_the_road(edit app)
