@@ -1039,3 +1039,49 @@ test "the rent is told on a rest that needed a yes, whether it saves the player 
   expect player.answer("r") is none and player.answer("y") == rent_answer
   expect (player.app.game.fate == :ruined) == is_ruined
 }
+
+const more_answer = "More in the journal: press j."
+
+// Lets the days go by, with no key, until the journey is over.
+fn Player.wait_out_journey(edit self) {
+  _ = @press("")
+  while @app.game.town() is none and @app.game.fate is none {
+    @session.advance(day_on_screen)
+    _ = @press("")
+  }
+}
+
+test "a journey whose raid has scrolled away points to the journal, with or without Space" {
+  var player = player_of(Game.new(140))
+  _ = player.press("tgp\r" + each(" ", ""))
+  player.wait_out_journey()
+  expect player.answer("") == more_answer and player.press("").contains("Timbuktu  12 Nov")
+  expect player.app.game.journal.entries.count(entry => entry.day > game.first_day) == 6
+  expect lines_dated(player.press("j"), "6 Nov").has("You lose 4 salt.")
+  expect player.answer("") is none
+}
+
+test "a journey's three lines fit under the map, and four don't" {
+  var three = player_of(Game.new(2)), four = player_of(Game.new(18))
+  expect three.answer("tgp\r ") is none and four.answer("tgp\r ") == more_answer
+  for text in ["A sandstorm", "You reach Timbuktu", "Zaynab got here first"] {
+    expect three.press("").contains(text)
+  }
+}
+
+test "a rest that brings ten lines points to the journal, after the rent" {
+  var player = player_of(old_game_with_twelve())
+  expect player.answer("r") == "{rent_answer} {more_answer}"
+}
+
+test "a rest points to the journal only if a panel hides a line that it brought" {
+  var player = player_of(game_with_poor_master())
+  (keys, is_hidden) = each(("", false), ("j", false), ("k", true))
+  expect player.answer("{keys}r") == rent_answer + if is_hidden { " {more_answer}" } else { "" }
+  expect player.press("").contains(stuck_in_gao) != is_hidden
+
+  written = copy player.app.game.journal
+  player.app.open(:caravans)
+  for _ in 0..12 { expect player.answer("r") == rent_answer }
+  expect player.app.game.journal == written
+}
