@@ -742,6 +742,16 @@ test "a day's journal is the same when distant masters have lost everything" {
   }
 }
 
+// Gives the player word of this many penniless masters, so that tomorrow brings a line for each.
+pub fn hear_of_waits(edit game: Game, count: Size) {
+  for home in Town.all.first_items(count) {
+    game.world.masters.push(
+      Master.new(home.roads()[0], Caravan.new(0, 1), News.new(), game.day() - 1)
+    )
+    game.world.take_leave_of_masters(home)
+  }
+}
+
 pub fn tell_if_stuck(edit game: Game, home: Town, word: Word) {
   game.journal.write_if_stuck(game.day(), home, word)
 }

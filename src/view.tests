@@ -5,18 +5,19 @@ import random
 import extra/tui
 import ./app { Notice }
 import ./atlas { Town }
+import ./calendar
 import ./caravan { Caravan }
 import ./debt
 import ./game {
   bring_nearly_home, change_distant_towns, game_in_gao, game_with_master, move_to, give,
   hire_everywhere, raid_master, new_game, set_caravan, set_debt, stock_every_town,
   game_with_poor_master, game_with_twelve, roam, stuck_in_gao, tell_if_stuck, wait_for_lenders,
-  leave_takings,
+  leave_takings, hear_of_waits,
 }
 import ./house
 import ./masters
 import ./news { Word }
-import ./saves { old_game, old_game_with_twelve }
+import ./saves { old_game, old_game_with_twelve, reopened }
 import ./wares { Ware }
 
 const up = "\x1b[A"
@@ -1084,4 +1085,62 @@ test "a rest points to the journal only if a panel hides a line that it brought"
   player.app.open(:caravans)
   for _ in 0..12 { expect player.answer("r") == rent_answer }
   expect player.app.game.journal == written
+}
+
+test "an open journal has room for twelve lines of one rest, and not for thirteen" {
+  (takings, is_hidden) = each((0, false), (500, true))
+  var player = player_of(game_in_gao())
+  leave_takings(edit player.app.game, takings)
+  hear_of_waits(edit player.app.game, 12)
+  expect player.answer("jr") == rent_answer + if is_hidden { " {more_answer}" } else { "" }
+  expect lines_dated(player.press(""), "2 Nov").count(line => line.contains("stuck")) == 12
+}
+
+// `days_watched` pass before any Space, and then the player may quit and come back.
+type Outing = rest(Panel) | journey(road: u8, days_watched: u8, is_reopened: Bool, is_hurried: Bool)
+
+test "the answer points to the journal just when a line of the rest or journey is out of sight" (
+  days_waited: u8,
+  dues: Dues,
+  waits: u8,
+  outing: Outing,
+) {
+  var player = Player()
+  for _ in 0..days_waited % 32 { player.app.game.pass_day() }
+  set_caravan(edit player.app.game, caravan_with(7000, 4, [8, 0, 0, 0, 80, 80]))
+  dues.arrange(edit player.app.game)
+
+  // With takings and the lenders, nine make the twelve lines that the journal keeps.
+  hear_of_waits(edit player.app.game, waits % 10)
+  var twin = copy player.app.game
+  match outing {
+    :rest(panel) => {
+      player.app.open(panel)
+      if player.press("r").contains("Rest anyway?") { _ = player.press("y") }
+    }
+    :journey(road, days_watched, is_reopened, is_hurried) => {
+      _ = player.press("t{down.repeat(road % 5)}\ry")
+      twin = copy player.app.game
+      for _ in 0..days_watched % 9 {
+        player.session.advance(day_on_screen)
+        _ = player.press("")
+      }
+
+      if is_reopened { player = player_of(reopened(player.app.game)) }
+      if is_hurried { _ = player.press(" ") } else { player.wait_out_journey() }
+    }
+  }
+
+  screen = player.press("")
+  var is_any_hidden = false
+  while twin.day() < player.app.game.day() {
+    twin.pass_day()
+    shown = lines_dated(screen, calendar.short_date(twin.day()))
+    if twin.journal.entries.any(entry => entry.day == twin.day() and not shown.has(entry.text)) {
+      is_any_hidden = true
+    }
+  }
+
+  expect twin == player.app.game
+  expect screen.contains(more_answer) == (is_any_hidden and twin.fate is none)
 }
