@@ -34,6 +34,8 @@ None.
 18. The sum and the day that the moneylender gives are exactly what's called in, and when, if I leave
     the debt alone.
 19. I'm told how many cowries each key in a town moves.
+20. When a rest or a journey ends in a town, and play goes on, the answer says "More in the journal:
+    press j." if one of its lines is out of sight, and only then.
 
 ## Other rules that a player would notice
 - "Saving along the way" means both the game and money. Water, fodder and camels are priced by stock
@@ -102,6 +104,10 @@ None.
 - Provisioning that runs out of cowries, room or the town's stock keeps what it has bought, and says
   what that cost. With no camels it's refused.
 - The answer to a key stays on the screen until the next key.
+- "More in the journal" follows any rent on the same row. A journey's lines are all those since the
+  day that I left, even if I watched them go by, or quit and came back on the way. One that has
+  dropped out of the journal's twelve is out of sight, even with `j` open. One that's only behind
+  the dialog for a great house isn't, since it's there when that closes.
 - A line of the status bar that's too long for the terminal takes a second row, from the map.
 - There's one saved game in a folder, and only one copy of the program may have it open. It's saved
   within a second of each change, and on the way out.

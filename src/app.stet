@@ -28,6 +28,9 @@ pub type Question = leave_unready | rest_unready | start_again
 // A key buys or sells this many at once.
 const lots = [1, 5, 25]
 
+// A town's screen has this many rows under the map, for the journal and any answer.
+pub const rows_under_map = 3
+
 // The answer to the last key.
 pub data Notice { text: Text, is_refusal: Bool = false }
 
@@ -202,11 +205,37 @@ pub fn App.rest_anyway(edit self) {
     @notice = Notice { text: house.rent_line(branch.rent_due(@game.day() + 1)) }
   }
 
+  @pass_day()
+}
+
+// Returns how many of the journal's latest lines are on the screen in a town.
+pub fn App.journal_rows(self) -> Size {
+  match @panel {
+    :closed => if @notice is none { rows_under_map } else { rows_under_map - 1 }
+    :journal => @game.journal.entries.size
+    else => 0
+  }
+}
+
+// If the day ends a rest or a journey, the answer says when some of its lines are out of sight.
+pub fn App.pass_day(edit self) {
+  days_out = if @game.world.player.position is :on_road(trip) {
+    trip.covered + trip.delayed
+  } else {
+    0
+  }
+
+  began = @game.day() - days_out
   @game.pass_day()
+  if @game.town() is none or @game.fate is not none { return }
+  if @game.journal.fits_since(began, @journal_rows()) { return }
+
+  more = "More in the journal: press j."
+  @notice = Notice { text: if @notice is some(first) { "{first.text} {more}" } else { more } }
 }
 
 pub fn App.finish_journey(edit self) {
-  while @game.town() is none and @game.fate is none { @game.pass_day() }
+  while @game.town() is none and @game.fate is none { @pass_day() }
 }
 
 // The new game's seed follows from the old one, which keeps the interface free of ports.

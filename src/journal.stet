@@ -16,6 +16,8 @@ pub type Journal {
   pub readonly entries: List<Entry> = [],
   // For each branch, the word behind the last line about its caravan being stuck.
   told: [Word?; 12] = [none; 12],
+  // The date of the latest line that has dropped out.
+  last_dropped: Day = 0,
 }
   // A stay that's been told of is never forgotten, even when its line drops out.
   claim every pub method {
@@ -38,7 +40,12 @@ pub fn Journal.new() -> Journal { Journal {} }
 
 pub fn Journal.write(edit self, day: Day, text: Str, is_bad: Bool = false) {
   @entries.push(Entry { day, text, is_bad })
-  if @entries.size > max_entries { _ = @entries.remove(0) }
+  if @entries.size > max_entries { @last_dropped = @entries.remove(0).day }
+}
+
+// Returns whether the latest `rows` lines include every one that was written after that day.
+pub fn Journal.fits_since(self, day: Day, rows: Size) -> Bool {
+  @last_dropped <= day and @entries.count(entry => entry.day > day) <= rows
 }
 
 // Records a day on the road, given the caravan in the morning and at night.

@@ -1,6 +1,6 @@
 // What the screen shows, and the keys that open each panel.
 import extra/term_ui as ui
-import ./app { App, Panel }
+import ./app { App, Panel, rows_under_map }
 import ./atlas { Point }
 import ./caravans_panel
 import ./game { Game }
@@ -22,7 +22,6 @@ const min_rows = 24
 
 // The rows above and below the map when no panel is open.
 const rows_around_map = 7
-const journal_rows = 3
 
 const day_on_screen = 300ms
 
@@ -30,6 +29,9 @@ const day_on_screen = 300ms
 // tries to save the game, and sets or clears its `save_failure`.
 pub fn show(edit app: App, save: fn(edit App)) {
   claim never uses ui.quit except [save_and_quit, confirm_quit]
+
+  // Every day that passes is followed by a look for lines that are out of sight.
+  claim never uses Game.pass_day except [App.pass_day]
 
   ui.with_size((columns, rows) => {
     if columns < min_columns or rows < min_rows {
@@ -85,7 +87,7 @@ fn screen(edit app: App, columns: Size, rows: Size) {
   if app.save_failure is some(reason) { ui.text(" Not saved: {reason}", style: styles.danger) }
   ui.canvas((edit frame) => map.draw(edit frame, scene(app), rows - rows_around_map))
   if app.game.fate is some(fate) {
-    journal_panel.latest(app.game, journal_rows + 2)
+    journal_panel.latest(app.game, rows_under_map + 2)
     if app.notice is not none { notice(app) }
     the_end(edit app, fate)
   } else if app.game.town() is none {
@@ -136,19 +138,16 @@ fn caravan_points(game: Game) -> List<Point> {
 }
 
 fn on_the_road(edit app: App) {
-  journal_panel.latest(app.game, journal_rows + 1)
+  journal_panel.latest(app.game, rows_under_map + 1)
   if ui.is_pressed(:char(' '), help: "hurry on") { app.finish_journey() }
   offer_quit()
   ui.key_help()
-  if not app.is_asking_to_quit and ui.every("travel", day_on_screen) { app.game.pass_day() }
+  if not app.is_asking_to_quit and ui.every("travel", day_on_screen) { app.pass_day() }
 }
 
 fn in_town(edit app: App) {
   match app.panel {
-    :closed => journal_panel.latest(
-      app.game,
-      if app.notice is none { journal_rows } else { journal_rows - 1 },
-    )
+    :closed => journal_panel.latest(app.game, app.journal_rows())
     :market => market_panel.show(edit app)
     :roads => roads_panel.show(edit app)
     :news => news_panel.prices(app.game)
