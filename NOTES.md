@@ -36,6 +36,8 @@ None.
 19. I'm told how many cowries each key in a town moves.
 20. When a rest or a journey ends in a town, and play goes on, the answer says "More in the journal:
     press j." if one of its lines is out of sight, and only then.
+21. A rival's or a master's purse changes only by his trades at the posted prices, his fees, and what
+    he hands over, all of which reaches the steward or me.
 
 ## Other rules that a player would notice
 - "Saving along the way" means both the game and money. Water, fodder and camels are priced by stock

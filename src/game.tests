@@ -505,13 +505,17 @@ pub fn game_with_twelve(seed: Int) -> Game {
   game
 }
 
-// Passes a day, on which a player who's in a town may set out on any road that they can supply.
-pub fn roam(edit game: Game, edit rng: Rng) {
-  if game.town() is some(town) and rng.below(4) == 0 {
+// A player who's in a town may set out on any road that they can supply.
+fn Game.leave_by_chance(edit self, edit rng: Rng) {
+  if @town() is some(town) and rng.below(4) == 0 {
     road = rng.choice(town.roads()) else panic("there are roads")
-    game.leave_for(road.to) catch :sold_out {}
+    @leave_for(road.to) catch :sold_out {}
   }
+}
 
+// Passes a day, on which the player may set out.
+pub fn roam(edit game: Game, edit rng: Rng) {
+  game.leave_by_chance(edit rng)
   game.pass_day()
 }
 
@@ -815,4 +819,39 @@ test "over two years, each wait that's heard of gets one line, and nothing else 
   }
 
   expect told.size > Town.all.size
+}
+
+// Passes a day, checks where every cowrie went, and returns the takings that reached the player.
+fn Game.pass_audited_day(edit self) -> Int {
+  morning = copy self
+  @pass_day()
+  handed_over = world.audit(morning.world, @world)
+  var rent = 0, collected = 0
+  for branch in morning.branches {
+    due = morning.world.place(branch.town).steward.takings + handed_over[Int(branch.town)]
+    is_here = @town() == branch.town
+    expect @world.place(branch.town).steward.takings == if is_here { 0 } else { due }
+    if is_here { (rent, collected) = (branch.rent_due(@day()), due) }
+  }
+
+  expect @caravan().purse == morning.caravan().purse + rent + collected
+  collected
+}
+
+test "over whole days, a purse changes only by trades, fees, and takings that reach the player" {
+  seed = each(1..=4)
+  var game = game_with_twelve(seed), rng = random.new(seed), collected = 0
+  for _ in 0..2 * calendar.days_per_year {
+    // A rival who's poor sells camels, or goes without a guide, and buys camels again later.
+    edit trader = game.world.rivals[rng.below(rivals.Name.all.size)].merchant
+    if trader.town() is not none and rng.below(10) == 0 {
+      trader.caravan = Caravan.new(rng.below(3000), rng.between(1, 3))
+    }
+
+    _ = game.meddle(edit rng)
+    game.leave_by_chance(edit rng)
+    collected += game.pass_audited_day()
+  }
+
+  expect collected > 0
 }

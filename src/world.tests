@@ -369,3 +369,52 @@ pub fn pass_day_for_masters(edit world: World) {
   world.move_masters()
   world.gossip()
 }
+
+// Works out what a rival's or a master's day should leave in his purse, before any wage or handing
+// over. Whatever the road didn't do to his load, he traded, a unit at a time at the posted price.
+fn World.reckon(edit self, source: Source, morning: Merchant, night: Merchant) -> Int {
+  var trader = copy morning, rng = luck(@seed, @day, source), purse: Int = morning.caravan.purse
+  _ = trader.travel_a_day(calendar.season(@day), edit rng)
+  town = trader.town() else return purse
+  for ware in Ware.all {
+    edit stall = @place(town).economy.market.stall(ware)
+    bought = night.caravan.count(ware) - trader.caravan.count(ware)
+    for _ in 0..bought.abs() {
+      purse += if bought < 0 { stall.bid(ware) } else { -(stall.ask(ware) else panic("sold out")) }
+      stall.stock -= bought.sign()
+    }
+  }
+
+  purse - fee_on_leaving(morning, night)
+}
+
+fn fee_on_leaving(morning: Merchant, night: Merchant) -> Int {
+  if morning.town() is not none and night.position is :on_road(trip) { trip.route.fee() } else { 0 }
+}
+
+// Checks each rival's and master's purse and each market against a day's books, which are kept
+// apart from the game's trading code. Returns what was handed over in each town.
+pub fn audit(morning: World, night: World) -> [Int; 12] {
+  var books = copy morning, handed_over = [0; 12]
+  books.day += 1
+  books.work_towns()
+  for at, rival in morning.rivals {
+    now = night.rivals[at].merchant
+    expect now.caravan.purse == books.reckon(:rival(rival.name), rival.merchant, now)
+  }
+
+  for at, master in morning.masters {
+    (was, now) = (master.merchant, night.masters[at].merchant)
+    purse = books.reckon(:master(master.home), was, now) - fee_on_leaving(was, now)
+    has_come_home = was.town() is none and now.town() == master.home
+    surplus = if has_come_home { max(purse - master.float, 0) } else { 0 }
+    expect now.caravan.purse == purse - surplus
+    handed_over[Int(master.home)] += surplus
+  }
+
+  for town in Town.all {
+    expect night.place(town).economy == books.place(town).economy
+  }
+
+  handed_over
+}
