@@ -1,7 +1,7 @@
 // A merchant's purse, camels and load. The player, every rival and every hired master have one
 // each, so they all trade by the same rules.
 import bytes { Bytes }
-import ./market { Market, Stall, worth }
+import ./market { Market, Stall, payment, worth }
 import ./wares { Count, Cowries, Tally, Ware }
 
 pub const kilos_per_camel = 200
@@ -168,6 +168,10 @@ pub fn Caravan.trade(edit self, edit market: Market, trade: Trade) {
   claim succeeds == can_trade(old self, old market, trade)
   claim if succeeds { has_traded(old self, self, trade, 1) }
   claim is_fair_exchange(old self, old market, self, market)
+  claim match trade {
+    :buy(_) => has_only_bought(old self, old market, self, market)
+    :sell(_) => has_only_sold(old self, old market, self, market)
+  }
 
   match trade {
     :buy(ware) => {
@@ -219,6 +223,27 @@ pub spec fn is_fair_exchange(
   }
 }
 
+// The caravan has paid the posted price for each unit that the town has lost, and sold it nothing.
+pub spec fn has_only_bought(
+  was: Caravan,
+  market_was: Market,
+  now: Caravan,
+  market: Market,
+) -> Bool {
+  now.purse == was.purse + payment(market_was, market) and every ware: Ware {
+    market.stall(ware).need == market_was.stall(ware).need
+      and market.stall(ware).stock <= market_was.stall(ware).stock
+  }
+}
+
+// The same, the other way.
+pub spec fn has_only_sold(was: Caravan, market_was: Market, now: Caravan, market: Market) -> Bool {
+  now.purse == was.purse + payment(market_was, market) and every ware: Ware {
+    market.stall(ware).need == market_was.stall(ware).need
+      and market.stall(ware).stock >= market_was.stall(ware).stock
+  }
+}
+
 // Makes each of these trades that's allowed, in order.
 pub fn Caravan.trade_all(edit self, edit market: Market, trades: [Trade]) {
   // **No profit on the spot.** Whoever ends up with the load that they began with is no richer.
@@ -230,8 +255,15 @@ pub fn Caravan.trade_all(edit self, edit market: Market, trades: [Trade]) {
     }
   }
 
+  spec is_buying = every trade in trades { trade is :buy(_) }
+  spec is_selling = every trade in trades { trade is :sell(_) }
+  claim if is_buying { has_only_bought(old self, old market, self, market) }
+  claim if is_selling { has_only_sold(old self, old market, self, market) }
+
   for trade in trades {
     invariant is_fair_exchange(old self, old market, self, market)
+    invariant if is_buying { has_only_bought(old self, old market, self, market) }
+    invariant if is_selling { has_only_sold(old self, old market, self, market) }
 
     @trade(edit market, trade) catch _ {}
   }

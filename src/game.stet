@@ -225,6 +225,18 @@ pub fn Game.pass_day(edit self) {
     }
   }
 
+  // The rest of the day leaves rivals and masters alone, and all takings but those that are
+  // collected.
+  claim World.pass_day.calls.size == 1
+  claim before World.pass_day(morning) { identical(morning, old @world) }
+  claim every World.pass_day(night) returned _ {
+    identical(@world.rivals, night.rivals)
+      and identical(@world.masters, night.masters)
+      and every town: Town {
+        @town() == some(town) or @world.place(town).steward == night.place(town).steward
+      }
+  }
+
   before = @caravan()
   has_traveled = @town() is none
   if @world.pass_day() is some(stage) {

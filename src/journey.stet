@@ -4,7 +4,7 @@ import bytes { Bytes }
 import random { Rng }
 import ./atlas { Danger, Road }
 import ./calendar { Season }
-import ./caravan { Caravan, Refusal, can_trade, is_fair_exchange }
+import ./caravan { Caravan, Refusal, can_trade, has_only_bought, is_fair_exchange }
 import ./market { Market }
 import ./wares { Count, Cowries, Ware }
 
@@ -54,6 +54,7 @@ pub fn Route.outlook(self, caravan: Caravan) -> Outlook {
 // there's enough for the worst of luck. If it fails partway, the caravan keeps what it has bought.
 pub fn Route.provision(self, edit caravan: Caravan, edit market: Market) {
   claim is_fair_exchange(old caravan, old market, caravan, market)
+  claim has_only_bought(old caravan, old market, caravan, market)
   claim if succeeds { @outlook(caravan) is :enough }
   claim caravan.count(:camels) == (old caravan).count(:camels)
 
@@ -69,6 +70,7 @@ pub fn Route.provision(self, edit caravan: Caravan, edit market: Market) {
   if camels == 0 { fail Refusal.no_camels }
   for days in 0..@longest() {
     invariant is_fair_exchange(old caravan, old market, caravan, market)
+    invariant has_only_bought(old caravan, old market, caravan, market)
     invariant caravan.count(:camels) == camels
     invariant caravan.count(:water) >= days * camels and caravan.count(:fodder) >= days * camels
 
@@ -80,6 +82,7 @@ pub fn Route.provision(self, edit caravan: Caravan, edit market: Market) {
 fn top_up(edit caravan: Caravan, edit market: Market, ware: Ware, wanted: Count) {
   while caravan.count(ware) < wanted {
     invariant is_fair_exchange(old caravan, old market, caravan, market)
+    invariant has_only_bought(old caravan, old market, caravan, market)
 
     caravan.trade(edit market, :buy(ware))
   }

@@ -114,3 +114,41 @@ proof fn compare_quotients(scale: Int, a: Int, a_divisor: Int, b: Int, b_divisor
 pub data Market { stalls: [Stall; 7] }
 
 pub fn Market.stall(self, ware: Ware) -> edit Stall { @stalls[Int(ware)] }
+
+// These return what a town pays to fill a stall from empty, and what it charges to empty it, a unit
+// at a time at the posted prices.
+spec fn Stall.bids(self, ware: Ware) -> Int {
+  decreases @stock
+
+  if @stock == 0 { return 0 }
+  fewer = Stall { ..self, stock: @stock - 1 }
+  fewer.bids(ware) + fewer.bid(ware)
+}
+
+spec fn Stall.asks(self, ware: Ware) -> Int {
+  decreases @stock
+
+  if @stock == 0 { return 0 }
+  Stall { ..self, stock: @stock - 1 }.asks(ware) + (@ask(ware) else 0)
+}
+
+spec fn stall_payment(was: Market, now: Market, ware: Ware) -> Int {
+  (before, after) = (was.stall(ware), now.stall(ware))
+  if after.stock >= before.stock {
+    after.bids(ware) - before.bids(ware)
+  } else {
+    after.asks(ware) - before.asks(ware)
+  }
+}
+
+// Returns what a town pays for the units that it has gained, less what it charges for those that it
+// has lost.
+pub spec fn payment(was: Market, now: Market) -> Int {
+  stall_payment(was, now, :salt)
+    + stall_payment(was, now, :grain)
+    + stall_payment(was, now, :dates)
+    + stall_payment(was, now, :cloth)
+    + stall_payment(was, now, :water)
+    + stall_payment(was, now, :fodder)
+    + stall_payment(was, now, :camels)
+}

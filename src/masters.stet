@@ -4,8 +4,8 @@ import ./atlas { Road, Town, is_no_shortcut }
 import ./calendar { Day }
 import ./caravan { Caravan, market_worth }
 import ./journey { Route }
-import ./market { Market }
-import ./merchant { Merchant }
+import ./market { Market, payment }
+import ./merchant { Merchant, guide_fee }
 import ./news { News, Word }
 import ./rivals { days_of_rest, load_goods, main_cargo, sell_goods }
 import ./steward { Steward }
@@ -146,6 +146,8 @@ pub fn Master.arrive(edit self, town: Town, edit market: Market, edit steward: S
     market,
     steward.takings - old steward.takings,
   )
+  claim @merchant.caravan.purse + steward.takings
+    == old @merchant.caravan.purse + old steward.takings + payment(old market, market)
   claim every ware in [Ware.water, :fodder, :camels] {
     @merchant.caravan.count(ware) == (old @merchant.caravan).count(ware)
   }
@@ -163,6 +165,10 @@ fn Master.try_to_leave(edit self, town: Town, edit market: Market) {
   require @merchant.town() == some(town)
 
   claim has_kept_his_camels(old self, self)
+  claim @merchant.caravan.purse
+    == old @merchant.caravan.purse
+      + payment(old market, market)
+      - 2 * guide_fee(old @merchant, @merchant)
   claim if @merchant.position is :on_road(trip) {
     trip.route.has_guide
       and trip.route.outlook(@merchant.caravan) is :enough

@@ -81,6 +81,11 @@ pub spec fn has_kept_pace(was: Merchant, now: Merchant) -> Bool {
   }
 }
 
+// Returns what's due to a guide, which is nothing unless the merchant has just set out.
+pub spec fn guide_fee(was: Merchant, now: Merchant) -> Int {
+  if was.position is :in_town(_) and now.position is :on_road(trip) { trip.route.fee() } else { 0 }
+}
+
 // Returns none in a town, where the camels drink and graze for nothing.
 pub fn Merchant.travel_a_day(edit self, season: Season, edit rng: Rng) -> Stage? {
   claim has_spent_a_day(old self, self) and @caravan.purse == old @caravan.purse

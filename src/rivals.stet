@@ -2,10 +2,10 @@
 import random { Rng }
 import ./atlas { Town, is_no_shortcut }
 import ./calendar { Day }
-import ./caravan { Caravan, Trade, is_fair_exchange }
+import ./caravan { Caravan, Trade, has_only_bought, has_only_sold, is_fair_exchange }
 import ./journey { Route }
-import ./market { Market }
-import ./merchant { Merchant }
+import ./market { Market, payment }
+import ./merchant { Merchant, guide_fee }
 import ./news { Cargo, News, Sighting }
 import ./wares { Count, Ware }
 
@@ -74,11 +74,18 @@ fn best_buy(here: Market, there: Market) -> Ware? {
   best
 }
 
+// None of these is a sale, or is of a camel.
+spec fn buys_only_a_load(trades: [Trade]) -> Bool {
+  every trade in trades { trade is :buy(ware) and ware is not :camels }
+}
+
 pub data Loading { purchases: List<Trade> = [], expected_proceeds: Int = 0 }
 
 // Buys goods for as long as the next unit should sell for more in `town`, by what's been heard.
 pub fn load_goods(edit caravan: Caravan, edit here: Market, heard: News, town: Town) -> Loading {
   claim is_fair_exchange(old caravan, old here, caravan, here)
+  claim has_only_bought(old caravan, old here, caravan, here)
+  claim buys_only_a_load(result.purchases)
   claim every ware in [Ware.water, :fodder, :camels] {
     caravan.count(ware) == (old caravan).count(ware)
   }
@@ -89,6 +96,8 @@ pub fn load_goods(edit caravan: Caravan, edit here: Market, heard: News, town: T
   var there = expected_market(heard, town) else return loading
   while best_buy(here, there) is some(ware) {
     invariant is_fair_exchange(old caravan, old here, caravan, here)
+    invariant has_only_bought(old caravan, old here, caravan, here)
+    invariant buys_only_a_load(loading.purchases)
 
     caravan.trade(edit here, :buy(ware)) catch _ { break }
     loading.purchases.push(:buy(ware))
@@ -110,7 +119,9 @@ spec fn buys_enough(start: Caravan, purchases: [Trade], route: Route) -> Bool {
 // set out with enough supplies.
 fn plan_trip(start: Caravan, market: Market, heard: News, route: Route) -> Plan? {
   claim if result is some(trip) {
-    trip.route == route and buys_enough(start, trip.purchases, route)
+    trip.route == route
+      and buys_enough(start, trip.purchases, route)
+      and buys_only_a_load(trip.purchases)
   }
 
   var caravan = copy start, here = copy market, purchases = List<Trade>()
@@ -140,6 +151,7 @@ pub fn plan(trader: Merchant, town: Town, market: Market, edit rng: Rng) -> Plan
     chosen.route.road.from == town
       and is_no_shortcut(chosen.route.road)
       and buys_enough(trader.caravan, chosen.purchases, chosen.route)
+      and buys_only_a_load(chosen.purchases)
   }
 
   var best: Plan? = none, best_score = Int.min_value()
@@ -162,6 +174,7 @@ pub fn main_cargo(caravan: Caravan) -> Cargo? {
 
 pub fn sell_goods(edit caravan: Caravan, edit market: Market) {
   claim is_fair_exchange(old caravan, old market, caravan, market)
+  claim has_only_sold(old caravan, old market, caravan, market)
   claim every ware in [Ware.water, :fodder, :camels] {
     caravan.count(ware) == (old caravan).count(ware)
   }
@@ -181,6 +194,7 @@ pub fn sell_goods(edit caravan: Caravan, edit market: Market) {
 // Sells all of the goods on the day of arrival, and returns the bulk of them.
 pub fn Rival.sell_up(edit self, edit market: Market, day: Day) -> Cargo? {
   claim is_fair_exchange(old @merchant.caravan, old market, @merchant.caravan, market)
+  claim @merchant.caravan.purse == old @merchant.caravan.purse + payment(old market, market)
   claim every ware in [Ware.water, :fodder, :camels] {
     @merchant.caravan.count(ware) == (old @merchant.caravan).count(ware)
   }
@@ -209,6 +223,10 @@ pub fn Rival.try_to_leave(
   edit rng: Rng,
 ) -> Sighting? {
   claim is_fair_exchange(old @merchant.caravan, old market, @merchant.caravan, market)
+  claim @merchant.caravan.purse
+    == old @merchant.caravan.purse
+      + payment(old market, market)
+      - guide_fee(old @merchant, @merchant)
   claim @merchant.news == old @merchant.news
   claim if result is some(seen) {
     seen.day == day

@@ -5,8 +5,9 @@ import ./calendar { Day }
 import ./caravan { Caravan }
 import ./economy { Economy }
 import ./journey { Stage }
+import ./market { payment }
 import ./masters { Master, has_kept_his_camels }
-import ./merchant { Merchant, has_kept_pace, has_spent_a_day }
+import ./merchant { Merchant, guide_fee, has_kept_pace, has_spent_a_day }
 import ./news { Cargo, News, Report }
 import ./rivals { Rival }
 import ./steward { Steward }
@@ -166,6 +167,7 @@ fn swap_news(edit merchant: Merchant, edit places: [Place; 12]) {
 
 // The second round lets those who spoke first hear what the others brought.
 fn World.gossip(edit self) {
+  claim @player.position == old @player.position and @player.caravan == old @player.caravan
   claim every at, rival in @rivals {
     was = (old @rivals)[at].merchant
     rival.merchant.position == was.position and rival.merchant.caravan == was.caravan
@@ -238,6 +240,7 @@ fn World.work_towns(edit self) {
 }
 
 fn World.move_player(edit self) -> Stage? {
+  claim has_spent_a_day(old @player, @player)
   claim invents_nothing(old self, self)
   claim if (old @player).knows_nothing_early(@day - 1) { @player.knows_nothing_early(@day) }
 
@@ -245,7 +248,22 @@ fn World.move_player(edit self) -> Stage? {
   @player.travel_a_day(calendar.season(@day), edit rng)
 }
 
+// Returns what a merchant gains by a turn that takes the world from `was` to `now`. That's the
+// posted price of each unit by which his town's stock has changed.
+spec fn trade_gain(was: World, now: World, trader: Merchant) -> Int {
+  town = trader.destination()
+  payment(was.place(town).economy.market, now.place(town).economy.market)
+}
+
 fn World.move_rival(edit self, name: rivals.Name) {
+  // His purse changes by just his trades and his guide's fee.
+  spec morning = (old @rivals)[Int(name)].merchant
+  claim @rivals[Int(name)].merchant.caravan.purse
+    == morning.caravan.purse
+      + trade_gain(old self, self, morning)
+      - guide_fee(morning, @rivals[Int(name)].merchant)
+  claim keeps_takings(old @places, @places)
+
   claim has_kept_pace((old @rivals)[Int(name)].merchant, @rivals[Int(name)].merchant)
 
   claim invents_nothing(old self, self)
@@ -271,6 +289,16 @@ fn World.move_rival(edit self, name: rivals.Name) {
 }
 
 fn World.move_master(edit self, at: Size) {
+  // His purse changes by just his trades, his guide's fee, his wage and what his steward receives.
+  spec morning = (old @masters)[at].merchant
+  spec home = (old @masters)[at].home
+  claim @masters[at].merchant.caravan.purse + @place(home).steward.takings
+    == morning.caravan.purse
+      + (old self).place(home).steward.takings
+      + trade_gain(old self, self, morning)
+      - 2 * guide_fee(morning, @masters[at].merchant)
+  claim keeps_takings(old @places, @places)
+
   claim @masters.size == (old @masters).size
   claim every other in 0..@masters.size { other == at or @masters[other] == (old @masters)[other] }
   claim has_kept_on((old @masters)[at], @masters[at])
@@ -294,7 +322,39 @@ fn World.move_master(edit self, at: Size) {
   place.news.note_word(master.home, word)
 }
 
+// The first `count` rivals have had their turns, and have the caravans that those left them with.
+spec fn have_rivals_finished(now: [Rival; 7], count: Int) -> Bool {
+  World.move_rival.calls.size == count
+    and every World.move_rival(world, name) returned _ {
+      Int(name) < count
+        and now[Int(name)].merchant.caravan == world.rivals[Int(name)].merchant.caravan
+    }
+}
+
+// The same for masters, and no steward has less than he had after any of those turns.
+spec fn have_masters_finished(now: World, count: Int) -> Bool {
+  World.move_master.calls.size == count
+    and every World.move_master(world, at) returned _ {
+      at < count <= now.masters.size == world.masters.size
+        and now.masters[at].merchant.caravan == world.masters[at].merchant.caravan
+        and keeps_takings(world.places, now.places)
+    }
+}
+
+spec fn keeps_takings(was: [Place; 12], now: [Place; 12]) -> Bool {
+  every town: Town {
+    now[Int(town)].steward.takings >= was[Int(town)].steward.takings
+  }
+}
+
 fn World.move_masters(edit self) {
+  claim have_masters_finished(self, @masters.size) and keeps_takings(old @places, @places)
+  claim before World.move_master(world, at) {
+    at == World.move_master.calls.size
+      and at < world.masters.size == (old @masters).size
+      and world.masters[at] == (old @masters)[at]
+  }
+
   claim have_all_kept_on(old @masters, @masters)
   claim invents_nothing(old self, self)
   spec is_on_time = is_talk_on_time(old @places, old @day)
@@ -318,6 +378,8 @@ fn World.move_masters(edit self) {
         master.merchant.knows_nothing_early(if at < moved { @day } else { @day - 1 })
       }
     }
+
+    invariant have_masters_finished(self, moved) and keeps_takings(old @places, @places)
 
     @move_master(moved)
   }
@@ -347,6 +409,22 @@ pub fn World.pass_day(edit self) -> Stage? {
   claim if (old self).is_news_on_time() { @is_news_on_time() }
   claim adds_only_the_truth(old self, self)
 
+  // **Nobody cheats.** Each rival and master has one turn, which accounts for his purse to the
+  // cowrie, and nothing else touches it. What he hands over is still with the steward at night.
+  claim before World.move_rival(world, name) {
+    Int(name) == World.move_rival.calls.size
+      and world.rivals[Int(name)].merchant.caravan == (old @rivals)[Int(name)].merchant.caravan
+  }
+
+  claim have_rivals_finished(@rivals, @rivals.size)
+  claim before World.move_master(world, at) {
+    at == World.move_master.calls.size
+      and at < world.masters.size == (old @masters).size
+      and world.masters[at].merchant.caravan == (old @masters)[at].merchant.caravan
+  }
+
+  claim have_masters_finished(self, @masters.size) and keeps_takings(old @places, @places)
+
   // A rival or a master gets cowries, camels and goods only by the trade that the player uses.
   claim never uses Caravan.earn
   claim never uses Caravan.add except [Caravan.trade, Caravan.lose_camels]
@@ -369,6 +447,8 @@ pub fn World.pass_day(edit self) -> Stage? {
         rival.merchant.position == was.position and rival.merchant.caravan == was.caravan
       }
     }
+
+    invariant have_rivals_finished(@rivals, moved) and keeps_takings(old @places, @places)
 
     // The prover can find this for itself, but only by a long search.
     invariant adds_only_the_truth(old self, self)
