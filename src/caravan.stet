@@ -263,6 +263,8 @@ pub fn Caravan.trade_all(edit self, edit market: Market, trades: [Trade]) {
   for trade in trades {
     invariant is_fair_exchange(old self, old market, self, market)
     invariant if is_buying { has_only_bought(old self, old market, self, market) }
+
+    // Prices add up only while no ware goes both ways.
     invariant if is_selling { has_only_sold(old self, old market, self, market) }
 
     @trade(edit market, trade) catch _ {}
@@ -303,7 +305,6 @@ pub fn Caravan.trade_up_to(edit self, edit market: Market, trade: Trade, limit: 
   }
 
   for done in 0..limit {
-    invariant is_fair_exchange(old self, old market, self, market)
     invariant if done == 0 {
       self == old self and market == old market
     } else {

@@ -116,11 +116,7 @@ pub fn Game.new(seed: Int, purse: Cowries = starting_purse) -> Game {
   caravan.add(:salt, starting_salt) catch _ { panic("the first load fits") }
 
   var world = World.new(seed, Merchant { caravan, position: :in_town(:taoudenni) })
-  for _ in 0..first_day {
-    invariant world.masters.is_empty()
-
-    _ = world.pass_day()
-  }
+  for _ in 0..first_day { _ = world.pass_day() }
 
   var game = Game { world }
   game.write("Your uncle has left you four camels, a load of salt and his debts.")

@@ -72,6 +72,8 @@ pub fn Route.provision(self, edit caravan: Caravan, edit market: Market) {
     invariant is_fair_exchange(old caravan, old market, caravan, market)
     invariant has_only_bought(old caravan, old market, caravan, market)
     invariant caravan.count(:camels) == camels
+
+    // There's enough for the days so far.
     invariant caravan.count(:water) >= days * camels and caravan.count(:fodder) >= days * camels
 
     top_up(edit caravan, edit market, :water, (days + 1) * camels)

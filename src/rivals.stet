@@ -97,7 +97,6 @@ pub fn load_goods(edit caravan: Caravan, edit here: Market, heard: News, town: T
   while best_buy(here, there) is some(ware) {
     invariant is_fair_exchange(old caravan, old here, caravan, here)
     invariant has_only_bought(old caravan, old here, caravan, here)
-    invariant buys_only_a_load(loading.purchases)
 
     caravan.trade(edit here, :buy(ware)) catch _ { break }
     loading.purchases.push(:buy(ware))

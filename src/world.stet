@@ -365,6 +365,7 @@ fn World.move_masters(edit self) {
   }
 
   for moved in 0..@masters.size {
+    // Those who are still to move are as they were.
     invariant every at, master in @masters {
       if at < moved {
         has_kept_on((old @masters)[at], master)
@@ -373,6 +374,7 @@ fn World.move_masters(edit self) {
       }
     }
 
+    // They also know only what they could have known yesterday.
     invariant if is_on_time {
       is_talk_on_time(@places, @day) and every at, master in @masters {
         master.merchant.knows_nothing_early(if at < moved { @day } else { @day - 1 })
