@@ -23,7 +23,7 @@ const min_rows = 24
 // The rows above and below the map when no panel is open.
 const rows_around_map = 7
 
-const day_on_screen = 300ms
+pub const day_on_screen = 300ms
 
 // This runs again after every key or timer, so change the state only inside a handler. `save`
 // tries to save the game, and sets or clears its `save_failure`.

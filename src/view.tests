@@ -1,5 +1,3 @@
-// A Session runs the view with no terminal.
-
 import crc
 import random
 import extra/tui
@@ -9,46 +7,17 @@ import ./calendar
 import ./caravan { Caravan }
 import ./debt
 import ./game {
-  bring_nearly_home, change_distant_towns, game_in_gao, game_with_master, move_to, give,
-  hire_everywhere, raid_master, new_game, set_caravan, set_debt, stock_every_town,
-  game_with_poor_master, game_with_twelve, roam, stuck_in_gao, tell_if_stuck, wait_for_lenders,
-  leave_takings, hear_of_waits,
+  bring_nearly_home, change_distant_towns, game_in_gao, game_with_master, game_with_poor_master,
+  game_with_twelve, give, hear_of_waits, hire_everywhere, leave_takings, move_to, new_game,
+  raid_master, roam, set_caravan, set_debt, stock_every_town, stuck_in_gao, tell_if_stuck,
+  wait_for_lenders,
 }
+import ./helpers/player { Player, down, escape, left, lines_dated, right, up }
 import ./house
 import ./masters
 import ./news { Word }
 import ./saves { old_game, old_game_with_twelve, reopened }
 import ./wares { Ware }
-
-const up = "\x1b[A"
-const down = "\x1b[B"
-const right = "\x1b[C"
-const left = "\x1b[D"
-const escape = "\x1b"
-
-type Player { app: App, session: ui.Session }
-
-fn Player.new() -> Player {
-  Player { app: App { game: new_game }, session: ui.Session.new((80, 24)) }
-}
-
-// Types the keys, and returns the screen with its colors.
-fn Player.frame(edit self, keys: Str) -> tui.Frame {
-  @session.send_keys(keys, uses_alt: false)
-  edit state = @app
-  @session.render((edit provider) => with ui.View = edit provider {
-    show(edit state, (edit _app) => {})
-  })
-}
-
-fn Player.press(edit self, keys: Str) -> Text { @frame(keys).text() }
-
-// Returns the keys and clicks that the screen is listening for, other than q.
-fn Player.live_events(self) -> List<tui.Event> {
-  @session.active_events().filter(event => event is not :key(:char('q'), _))
-}
-
-fn Player.count(self, ware: Ware) -> Int { @app.game.caravan().count(ware) }
 
 test "the game starts in Taoudenni, with camels and salt" {
   var player = Player()
@@ -349,8 +318,7 @@ test "no key in a town takes or gives cowries without saying how many" (
   dues.arrange(edit first.app.game)
   _ = first.press("")
   for key in first.live_events() {
-    var player = Player()
-    player.app = first.app
+    var player = first.twin()
     player.expect_figures_for(key)
     if player.app.question is some(:rest_unready | :leave_unready) {
       player.expect_figures_for(:key(:char('y'), :plain))
@@ -367,8 +335,7 @@ test "a notice stays while time passes, and goes at the next key, whichever that
 
   // A Session also offers the mouse, which main turns off.
   for key in first.live_events().filter(event => event is :key(_, _)) {
-    var player = Player()
-    player.app = first.app
+    var player = first.twin()
     player.session.send_event(key)
     expect not player.press("").contains("An old answer.")
   }
@@ -490,8 +457,7 @@ test "no screen shows how distant towns and rivals really stand" {
   var player = Player()
   set_caravan(edit player.app.game, Caravan.new(1_000_000, 4))
   for stop in 0..6 {
-    var honest = Player(), twin = Player()
-    (honest.app.game, twin.app.game) = (player.app.game, player.app.game)
+    var honest = Player(player.app.game), twin = Player(player.app.game)
     change_distant_towns(edit twin.app.game)
     for keys in ["", "n", "v", "t", "m", right, right, right, right, "c", "h", "k", "l", "j"] {
       expect twin.frame(keys).runs() == honest.frame(keys).runs()
@@ -565,8 +531,7 @@ test "a branch is built for its price, and then has a storeroom" {
 }
 
 test "five branches and no debt make a great house, and the game goes on" {
-  var player = Player()
-  player.app.game = Game.new(1, purse: 2_000_000)
+  var player = Player(Game.new(1, purse: 2_000_000))
   _ = player.press("gmahb")  // The salt is sold to make room for the longest road's supplies.
   for _ in 1..house.branches_to_win {
     roads = player.app.game.here().roads()
@@ -582,8 +547,7 @@ test "five branches and no debt make a great house, and the game goes on" {
 }
 
 test "every panel fits on the smallest screen, in every town" {
-  var player = Player()
-  player.app.game = Game.new(1, purse: 2_000_000)
+  var player = Player(Game.new(1, purse: 2_000_000))
   _ = player.press("gma")
   tour = [
     Town.timbuktu,
@@ -675,8 +639,7 @@ test "the fullest screen fits: a huge caravan, twelve stores and a failed save" 
 }
 
 test "filling up on what's sold out says so" {
-  var player = Player()
-  player.app.game = Game.new(1, purse: 2_000_000)
+  var player = Player(Game.new(1, purse: 2_000_000))
   _ = player.press("ma" + down.repeat(3) + "xxbb")
   expect player.press("c").contains("The town has no more to sell.")
 }
@@ -690,8 +653,7 @@ test "q quits from a town, a dialog, the road and the end" {
 // Trades along forty roads, and returns a checksum of the markets, news, map and journal at each
 // stop.
 fn checksum_of_tour(start: Game) -> u32 {
-  var player = Player(), checksum: u32 = 0
-  player.app.game = start
+  var player = Player(start), checksum: u32 = 0
   _ = player.press(" g")
   for stop in 0..40 {
     for keys in ["ma", "n", "v", "j", escape] {
@@ -713,23 +675,11 @@ test "with no hired caravan, the same keys give the same game as they did before
   expect checksum_of_tour(old_game()) == 1486597562
 }
 
-fn player_of(start: Game) -> Player {
-  var player = Player()
-  player.app.game = start
-  player
-}
-
-// Returns the panel's line for the caravan on this road, with one space between its words.
-fn Player.line_for(edit self, road: Str) -> Text {
-  line = @press("").lines().first_where(each => each.contains(road)) else panic("it has no line")
-  line.replace("│", "").words().list().join(" ")
-}
-
 // In Gao, these open the panel, and choose the road to Timbuktu, five camels and 20,000.
 const choose_outfit = "k{right}{left}Cxc-++++xx"
 
 test "k lists its keys, and fits out the caravan that's chosen" {
-  var player = player_of(game_in_gao())
+  var player = Player(game_in_gao())
   expect player.press("").contains("k caravans") and player.press("").contains("q quit")
   screen = player.press(choose_outfit)
   for text in ["Your caravans", "← → road", "c C more", "+ - float", "fit out", "o hold"] {
@@ -754,13 +704,13 @@ test "a refusal to fit out is on the screen, and changes nothing" {
     ("C".repeat(9), "needs at least one camel"),
     ("-".repeat(29), "at least 1,000"),
   )
-  var player = player_of(game_in_gao())
+  var player = Player(game_in_gao())
   expect player.press("{choose_outfit}{keys}\r").contains(reason)
   expect player.app.game == game_in_gao()
 }
 
 test "a town with no branch can't fit out or hold, and can take back a caravan that's there" {
-  var player = player_of(game_with_master())
+  var player = Player(game_with_master())
   move_to(edit player.app.game, :timbuktu)
   expect player.press("kb").contains("isn't in this town")
   while player.app.game.world.masters[0].merchant.town() != :timbuktu { _ = player.press("r") }
@@ -773,7 +723,7 @@ test "a town with no branch can't fit out or hold, and can take back a caravan t
 }
 
 test "with two caravans in town, b takes the one that's chosen, and o holds this branch's" {
-  var player = player_of(game_with_master())
+  var player = Player(game_with_master())
   move_to(edit player.app.game, :timbuktu)
   while player.app.game.world.masters[0].merchant.town() != :timbuktu { _ = player.press("r") }
   give(edit player.app.game, 100_000)
@@ -786,14 +736,14 @@ test "with two caravans in town, b takes the one that's chosen, and o holds this
 }
 
 test "the panel says that a master who can't pay is waiting" {
-  var player = player_of(game_in_gao())
+  var player = Player(game_in_gao())
   _ = player.press(choose_outfit + "-".repeat(19) + "\rrr")
   expect player.line_for("Gao-Timbuktu") == "Gao-Timbuktu 5 today waiting Gao none 1,000"
   expect player.press("b").contains("16 camels")
 }
 
 test "o holds this branch's caravan and lets it go, and the panel gives its takings" {
-  var player = player_of(game_with_master())
+  var player = Player(game_with_master())
   bring_nearly_home(edit player.app.game, 26_500)
   expect player.press("ko").contains("will stay once it's home")
   screen = player.press("r".repeat(8))
@@ -806,11 +756,11 @@ test "o holds this branch's caravan and lets it go, and the panel gives its taki
 }
 
 test "until word can come, the panel has him leaving, and no screen differs if he was raided" {
-  var player = player_of(game_with_master())
+  var player = Player(game_with_master())
   _ = player.press("r")
   word = player.app.game.word_of(player.app.game.world.masters[0]) else panic("he was seen to go")
   cargo = word.cargo else panic("something pays")
-  var twin = player_of(player.app.game)
+  var twin = Player(player.app.game)
   raid_master(edit twin.app.game)
   for date in 3..14 {
     _ = player.press("r")
@@ -852,7 +802,7 @@ test "twelve large caravans can all be read on the fullest screen" {
 }
 
 test "the map moves a caravan along its road by the latest word, and not by where it is" {
-  var player = player_of(game_with_master())
+  var player = Player(game_with_master())
   expect player.press("").count("&") == 1
   expect caravan_points(player.app.game) == [Town.gao.point()]
   for days_out in [0, 1, 2, 3, 4, 5, 5, 5, 5, 5, 5, 5] {
@@ -868,7 +818,7 @@ test "with twelve caravans at work, each is on the map, and no screen shows how 
   set_caravan(edit player.app.game, Caravan.new(1_000_000, 4))
   for stop in 0..8 {
     _ = player.press("t" + down.repeat(stop % 3) + "p\r ")
-    var honest = player_of(player.app.game), twin = player_of(player.app.game)
+    var honest = Player(player.app.game), twin = Player(player.app.game)
     change_distant_towns(edit twin.app.game)
     expect honest.press("").count("&") == 12
     for keys in ["", "n", "v", "t", "m", "h", "j", "k", "o"] {
@@ -893,7 +843,7 @@ test "the help has a second page, on hired caravans" {
 }
 
 test "the lenders' warning counts neither a master's purse nor takings that are waiting" {
-  var player = player_of(game_with_master())
+  var player = Player(game_with_master())
   bring_nearly_home(edit player.app.game, 500_000)
   move_to(edit player.app.game, :timbuktu)
   while player.app.game.world.masters[0].merchant.town() != :timbuktu { _ = player.press("r") }
@@ -904,7 +854,7 @@ test "the lenders' warning counts neither a master's purse nor takings that are 
 test "whatever is pressed in the caravans' panel, the house keeps its sixteen camels" (
   choices: List<u8>,
 ) {
-  var player = player_of(game_in_gao())
+  var player = Player(game_in_gao())
   keys = ["\r", "b", "o", "c", "C", "+", "-", "x", up, down, left, right, "r", "rrrrrr"]
   _ = player.press(choose_outfit)
   for choice in choices.first_items(40) {
@@ -919,7 +869,7 @@ fn Player.shows_bad_news(edit self, keys: Str, line: Str) -> Bool {
 }
 
 test "a stuck caravan is bad news under the map, in the journal and on the road" {
-  var player = player_of(game_with_poor_master())
+  var player = Player(game_with_poor_master())
   expect not player.press("").contains("stuck")
   for keys in ["r", "j", "matp\r"] {
     expect player.shows_bad_news(keys, stuck_in_gao)
@@ -940,13 +890,8 @@ test "the longest line about a stuck caravan fits the smallest screen" {
   expect player.shows_bad_news("r", line) and player.shows_bad_news("j", line)
 }
 
-// Returns the journal's lines that are on the screen under this date.
-fn lines_dated(screen: Str, date: Str) -> List<Text> {
-  screen.replace("│", "").lines().filter_map(row => "{try row.trim().strip_prefix("{date}  ")}")
-}
-
 test "old word of a stuck caravan gives its age, which stays as it was written" {
-  var player = player_of(old_game_with_twelve())
+  var player = Player(old_game_with_twelve())
   lines = lines_dated(player.press("rj"), "21 Aug")
   expect lines.size == 10
   expect lines.first_items(2) == [
@@ -962,7 +907,7 @@ test "old word of a stuck caravan gives its age, which stays as it was written" 
 
 test "a line about a stuck caravan is true on its date, or else gives the age that k shows" {
   seed = each(1..=4)
-  var player = player_of(game_with_twelve(seed)), rng = random.new(seed), ages = Set<Text>()
+  var player = Player(game_with_twelve(seed)), rng = random.new(seed), ages = Set<Text>()
   for _ in 0..360 {
     roam(edit player.app.game, edit rng)
     today = copy player.app.game
@@ -1004,7 +949,7 @@ test "the longest line about old word of a stuck caravan fits too" {
 
 // Returns a player whose debt will be called in tomorrow, at 40,024.
 fn last_day_debtor(start: Game, purse: Int) -> Player {
-  var player = player_of(start)
+  var player = Player(start)
   set_debt(edit player.app.game, 39_970)
   set_caravan(edit player.app.game, Caravan.new(purse, 4))
   player
@@ -1020,16 +965,8 @@ test "the journal gives the sum that's called in, whether or not it can be paid"
   expect lines_dated(poor.press("ry"), "2 Nov") == [called_in] and poor.app.game.fate == :ruined
 }
 
-// Presses the keys, and returns the answer, which has to have a row of the screen to itself.
-fn Player.answer(edit self, keys: Str) -> Text? {
-  screen = @press(keys)
-  said = try @app.notice
-  expect screen.lines().has(" {said.text}")
-  said.text
-}
-
 test "a rest at a branch is answered with the rent, which stays out of the journal" {
-  var player = player_of(game_in_gao())
+  var player = Player(game_in_gao())
   expect player.answer("r") == rent_answer
   expect player.app.game.journal == game_in_gao().journal
 }
@@ -1043,17 +980,8 @@ test "the rent is told on a rest that needed a yes, whether it saves the player 
 
 const more_answer = "More in the journal: press j."
 
-// Lets the days go by, with no key, until the journey is over.
-fn Player.wait_out_journey(edit self) {
-  _ = @press("")
-  while @app.game.town() is none and @app.game.fate is none {
-    @session.advance(day_on_screen)
-    _ = @press("")
-  }
-}
-
 test "a journey whose raid has scrolled away points to the journal, with or without Space" {
-  var player = player_of(Game.new(140))
+  var player = Player(Game.new(140))
   _ = player.press("tgp\r" + each(" ", ""))
   player.wait_out_journey()
   expect player.answer("") == more_answer and player.press("").contains("Timbuktu  12 Nov")
@@ -1063,7 +991,7 @@ test "a journey whose raid has scrolled away points to the journal, with or with
 }
 
 test "a journey's three lines fit under the map, and four don't" {
-  var three = player_of(Game.new(2)), four = player_of(Game.new(18))
+  var three = Player(Game.new(2)), four = Player(Game.new(18))
   expect three.answer("tgp\r ") is none and four.answer("tgp\r ") == more_answer
   for text in ["A sandstorm", "You reach Timbuktu", "Zaynab got here first"] {
     expect three.press("").contains(text)
@@ -1071,12 +999,12 @@ test "a journey's three lines fit under the map, and four don't" {
 }
 
 test "a rest that brings ten lines points to the journal, after the rent" {
-  var player = player_of(old_game_with_twelve())
+  var player = Player(old_game_with_twelve())
   expect player.answer("r") == "{rent_answer} {more_answer}"
 }
 
 test "a rest points to the journal only if a panel hides a line that it brought" {
-  var player = player_of(game_with_poor_master())
+  var player = Player(game_with_poor_master())
   (keys, is_hidden) = each(("", false), ("j", false), ("k", true))
   expect player.answer("{keys}r") == rent_answer + if is_hidden { " {more_answer}" } else { "" }
   expect player.press("").contains(stuck_in_gao) != is_hidden
@@ -1089,7 +1017,7 @@ test "a rest points to the journal only if a panel hides a line that it brought"
 
 test "an open journal has room for twelve lines of one rest, and not for thirteen" {
   (takings, is_hidden) = each((0, false), (500, true))
-  var player = player_of(game_in_gao())
+  var player = Player(game_in_gao())
   leave_takings(edit player.app.game, takings)
   hear_of_waits(edit player.app.game, 12)
   expect player.answer("jr") == rent_answer + if is_hidden { " {more_answer}" } else { "" }
@@ -1126,7 +1054,7 @@ test "the answer points to the journal just when a line of the rest or journey i
         _ = player.press("")
       }
 
-      if is_reopened { player = player_of(reopened(player.app.game)) }
+      if is_reopened { player = Player(reopened(player.app.game)) }
       if is_hurried { _ = player.press(" ") } else { player.wait_out_journey() }
     }
   }

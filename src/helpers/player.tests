@@ -1,0 +1,68 @@
+// Plays the game by its keys, on a screen of 80 by 24 that needs no terminal.
+import extra/term_ui as ui
+import extra/tui
+import ../app { App }
+import ../game { Game, new_game }
+import ../view { day_on_screen }
+import ../wares { Ware }
+
+pub const up = "\x1b[A"
+pub const down = "\x1b[B"
+pub const right = "\x1b[C"
+pub const left = "\x1b[D"
+pub const escape = "\x1b"
+
+pub data Player { app: App, session: ui.Session }
+
+pub fn Player.new(start: Game = new_game) -> Player {
+  Player { app: App { game: start }, session: ui.Session.new((80, 24)) }
+}
+
+// Returns a player who's at the same point, on a screen of their own.
+pub fn Player.twin(self) -> Player { Player { ..Player(), app: @app } }
+
+// Types the keys, and returns the screen with its colors.
+pub fn Player.frame(edit self, keys: Str) -> tui.Frame {
+  @session.send_keys(keys, uses_alt: false)
+  edit state = @app
+  @session.render((edit provider) => with ui.View = edit provider {
+    view.show(edit state, (edit _app) => {})
+  })
+}
+
+pub fn Player.press(edit self, keys: Str) -> Text { @frame(keys).text() }
+
+// Presses the keys, and returns the answer, which has to have a row of the screen to itself.
+pub fn Player.answer(edit self, keys: Str) -> Text? {
+  screen = @press(keys)
+  said = try @app.notice
+  expect screen.lines().has(" {said.text}")
+  said.text
+}
+
+// Lets the days go by, with no key, until the journey is over.
+pub fn Player.wait_out_journey(edit self) {
+  _ = @press("")
+  while @app.game.town() is none and @app.game.fate is none {
+    @session.advance(day_on_screen)
+    _ = @press("")
+  }
+}
+
+// Returns the keys and clicks that the screen is listening for, other than q.
+pub fn Player.live_events(self) -> List<tui.Event> {
+  @session.active_events().filter(event => event is not :key(:char('q'), _))
+}
+
+pub fn Player.count(self, ware: Ware) -> Int { @app.game.caravan().count(ware) }
+
+// Returns the line in `k` for the caravan on this road, with one space between its words.
+pub fn Player.line_for(edit self, road: Str) -> Text {
+  line = @press("").lines().first_where(each => each.contains(road)) else panic("it has no line")
+  line.replace("│", "").words().list().join(" ")
+}
+
+// Returns the journal's lines that are on the screen under this date.
+pub fn lines_dated(screen: Str, date: Str) -> List<Text> {
+  screen.replace("│", "").lines().filter_map(row => "{try row.trim().strip_prefix("{date}  ")}")
+}
