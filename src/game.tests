@@ -1,16 +1,20 @@
 import crc
 import random { Rng }
+import ./helpers/games {
+  await_master, bring_nearly_home, change_distant_towns, finish_journey, first_master, game_in_gao,
+  game_with_master, game_with_poor_master, game_with_twelve, give, has_written, latest_word,
+  leave_by_chance, leave_for, leave_takings, meddle, move_to, new_game, roam, route_to, set_caravan,
+  stuck_in_gao,
+}
 import ./journal { Entry }
 import ./masters { gao_to_timbuktu, grain_market }
-import ./news
 import ./rivals
 import ./saves { old_game_with_one_waiting, old_game_with_twelve, reopened }
 
-pub const new_game = Game.new(1)
+// Only this module may change a Game's fields, so other tests go through these.
+pub fn world_of(game: Game) -> edit World { game.world }
 
-pub fn set_caravan(edit game: Game, caravan: Caravan) { game.world.player.caravan = caravan }
-
-pub fn give(edit game: Game, amount: Cowries) { game.world.player.caravan.earn(amount) }
+pub fn add_branch(edit game: Game, branch: Branch) { game.branches.push(branch) }
 
 pub fn set_debt(edit game: Game, owed: Cowries) { game.debt = debt.debt_of(owed) }
 
@@ -26,52 +30,27 @@ pub fn wait_for_lenders(edit game: Game) -> Count {
   days
 }
 
-pub fn change_distant_towns(edit game: Game) {
-  game.world = world.changed_beyond(game.here(), game.world)
-}
-
-// Gives the player a branch in every town, with this much of each good in its store.
-pub fn stock_every_town(edit game: Game, count: Count) {
-  for town in Town.all {
-    var branch = Branch.new(town, game.day()), carrier = Caravan.new(0, count)
-    for ware in wares.goods {
-      carrier.add(ware, count)
-      branch.put_away(edit carrier, ware, count)
-    }
-
-    game.branches.push(branch)
-  }
-}
-
-fn Game.road_to(self, town: Town) -> Route {
-  @route(@here().roads().first_where(road => road.to == town) else panic("there's no such road"))
-}
-
-fn Game.finish_journey(edit self) {
-  while @town() is none and @fate is none { @pass_day() }
-}
-
-fn Game.has_written(self, text: Str) -> Bool {
-  @journal.entries.any(entry => entry.text.contains(text))
+pub fn tell_if_stuck(edit game: Game, home: Town, word: Word) {
+  game.journal.write_if_stuck(game.day(), home, word)
 }
 
 test "in any new game, the first load can be taken safely to Timbuktu" {
   var game = Game.new(each(0..20))
   game.has_guide = true
-  route = game.road_to(:timbuktu)
+  route = route_to(game, :timbuktu)
   game.provision(route)
   game.depart(route)
-  game.finish_journey()
+  finish_journey(edit game)
   expect game.town() == :timbuktu and game.caravan().count(:camels) == 4
-  expect 9 <= game.day() - first_day <= 11 and game.has_written("You reach Timbuktu")
+  expect 9 <= game.day() - first_day <= 11 and has_written(game, "You reach Timbuktu")
 }
 
 test "setting out with nothing is the end of the caravan" {
   var game = copy new_game
-  game.depart(game.road_to(:timbuktu))
-  game.finish_journey()
+  game.depart(route_to(game, :timbuktu))
+  finish_journey(edit game)
   expect game.fate == :perished and game.day() == first_day + 4
-  expect game.has_written("1 camel dies") and game.has_written("You lose")
+  expect has_written(game, "1 camel dies") and has_written(game, "You lose")
 }
 
 test "the warning is honest from the first town, with any supplies" {
@@ -88,7 +67,7 @@ test "the journal says when a rival got there first" {
   cargo = news.Cargo { ware: :salt, count: 70 }
   game.world.place(:taoudenni).last_sale = world.Sale { seller: :musa, cargo, day: first_day - 3 }
   game.note_arrival()
-  expect game.has_written("Musa got here first, and sold 70 slabs of salt 3 days ago.")
+  expect has_written(game, "Musa got here first, and sold 70 slabs of salt 3 days ago.")
 }
 
 test "a debt that's left alone ruins the player on the day that was foretold" {
@@ -96,25 +75,25 @@ test "a debt that's left alone ruins the player on the day that was foretold" {
   grace = game.debt.coming_call()?.days else panic("there's a debt")
   while game.fate is none { game.pass_day() }
   expect game.fate == :ruined and game.day() == first_day + grace
-  expect game.has_written("losing patience")
+  expect has_written(game, "losing patience")
 }
 
 test "a player who can pay isn't ruined" {
   var game = copy new_game
-  game.world.player.caravan.earn(40_000)
+  give(edit game, 40_000)
   for _ in 0..600 { game.pass_day() }
   expect game.fate is none and game.debt.owed == 0 and 6900 < game.caravan().purse <= 7000
 }
 
 test "rent builds up while the player is away, and is paid once" {
   var game = copy new_game
-  game.world.player.caravan.earn(house.price(0) + 20_000)
+  give(edit game, house.price(0) + 20_000)
   game.found_branch()
   for town in [Town.timbuktu, :taoudenni] {
-    game.provision(game.road_to(town))
-    game.depart(game.road_to(town))
+    game.provision(route_to(game, town))
+    game.depart(route_to(game, town))
     purse = game.caravan().purse
-    game.finish_journey()
+    finish_journey(edit game)
     days_paid = if town is :taoudenni { game.day() - first_day } else { 0 }
     expect game.caravan().purse == purse + days_paid * house.daily_rent
   }
@@ -148,7 +127,7 @@ fn Game.play_a_trip(edit self, herd: Int, edit rng: Rng) {
   plan = rivals.plan(@world.player, @here(), @market(), edit rng) else return @pass_day()
   for purchase in plan.purchases { _ = @trade(purchase, 1) }
   @depart(plan.route)
-  @finish_journey()
+  finish_journey(edit self)
 }
 
 test "steady trading makes a great house, in more than one year and fewer than four" {
@@ -162,46 +141,12 @@ test "steady trading makes a great house, in more than one year and fewer than f
   expect game.day() > first_day + calendar.days_per_year
 }
 
-// Returns a game in which the player has just opened a branch in Gao, and has 16 camels, 70 salt,
-// 50,000 cowries and no debt.
-pub fn game_in_gao() -> Game {
-  var game = copy new_game, caravan = Caravan.new(50_000, 16)
-  caravan.add(:salt, 70)
-  game.world.player.position = :in_town(:gao)
-  game.world.player.caravan = caravan
-  game.debt = debt.debt_of(0)
-  game.branches.push(Branch.new(:gao, game.day()))
-  game
-}
-
-// The same, with five camels and 20,000 fitted out for Timbuktu.
-pub fn game_with_master() -> Game {
-  var game = game_in_gao()
-  game.fit_out(gao_to_timbuktu, 5, 20_000) catch _ { panic("the player can spare them") }
-  game
-}
-
-// Puts the player in a town at once.
-pub fn move_to(edit game: Game, town: Town) { game.world.player.position = :in_town(town) }
-
-fn Game.master(self) -> Master { @world.masters[0] }
-
-// Passes days until the first master is in this town.
-fn Game.await_master(edit self, town: Town) {
-  for _ in 0..30 {
-    @pass_day()
-    if @master().merchant.town() == town { return }
-  }
-
-  panic("he didn't get there")
-}
-
 test "fitting out moves camels and cowries, and taking back that day restores them" {
   var game = game_with_master()
   kept = game.caravan()
   expect (kept.count(:camels), kept.count(:salt), kept.purse) == (11, 70, 30_000)
-  expect game.master().merchant.caravan == Caravan.new(20_000, 5)
-  expect game.master().merchant.news == game.world.player.news
+  expect first_master(game).merchant.caravan == Caravan.new(20_000, 5)
+  expect first_master(game).merchant.news == game.world.player.news
   _ = game.take_back(0)
   expect game.caravan() == game_in_gao().caravan() and game.world.masters.is_empty()
 }
@@ -243,12 +188,12 @@ test "a caravan needs a branch that has none, and can't take the last camel" {
 test "a master leaves the next day, and can be taken back only where he and the player both are" {
   var game = game_with_master()
   game.pass_day()
-  expect game.master().merchant.town() is none and game.take_back(0) fails :not_here
-  game.await_master(:timbuktu)
+  expect first_master(game).merchant.town() is none and game.take_back(0) fails :not_here
+  await_master(edit game, :timbuktu)
   expect game.take_back(0) fails :not_here
 
   move_to(edit game, :timbuktu)
-  (own, hired) = (game.caravan(), game.master().merchant.caravan)
+  (own, hired) = (game.caravan(), first_master(game).merchant.caravan)
   expect game.take_back(0) == hired and game.caravan().count(:camels) == 16
   expect game.caravan().purse == own.purse + hired.purse
   expect Ware.all.all(ware => game.caravan().count(ware) == own.count(ware) + hired.count(ware))
@@ -257,7 +202,7 @@ test "a master leaves the next day, and can be taken back only where he and the 
 test "masters are kept in the order of their branches, whichever was fitted out first" {
   var game = game_in_gao()
   set_caravan(edit game, Caravan.new(50_000, 16))
-  for town in [Town.kano, :walata] { game.branches.push(Branch.new(town, game.day())) }
+  for town in [Town.kano, :walata] { add_branch(edit game, Branch.new(town, game.day())) }
   for town in each(
     [Town.walata, :kano, :gao],
     [Town.kano, :walata, :gao],
@@ -270,29 +215,6 @@ test "masters are kept in the order of their branches, whichever was fitted out 
   expect game.world.masters.map(master => master.home) == [:gao, :kano, :walata]
 }
 
-// Puts the first master a day short of Gao, with this purse and no goods.
-pub fn bring_nearly_home(edit game: Game, purse: Cowries) {
-  edit trader = game.world.masters[0].merchant
-  (trader.caravan, trader.position) = (Caravan.new(purse + 300, 5), :in_town(:timbuktu))
-  for ware in wares.supplies { trader.caravan.add(ware, 30) }
-  trader.depart(Route { road: gao_to_timbuktu.reversed(), has_guide: true })
-
-  // A storm uses up the only day that he could lose.
-  :on_road(begun) = trader.position else panic("he has left")
-  var trip = begun
-  for luck in [journey.Luck.sandstorm, :fair, :fair, :fair, :fair] {
-    _ = trip.pass_day(edit trader.caravan, luck)
-  }
-
-  trader.position = :on_road(trip)
-}
-
-// Leaves this much with the steward of the player's town.
-pub fn leave_takings(edit game: Game, takings: Cowries) {
-  var giver = Caravan.new(takings, 1)
-  game.world.place(game.here()).steward.receive(edit giver, 0)
-}
-
 test "takings wait with the steward, and are collected once, with the rent" {
   var game = game_with_master()
   (purse, takings) = each((26_500, 6500), (18_000, 0))
@@ -300,16 +222,17 @@ test "takings wait with the steward, and are collected once, with the rent" {
   bring_nearly_home(edit game, purse)
   move_to(edit game, :timbuktu)
   for _ in 0..29 { game.pass_day() }
-  expect game.caravan().purse == 30_000 and game.master().merchant.caravan.purse == purse - takings
+  expect game.caravan().purse == 30_000
+    and first_master(game).merchant.caravan.purse == purse - takings
 
   // The player takes the same last day of the road.
   var scout = copy game
   bring_nearly_home(edit scout, 30_000)
-  game.world.player = scout.master().merchant
+  game.world.player = first_master(scout).merchant
   game.pass_day()
   expect game.town() == :gao and game.caravan().purse == 30_000 + 1800 + takings
-  expect game.has_written("1,800 in rent") and game.steward_here().handed_over == takings
-  expect game.has_written("6,500 in takings") == (takings > 0) and not game.has_written(" 0 in")
+  expect has_written(game, "1,800 in rent") and game.steward_here().handed_over == takings
+  expect has_written(game, "6,500 in takings") == (takings > 0) and not has_written(game, " 0 in")
 
   game.pass_day()
   expect game.caravan().purse == 30_000 + 1860 + takings
@@ -319,25 +242,25 @@ test "a player who's resting at the branch gets the takings on the day that he c
   var game = game_with_master()
   bring_nearly_home(edit game, 26_500)
   game.pass_day()
-  expect game.caravan().purse == 30_000 + 60 + 6500 and game.has_written("6,500 in takings")
+  expect game.caravan().purse == 30_000 + 60 + 6500 and has_written(game, "6,500 in takings")
 }
 
 test "takings outlast the caravan that left them" {
   var game = game_with_master()
   bring_nearly_home(edit game, 26_500)
   move_to(edit game, :timbuktu)
-  game.await_master(:timbuktu)
+  await_master(edit game, :timbuktu)
   _ = game.take_back(0)
   move_to(edit game, :gao)
   game.pass_day()
-  expect game.has_written("6,500 in takings")
+  expect has_written(game, "6,500 in takings")
 }
 
 test "neither a master's purse nor uncollected takings can pay the lenders" {
   var game = game_with_master()
   bring_nearly_home(edit game, 500_000)
   move_to(edit game, :timbuktu)
-  game.await_master(:timbuktu)
+  await_master(edit game, :timbuktu)
   game.world.masters[0].merchant.caravan.earn(100_000)
   set_debt(edit game, 39_999)
   game.pass_day()
@@ -349,26 +272,26 @@ test "a hold changes nothing until he's home, and he leaves the day after it's l
   free.pass_day()
   var held = copy free
   held.toggle_hold()
-  while free.master().merchant.town() != :gao {
-    expect held.master() == free.master()
+  while first_master(free).merchant.town() != :gao {
+    expect first_master(held) == first_master(free)
     free.pass_day()
     held.pass_day()
     expect held.caravan() == free.caravan()
   }
 
   for _ in 0..7 { held.pass_day() }
-  expect held.master().merchant.town() == :gao
-  expect held.master().merchant.caravan == free.master().merchant.caravan
+  expect first_master(held).merchant.town() == :gao
+  expect first_master(held).merchant.caravan == first_master(free).merchant.caravan
   held.toggle_hold()
   held.pass_day()
-  expect held.master().merchant.town() is none
+  expect first_master(held).merchant.town() is none
 }
 
 test "a hold is ordered only at the caravan's branch, and isn't passed on to the next caravan" {
   var game = game_with_master()
   bring_nearly_home(edit game, 26_500)
-  game.await_master(:gao)
-  game.await_master(:timbuktu)
+  await_master(edit game, :gao)
+  await_master(edit game, :timbuktu)
   game.toggle_hold()
   expect game.steward_here().is_holding and game.steward_here().handed_over == 6500
 
@@ -381,24 +304,16 @@ test "a hold is ordered only at the caravan's branch, and isn't passed on to the
   expect game.steward_here() == Steward.new()
 }
 
-fn Game.latest_word(self) -> Word { @word_of(@master()) else panic("he's been seen") }
-
-fn Game.leave_for(edit self, town: Town) {
-  _ = @trade(:sell(:salt), @caravan().count(:salt))
-  @provision(@road_to(town))
-  @depart(@road_to(town))
-}
-
 test "word of his leaving the other end takes the road's days to come, and his rest isn't news" {
   var game = game_with_master()
   game.pass_day()
-  first = game.latest_word()
+  first = latest_word(game)
   expect (first.day, first.road, first.activity) == (first_day + 1, gao_to_timbuktu, :leaving)
 
-  game.await_master(:timbuktu)
+  await_master(edit game, :timbuktu)
   leaves = game.day() + 2
   while game.day() < leaves + 5 {
-    expect game.latest_word() == first
+    expect latest_word(game) == first
     game.pass_day()
   }
 
@@ -416,7 +331,7 @@ test "word of each day that he waits or is held spreads from that town" {
     expect game.world.place(:gao).news.word(:gao)?.day == game.day()
   }
 
-  word = game.latest_word()
+  word = latest_word(game)
   expect word.activity == activity and first_day + 20 < word.day <= game.day() - 5
 }
 
@@ -426,22 +341,22 @@ test "a master brings his news to town, and hears the talk there" {
     game.world.travelers.clear()
     for edit rival in game.world.rivals { rival.merchant.position = :in_town(:bilma) }
     game.pass_day()
-    if game.master().merchant.town() == :timbuktu { break }
+    if first_master(game).merchant.town() == :timbuktu { break }
   }
 
   expect game.world.place(:timbuktu).news.about(:gao)?.day == first_day + 1
-  expect game.master().merchant.news.about(:timbuktu)?.day == game.day() - 1
+  expect first_master(game).merchant.news.about(:timbuktu)?.day == game.day() - 1
 }
 
 test "the player remembers how a master stood in the town that they left" {
   var game = game_with_master()
-  game.await_master(:timbuktu)
+  await_master(edit game, :timbuktu)
   move_to(edit game, :timbuktu)
-  seen = game.latest_word()
-  expect (seen.activity, seen.purse) == (:resting, game.master().merchant.caravan.purse)
-  game.leave_for(:walata)
+  seen = latest_word(game)
+  expect (seen.activity, seen.purse) == (:resting, first_master(game).merchant.caravan.purse)
+  leave_for(edit game, :walata)
   while game.town() is none {
-    expect game.latest_word() == seen
+    expect latest_word(game) == seen
     game.pass_day()
   }
 }
@@ -451,72 +366,19 @@ test "word of a caravan that was taken back is never taken for word of the next"
   game.toggle_hold()
   game.pass_day()
   _ = game.take_back(0)
-  game.fit_out(game.road_to(:kano).road, 2, 5000)
-  game.leave_for(:timbuktu)
+  game.fit_out(route_to(game, :kano).road, 2, 5000)
+  leave_for(edit game, :timbuktu)
   for _ in 0..40 {
-    expect game.latest_word().activity != :held
-    expect not [game.latest_word().road.from, game.latest_word().road.to].has(:timbuktu)
+    expect latest_word(game).activity != :held
+    expect not [latest_word(game).road.from, latest_word(game).road.to].has(:timbuktu)
     game.pass_day()
   }
-}
-
-// The player is in Kano, whose caravan is held. Gao's is on the road, and has left takings.
-pub fn game_with_everything() -> Game {
-  var game = game_with_master()
-  bring_nearly_home(edit game, 26_500)
-  move_to(edit game, :kano)
-  game.branches.push(Branch.new(:kano, game.day()))
-  set_caravan(edit game, Caravan.new(30_000, 11))
-  game.fit_out(game.road_to(:agadez).road, 3, 9000)
-  game.toggle_hold()
-  for _ in 0..4 { game.pass_day() }
-  expect game.master().merchant.town() is none and game.world.place(:gao).steward.takings == 6500
-  game
 }
 
 // Takes a quarter of the first master's goods, as raiders would.
 pub fn raid_master(edit game: Game) {
   edit caravan = game.world.masters[0].merchant.caravan
   for ware in wares.goods { caravan.lose(ware, caravan.count(ware) / 4) }
-}
-
-// Fits out a caravan at every branch, and has the player see each of them.
-pub fn hire_everywhere(edit game: Game, camels: Count, float: Cowries) {
-  Merchant { caravan, position, .. } = copy game.world.player
-  for town in game.branches.map(branch => branch.town) {
-    move_to(edit game, town)
-    set_caravan(edit game, Caravan.new(float, camels + 1))
-    road = town.roads().max_by(each => each.to.title.size) else panic("there are roads")
-    game.fit_out(road, camels, float)
-    game.world.take_leave_of_masters(town)
-  }
-
-  (game.world.player.caravan, game.world.player.position) = (caravan, position)
-}
-
-// Returns a game with a caravan from every town, on floats that will leave many of them stuck.
-pub fn game_with_twelve(seed: Int) -> Game {
-  var game = Game.new(seed)
-  stock_every_town(edit game, 0)
-  hire_everywhere(edit game, camels: 6, float: 21_000)
-  set_caravan(edit game, Caravan.new(1_000_000, 4))
-  _ = game.repay(game.debt.owed)
-  game.celebrate()
-  game
-}
-
-// A player who's in a town may set out on any road that they can supply.
-fn Game.leave_by_chance(edit self, edit rng: Rng) {
-  if @town() is some(town) and rng.below(4) == 0 {
-    road = rng.choice(town.roads()) else panic("there are roads")
-    @leave_for(road.to) catch :sold_out {}
-  }
-}
-
-// Passes a day, on which the player may set out.
-pub fn roam(edit game: Game, edit rng: Rng) {
-  game.leave_by_chance(edit rng)
-  game.pass_day()
 }
 
 // Roams for a year, and returns a checksum of each day's markets, talk, takings and merchants.
@@ -573,25 +435,14 @@ fn Game.rest(edit self, days: Int) -> List<Text> {
   lines
 }
 
-// The player is in Gao on 24 October, and has just fitted out a caravan that can't pay its fees.
-pub fn game_with_poor_master() -> Game {
-  var game = game_in_gao()
-  while calendar.short_date(game.day()) != "24 Oct" { game.pass_day() }
-  game.fit_out(game.road_to(:kano).road, 5, 1000)
-  game
-}
-
-pub const stuck_in_gao = "Your Gao caravan is stuck in Gao with 1,000."
-const stuck_in_timbuktu = "Your Gao caravan is stuck in Timbuktu with 500."
-
 test "a master who can't leave gets one line, however long he waits, even after quitting" {
   var game = game_with_poor_master()
-  expect not game.has_written("stuck") and game.rest(1) == [stuck_in_gao]
+  expect not has_written(game, "stuck") and game.rest(1) == [stuck_in_gao]
   expect game.journal.entries.last() == Entry { day: game.day(), text: stuck_in_gao, is_bad: true }
   expect calendar.short_date(game.day()) == "25 Oct" and game.rest(30).is_empty()
 
   // It's remembered even once the line has dropped out of the journal.
-  while game.has_written("stuck") { game.write("Something else happens.") }
+  while has_written(game, "stuck") { game.write("Something else happens.") }
   game = reopened(game)
   expect game.rest(30).is_empty()
 }
@@ -600,7 +451,7 @@ test "the branch's next caravan gets a line of its own, though it's just like th
   var game = game_with_poor_master()
   expect game.rest(1) == [stuck_in_gao]
   _ = game.take_back(0)
-  game.fit_out(game.road_to(:kano).road, 5, 1000)
+  game.fit_out(route_to(game, :kano).road, 5, 1000)
   expect game.rest(1) == [stuck_in_gao] and calendar.short_date(game.day()) == "26 Oct"
 }
 
@@ -631,17 +482,17 @@ test "a master with just the fees and the supplies gets no line, and with a cowr
   var game = game_with_master(), poorer = game_with_master()
   game.world.masters[0].merchant.caravan = Caravan.new(1710, 5)
   poorer.world.masters[0].merchant.caravan = Caravan.new(1709, 5)
-  expect game.rest_with_water(4000).is_empty() and game.master().merchant.town() is none
+  expect game.rest_with_water(4000).is_empty() and first_master(game).merchant.town() is none
   expect poorer.rest_with_water(4000) == ["Your Gao caravan is stuck in Gao with 1,709."]
 }
 
 test "getting away brings no line, and being stuck in the same town again brings a new one" {
   var game = game_with_master()
   expect game.rest_with_water(29) == ["Your Gao caravan is stuck in Gao with 20,000."]
-  expect game.rest_with_water(4000).is_empty() and game.master().merchant.town() is none
-  while game.master().merchant.town() != :gao { expect game.rest(1).is_empty() }
+  expect game.rest_with_water(4000).is_empty() and first_master(game).merchant.town() is none
+  while first_master(game).merchant.town() != :gao { expect game.rest(1).is_empty() }
 
-  purse = game.master().merchant.caravan.purse
+  purse = first_master(game).merchant.caravan.purse
   expect game.rest_with_water(0).is_empty()
   expect game.rest_with_water(0) == ["Your Gao caravan is stuck in Gao with {purse.with_commas()}."]
 }
@@ -650,12 +501,14 @@ test "getting away brings no line, and being stuck in the same town again brings
 fn game_after_poor_sale(town: Town) -> Game {
   var game = game_with_master()
   move_to(edit game, town)
-  game.await_master(:timbuktu)
+  await_master(edit game, :timbuktu)
   edit caravan = game.world.masters[0].merchant.caravan
   caravan.pay(caravan.purse - 500)
-  expect calendar.short_date(game.day()) == "7 Nov" and not game.has_written("stuck")
+  expect calendar.short_date(game.day()) == "7 Nov" and not has_written(game, "stuck")
   game
 }
+
+const stuck_in_timbuktu = "Your Gao caravan is stuck in Timbuktu with 500."
 
 test "a master isn't stuck until he has had his rest" {
   var game = game_after_poor_sale(:timbuktu)
@@ -668,17 +521,17 @@ test "one day's lines go in the order that the branches were opened" {
   game.found_branch()
   _ = game.trade(:sell(:salt), 70)
   expect game.rest(1).is_empty()
-  game.fit_out(game.road_to(:taoudenni).road, 5, 1000)
+  game.fit_out(route_to(game, :taoudenni).road, 5, 1000)
   expect game.rest(1)
     == [stuck_in_timbuktu, "Your Timbuktu caravan is stuck in Timbuktu with 1,000."]
 }
 
 test "the line follows the day's rent and takings, and comes before the lenders" {
-  var game = game_with_poor_master(), scout = game_with_master(), giver = Caravan.new(6500, 1)
-  game.world.place(:gao).steward.receive(edit giver, 0)
+  var game = game_with_poor_master(), scout = game_with_master()
+  leave_takings(edit game, 6500)
   set_debt(edit game, debt.warning_level - 1)
   bring_nearly_home(edit scout, 30_000)
-  game.world.player = scout.master().merchant
+  game.world.player = first_master(scout).merchant
   game.pass_day()
   expect game.lines_today().last_items(4) == [
     "Your steward hands you 60 in rent.",
@@ -691,19 +544,19 @@ test "the line follows the day's rent and takings, and comes before the lenders"
 test "the line about a distant caravan comes with the first word that he's waiting" {
   var game = game_after_poor_sale(:gao)
   stuck_on = game.day() + 2
-  while game.latest_word().activity != :waiting {
-    expect not game.has_written("stuck")
+  while latest_word(game).activity != :waiting {
+    expect not has_written(game, "stuck")
     game.pass_day()
   }
 
-  age = game.day() - game.latest_word().day
+  age = game.day() - latest_word(game).day
   expect game.day() >= stuck_on + 5
   expect game.stuck_lines_today() == ["{age}d ago: Gao caravan stuck in Timbuktu with 500."]
 
   // Neither more word of him, nor finding him there, brings another.
   expect game.rest(30).is_empty()
-  game.leave_for(:timbuktu)
-  expect game.rest(30).is_empty() and game.town() == game.master().merchant.town()
+  leave_for(edit game, :timbuktu)
+  expect game.rest(30).is_empty() and game.town() == first_master(game).merchant.town()
 }
 
 test "a caravan that's already waiting in an older save gets its one line" {
@@ -756,10 +609,6 @@ pub fn hear_of_waits(edit game: Game, count: Size) {
   }
 }
 
-pub fn tell_if_stuck(edit game: Game, home: Town, word: Word) {
-  game.journal.write_if_stuck(game.day(), home, word)
-}
-
 // What really happened, as an onlooker would have it. A master's rest ends on `rested`.
 data Stay { home: Town, town: Town, rested: Day, purse: Cowries }
 
@@ -768,24 +617,16 @@ fn stay_of(master: Master, rested: Day) -> Stay {
   Stay { home: master.home, town, rested, purse: master.merchant.caravan.purse }
 }
 
-// Now and then changes the hold on this town's caravan, or replaces it. Returns any new master.
-fn Game.meddle(edit self, edit rng: Rng) -> Master? {
-  at = try @master_index(try @town())
-  if rng.below(3) == 0 { @toggle_hold() }
-  if rng.below(4) > 0 or @world.masters[at].merchant.town() != @town() { return none }
-  _ = @take_back(at)
-  set_caravan(edit self, Caravan.new(1_000_000, 10))
-  @fit_out(try rng.choice(@here().roads()), 6, 1000 * rng.between(1, 12))
-  @world.masters[at]
-}
-
 test "over two years, each wait that's heard of gets one line, and nothing else gets any" {
   seed = each(1..=4)
   var game = game_with_twelve(seed), rng = random.new(seed)
   var stays = Map.of(game.world.masters, master => (master.home, stay_of(master, first_day + 1)))
   var waits = Map<(Town, Day), Stay>(), told = List<Stay>()
   for _ in 0..2 * calendar.days_per_year {
-    if game.meddle(edit rng) is some(hired) { stays[hired.home] = stay_of(hired, game.day() + 1) }
+    if meddle(edit game, edit rng) is some(hired) {
+      stays[hired.home] = stay_of(hired, game.day() + 1)
+    }
+
     were_on_road = game.world.masters.map(master => master.merchant.town() is none)
     roam(edit game, edit rng)
 
@@ -848,8 +689,8 @@ test "over whole days, a purse changes only by trades, fees, and takings that re
       trader.caravan = Caravan.new(rng.below(3000), rng.between(1, 3))
     }
 
-    _ = game.meddle(edit rng)
-    game.leave_by_chance(edit rng)
+    _ = meddle(edit game, edit rng)
+    leave_by_chance(edit game, edit rng)
     collected += game.pass_audited_day()
   }
 

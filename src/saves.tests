@@ -1,7 +1,7 @@
 import gzip
 import sim
 import system { FakeDisk }
-import ./game { game_with_everything, new_game }
+import ./helpers/games { game_with_everything, new_game }
 
 with Fs, Disk, FileInfo, FileControl = FakeDisk.new()
 

@@ -6,11 +6,11 @@ import ./atlas { Town }
 import ./calendar
 import ./caravan { Caravan }
 import ./debt
-import ./game {
-  bring_nearly_home, change_distant_towns, game_in_gao, game_with_master, game_with_poor_master,
-  game_with_twelve, give, hear_of_waits, hire_everywhere, leave_takings, move_to, new_game,
-  raid_master, roam, set_caravan, set_debt, stock_every_town, stuck_in_gao, tell_if_stuck,
-  wait_for_lenders,
+import ./game { hear_of_waits, raid_master, set_debt, tell_if_stuck, wait_for_lenders }
+import ./helpers/games {
+  bring_nearly_home, caravan_with, change_distant_towns, game_in_gao, game_with_master,
+  game_with_poor_master, game_with_twelve, give, hire_everywhere, leave_takings, move_to, new_game,
+  roam, set_caravan, stock_every_town, stuck_in_gao,
 }
 import ./helpers/player { Player, down, escape, left, lines_dated, right, up }
 import ./house
@@ -569,17 +569,6 @@ test "every panel fits on the smallest screen, in every town" {
     expect player.app.game.town() == next and not screen.contains("…")
     if player.app.game.has_won() { _ = player.press("\r") }
   }
-}
-
-// Returns a caravan with as much as fits of these amounts, which are in Ware's order.
-fn caravan_with(purse: Int, camels: Int, amounts: [Int]) -> Caravan {
-  var caravan = Caravan.new(purse, camels)
-  for at, amount in amounts {
-    ware = Ware.all[at]
-    caravan.add(ware, min(amount, caravan.room() / ware.kilos))
-  }
-
-  caravan
 }
 
 fn Player.expect_whole_status(edit self, keys: Str) {

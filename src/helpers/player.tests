@@ -2,7 +2,8 @@
 import extra/term_ui as ui
 import extra/tui
 import ../app { App }
-import ../game { Game, new_game }
+import ../game { Game }
+import ./games { new_game }
 import ../view { day_on_screen }
 import ../wares { Ware }
 
