@@ -14,6 +14,8 @@ import ./saves { old_game_with_one_waiting, old_game_with_twelve, reopened }
 // Only this module may change a Game's fields, so other tests go through these.
 pub fn world_of(game: Game) -> edit World { game.world }
 
+pub fn guided_game_in(start: World) -> Game { Game { world: start, has_guide: true } }
+
 pub fn add_branch(edit game: Game, branch: Branch) { game.branches.push(branch) }
 
 pub fn set_debt(edit game: Game, owed: Cowries) { game.debt = debt.debt_of(owed) }

@@ -8,11 +8,11 @@ import ./caravan { Caravan }
 import ./debt
 import ./game { hear_of_waits, raid_master, set_debt, tell_if_stuck, wait_for_lenders }
 import ./helpers/games {
-  bring_nearly_home, caravan_with, change_distant_towns, game_in_gao, game_with_master,
-  game_with_poor_master, game_with_twelve, give, hire_everywhere, leave_takings, move_to, new_game,
-  roam, set_caravan, stock_every_town, stuck_in_gao,
+  bring_nearly_home, caravan_with, change_distant_towns, due_tomorrow, game_in_gao,
+  game_with_master, game_with_poor_master, game_with_twelve, give, hire_everywhere, leave_takings,
+  move_to, new_game, roam, set_caravan, stock_every_town, stuck_in_gao,
 }
-import ./helpers/player { Player, down, escape, left, lines_dated, right, up }
+import ./helpers/player { Player, down, escape, left, lines_dated, player_owing, right, up }
 import ./house
 import ./masters
 import ./news { Word }
@@ -150,16 +150,12 @@ fn dialog_text(screen: Str, title: Str) -> Text {
   rest.cut_text("╰").0
 }
 
-// Returns a player who has borrowed up to 30,000 and then rested for this many days.
-fn debtor_after(rests: Int) -> Player {
-  var player = Player()
-  _ = player.press("lbbbbb{escape}")
-  for _ in 0..rests { player.app.game.pass_day() }
-  player
-}
+// This is the first caravan, once its owner has borrowed up to 30,000.
+const borrower = caravan_with(17_000, 4, [17])
 
 test "leaving asks first if the lenders would ruin the player, though supplies will last" {
-  var player = debtor_after(210)
+  var player = player_owing(30_000, borrower)
+  player.skip_days(210)
   screen = player.press("tp\r")
   expect screen.contains("Leave anyway?") and not screen.contains("of your camels")
   expect screen.contains("The lenders will call in 40,024 in 4 days, and you'd have only 11,439.")
@@ -168,7 +164,8 @@ test "leaving asks first if the lenders would ruin the player, though supplies w
 }
 
 test "a player who stays can pay some of the debt, and then leaves at once" {
-  var player = debtor_after(210)
+  var player = player_owing(30_000, borrower)
+  player.skip_days(210)
   expect player.press("tp").contains("11,439 cowries")
   before = copy player.app.game
   expect player.press("\r").contains("Leave anyway?")
@@ -182,13 +179,15 @@ test "the lenders count on the road's last day at worst, and not after it" {
     ("", 199, 200, "in 14 days, and you'd have only 11,078."),
     ("g", 200, 203, "in 11 days, and you'd have only 11,656."),
   )
-  var early = debtor_after(safe_rests), late = debtor_after(rests)
+  var early = player_owing(30_000, borrower), late = early.twin()
+  early.skip_days(safe_rests)
+  late.skip_days(rests)
   expect early.press("{guide}tp\r").contains("To Timbuktu")
   expect late.press("{guide}tp\r").contains("The lenders will call in 40,024 {words}")
 }
 
 test "resting asks first on the day before ruin" {
-  var player = debtor_after(0)
+  var player = player_owing(30_000, borrower)
   expect not player.press("r".repeat(213)).contains("anyway?")
   screen = player.press("r")
   expect screen.contains("Rest anyway?")
@@ -198,25 +197,17 @@ test "resting asks first on the day before ruin" {
   expect player.press("ry").contains("The lenders take your camels")
 }
 
-// Returns a player who owes 39,808, with a guide and the fodder for Timbuktu.
-fn guided_debtor(purse: Int, water: Int) -> Player {
-  var player = Player()
-  set_debt(edit player.app.game, 39_808)
-  set_caravan(edit player.app.game, caravan_with(purse, 4, [0, 0, 0, 0, water, 44]))
-  _ = player.press("gt")
-  player
-}
-
 test "a purse that just covers the guide and the lenders needs no question" {
-  var player = guided_debtor(40_834, water: 44), poorer = guided_debtor(40_833, water: 44)
-  expect player.press("\r ").contains("You reach Timbuktu")
+  var player = player_owing(39_808, caravan_with(40_834, 4, [0, 0, 0, 0, 44, 44]))
+  var poorer = player_owing(39_808, caravan_with(40_833, 4, [0, 0, 0, 0, 44, 44]))
+  expect player.press("gt\r ").contains("You reach Timbuktu")
   expect player.app.game.debt.owed == 0 and player.app.game.caravan().purse == 0
-  expect poorer.press("\r").contains("call in 40,024 in 4 days, and you'd have only 40,023.")
+  expect poorer.press("gt\r").contains("call in 40,024 in 4 days, and you'd have only 40,023.")
 }
 
 test "one question gives both dangers, and one yes answers it" {
-  var player = guided_debtor(40_833, water: 0)
-  screen = player.press("\r")
+  var player = player_owing(39_808, caravan_with(40_833, 4, [0, 0, 0, 0, 0, 44]))
+  screen = player.press("gt\r")
   for words in ["The lenders will call in", "Supplies WON'T last", "a quarter of your camels"] {
     expect screen.contains(words)
   }
@@ -276,7 +267,7 @@ data Dues { has_branch: Bool, takings: u16, is_debt_due: Bool, is_rich: Bool }
 
 fn Dues.arrange(self, edit game: Game) {
   if @is_rich { give(edit game, debt.foreclosure_level) }
-  if @is_debt_due { set_debt(edit game, 39_970) }
+  if @is_debt_due { set_debt(edit game, due_tomorrow) }
   if not @has_branch { return }
   give(edit game, house.price(0))
   game.found_branch()
@@ -936,19 +927,12 @@ test "the longest line about old word of a stuck caravan fits too" {
   expect player.shows_bad_news("", line) and player.shows_bad_news("j", line)
 }
 
-// Returns a player whose debt will be called in tomorrow, at 40,024.
-fn last_day_debtor(start: Game, purse: Int) -> Player {
-  var player = Player(start)
-  set_debt(edit player.app.game, 39_970)
-  set_caravan(edit player.app.game, Caravan.new(purse, 4))
-  player
-}
-
 const called_in = "The lenders call in your debt of 40,024."
 const rent_answer = "Your steward hands you 60 in rent."
 
 test "the journal gives the sum that's called in, whether or not it can be paid" {
-  var rich = last_day_debtor(new_game, 50_000), poor = last_day_debtor(new_game, 17_000)
+  var rich = player_owing(due_tomorrow, Caravan.new(50_000, 4))
+  var poor = player_owing(due_tomorrow, Caravan.new(17_000, 4))
   expect lines_dated(rich.press("r"), "2 Nov") == [called_in, "You are free of debt."]
   expect rich.app.game.caravan().purse == 9976
   expect lines_dated(poor.press("ry"), "2 Nov") == [called_in] and poor.app.game.fate == :ruined
@@ -962,7 +946,7 @@ test "a rest at a branch is answered with the rent, which stays out of the journ
 
 test "the rent is told on a rest that needed a yes, whether it saves the player or not" {
   (purse, is_ruined) = each((39_964, false), (39_963, true))
-  var player = last_day_debtor(game_in_gao(), purse)
+  var player = player_owing(due_tomorrow, Caravan.new(purse, 4), game_in_gao())
   expect player.answer("r") is none and player.answer("y") == rent_answer
   expect (player.app.game.fate == :ruined) == is_ruined
 }
@@ -1023,7 +1007,7 @@ test "the answer points to the journal just when a line of the rest or journey i
   outing: Outing,
 ) {
   var player = Player()
-  for _ in 0..days_waited % 32 { player.app.game.pass_day() }
+  player.skip_days(days_waited % 32)
   set_caravan(edit player.app.game, caravan_with(7000, 4, [8, 0, 0, 0, 80, 80]))
   dues.arrange(edit player.app.game)
 

@@ -1,4 +1,6 @@
 import ./economy { Fortune }
+import ./game { guided_game_in }
+import ./helpers/games { wander }
 import ./journey { Route }
 import ./market { Stall }
 import ./masters { gao_to_timbuktu }
@@ -31,14 +33,6 @@ fn distances() -> Map<(Town, Town), Int> {
   days
 }
 
-// Sends the player down any road, if they're in a town.
-fn wander(edit world: World, edit rng: Rng) {
-  town = world.player.town() else return
-  route = Route { road: rng.choice(town.roads()) else panic("there are roads"), has_guide: true }
-  route.provision(edit world.player.caravan, edit world.places[Int(town)].economy.market)
-  world.player.depart(route)
-}
-
 fn merchants(world: World) -> List<Merchant> {
   world.rivals.map(rival => rival.merchant) + [world.player]
 }
@@ -49,12 +43,14 @@ test "the distances that the claims use are those of the quickest ways" {
 }
 
 test "all news was once true, and has had time to arrive" {
-  var world = new_world(each(1, 2, 3)), rng = random.new(4), history = List<[Place; 12]>()
+  var game = guided_game_in(new_world(each(1, 2, 3))), rng = random.new(4)
+  var history = List<[Place; 12]>()
   days = distances()
   for _ in 0..400 {
-    wander(edit world, edit rng)
-    history.push(world.places)
-    _ = world.pass_day()
+    wander(edit game, edit rng)
+    history.push(game.world.places)
+    game.pass_day()
+    world = game.world
 
     var listeners = Town.all.map(town => (town, world.place(town).news))
     for trader in merchants(world) {
@@ -90,8 +86,9 @@ test "word of every town reaches every other within four months" {
 }
 
 test "a merchant hears nothing on the road, and brings their own news to town" {
-  var world = new_world(6), rng = random.new(7)
-  wander(edit world, edit rng)
+  var game = guided_game_in(new_world(6)), rng = random.new(7)
+  wander(edit game, edit rng)
+  var world = copy game.world
   _ = world.pass_day()
   at_departure = world.player.news
   while world.player.town() is none {

@@ -73,6 +73,9 @@ pub fn game_with_twelve(seed: Int) -> Game {
 
 // ---- Arranging a game, in ways that no player could
 
+// A debt of this much will be called in tomorrow, at 40,024.
+pub const due_tomorrow = 39_970
+
 // Returns a caravan with as much as fits of these amounts, which are in Ware's order.
 pub fn caravan_with(purse: Int, camels: Int, amounts: [Int]) -> Caravan {
   var caravan = Caravan.new(purse, camels)
@@ -154,6 +157,7 @@ pub fn route_to(game: Game, town: Town) -> Route {
   game.route(road)
 }
 
+// Sells any salt to make room, buys supplies and sets out.
 pub fn leave_for(edit game: Game, town: Town) {
   _ = game.trade(:sell(:salt), game.caravan().count(:salt))
   game.provision(route_to(game, town))
@@ -164,11 +168,17 @@ pub fn finish_journey(edit game: Game) {
   while game.town() is none and game.fate is none { game.pass_day() }
 }
 
-// A player who's in a town may set out on any road that they can supply.
+// Sends the player down any road, if they're in a town.
+pub fn wander(edit game: Game, edit rng: Rng) {
+  town = game.town() else return
+  road = rng.choice(town.roads()) else panic("there are roads")
+  leave_for(edit game, road.to)
+}
+
+// They do that on one day in four, unless the town can't supply them.
 pub fn leave_by_chance(edit game: Game, edit rng: Rng) {
-  if game.town() is some(town) and rng.below(4) == 0 {
-    road = rng.choice(town.roads()) else panic("there are roads")
-    leave_for(edit game, road.to) catch :sold_out {}
+  if game.town() is not none and rng.below(4) == 0 {
+    wander(edit game, edit rng) catch :sold_out {}
   }
 }
 

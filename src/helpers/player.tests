@@ -2,10 +2,11 @@
 import extra/term_ui as ui
 import extra/tui
 import ../app { App }
-import ../game { Game }
-import ./games { new_game }
+import ../caravan { Caravan }
+import ../game { Game, set_debt }
+import ./games { new_game, set_caravan }
 import ../view { day_on_screen }
-import ../wares { Ware }
+import ../wares { Cowries, Ware }
 
 pub const up = "\x1b[A"
 pub const down = "\x1b[B"
@@ -17,6 +18,13 @@ pub data Player { app: App, session: ui.Session }
 
 pub fn Player.new(start: Game = new_game) -> Player {
   Player { app: App { game: start }, session: ui.Session.new((80, 24)) }
+}
+
+pub fn player_owing(owed: Cowries, caravan: Caravan, start: Game = new_game) -> Player {
+  var player = Player(start)
+  set_debt(edit player.app.game, owed)
+  set_caravan(edit player.app.game, caravan)
+  player
 }
 
 // Returns a player who's at the same point, on a screen of their own.
@@ -39,6 +47,11 @@ pub fn Player.answer(edit self, keys: Str) -> Text? {
   said = try @app.notice
   expect screen.lines().has(" {said.text}")
   said.text
+}
+
+// Lets days go by in a town, without drawing each of them.
+pub fn Player.skip_days(edit self, days: Int) {
+  for _ in 0..days { @app.game.pass_day() }
 }
 
 // Lets the days go by, with no key, until the journey is over.
