@@ -1,10 +1,10 @@
 import crc
 import random { Rng }
 import ./helpers/games {
-  await_master, bring_nearly_home, change_distant_towns, finish_journey, first_master, game_in_gao,
-  game_with_master, game_with_poor_master, game_with_twelve, give, has_written, latest_word,
-  leave_by_chance, leave_for, leave_takings, meddle, move_to, new_game, roam, route_to, set_caravan,
-  stuck_in_gao,
+  await_master, bring_master_nearly_home, bring_player_nearly_to_gao, change_distant_towns,
+  finish_journey, first_master, game_in_gao, game_with_master, game_with_poor_master,
+  game_with_twelve, give, has_written, latest_word, leave_by_chance, leave_for, leave_takings,
+  meddle, move_to, new_game, roam, route_to, set_caravan, stuck_in_gao,
 }
 import ./journal { Entry }
 import ./masters { gao_to_timbuktu, grain_market }
@@ -221,16 +221,13 @@ test "takings wait with the steward, and are collected once, with the rent" {
   var game = game_with_master()
   (purse, takings) = each((26_500, 6500), (18_000, 0))
   game.toggle_hold()
-  bring_nearly_home(edit game, purse)
+  bring_master_nearly_home(edit game, purse)
   move_to(edit game, :timbuktu)
   for _ in 0..29 { game.pass_day() }
   expect game.caravan().purse == 30_000
     and first_master(game).merchant.caravan.purse == purse - takings
 
-  // The player takes the same last day of the road.
-  var scout = copy game
-  bring_nearly_home(edit scout, 30_000)
-  game.world.player = first_master(scout).merchant
+  bring_player_nearly_to_gao(edit game, 30_000)
   game.pass_day()
   expect game.town() == :gao and game.caravan().purse == 30_000 + 1800 + takings
   expect has_written(game, "1,800 in rent") and game.steward_here().handed_over == takings
@@ -242,14 +239,14 @@ test "takings wait with the steward, and are collected once, with the rent" {
 
 test "a player who's resting at the branch gets the takings on the day that he comes home" {
   var game = game_with_master()
-  bring_nearly_home(edit game, 26_500)
+  bring_master_nearly_home(edit game, 26_500)
   game.pass_day()
   expect game.caravan().purse == 30_000 + 60 + 6500 and has_written(game, "6,500 in takings")
 }
 
 test "takings outlast the caravan that left them" {
   var game = game_with_master()
-  bring_nearly_home(edit game, 26_500)
+  bring_master_nearly_home(edit game, 26_500)
   move_to(edit game, :timbuktu)
   await_master(edit game, :timbuktu)
   _ = game.take_back(0)
@@ -260,7 +257,7 @@ test "takings outlast the caravan that left them" {
 
 test "neither a master's purse nor uncollected takings can pay the lenders" {
   var game = game_with_master()
-  bring_nearly_home(edit game, 500_000)
+  bring_master_nearly_home(edit game, 500_000)
   move_to(edit game, :timbuktu)
   await_master(edit game, :timbuktu)
   game.world.masters[0].merchant.caravan.earn(100_000)
@@ -291,7 +288,7 @@ test "a hold changes nothing until he's home, and he leaves the day after it's l
 
 test "a hold is ordered only at the caravan's branch, and isn't passed on to the next caravan" {
   var game = game_with_master()
-  bring_nearly_home(edit game, 26_500)
+  bring_master_nearly_home(edit game, 26_500)
   await_master(edit game, :gao)
   await_master(edit game, :timbuktu)
   game.toggle_hold()
@@ -529,11 +526,10 @@ test "one day's lines go in the order that the branches were opened" {
 }
 
 test "the line follows the day's rent and takings, and comes before the lenders" {
-  var game = game_with_poor_master(), scout = game_with_master()
+  var game = game_with_poor_master()
   leave_takings(edit game, 6500)
   set_debt(edit game, debt.warning_level - 1)
-  bring_nearly_home(edit scout, 30_000)
-  game.world.player = first_master(scout).merchant
+  bring_player_nearly_to_gao(edit game, 30_000)
   game.pass_day()
   expect game.lines_today().last_items(4) == [
     "Your steward hands you 60 in rent.",

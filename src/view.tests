@@ -8,9 +8,9 @@ import ./caravan { Caravan }
 import ./debt
 import ./game { hear_of_waits, raid_master, set_debt, tell_if_stuck, wait_for_lenders }
 import ./helpers/games {
-  bring_nearly_home, caravan_with, change_distant_towns, due_tomorrow, game_in_gao,
-  game_with_master, game_with_poor_master, game_with_twelve, give, hire_everywhere, leave_takings,
-  move_to, new_game, roam, set_caravan, stock_every_town, stuck_in_gao,
+  bring_master_nearly_home, caravan_with, change_distant_towns, due_tomorrow, game_in_gao,
+  game_with_master, game_with_poor_master, game_with_twelve, give, hire_everywhere, latest_word,
+  leave_takings, move_to, new_game, roam, set_caravan, stock_every_town, stuck_in_gao,
 }
 import ./helpers/player { Player, down, escape, left, lines_dated, player_owing, right, up }
 import ./house
@@ -655,8 +655,26 @@ test "with no hired caravan, the same keys give the same game as they did before
   expect checksum_of_tour(old_game()) == 1486597562
 }
 
-// In Gao, these open the panel, and choose the road to Timbuktu, five camels and 20,000.
-const choose_outfit = "k{right}{left}Cxc-++++xx"
+// In Gao, the panel opens on the road to Timbuktu, one camel and 1,000. These keys open it, and
+// raise those to five camels and 20,000.
+const choose_outfit = "k" + "c".repeat(4) + "+".repeat(19)
+
+test "the keys in k choose the road, and change the camels and the float by the lot" {
+  var player = Player(game_in_gao())
+  for (keys, words) in [
+    ("k", "1 camel and a float of 1,000 for Timbuktu"),
+    (right, "1 camel and a float of 1,000 for Tuat"),
+    (left, "1 camel and a float of 1,000 for Timbuktu"),
+    ("C", "0 camels and a float of 1,000"),
+    ("x", "x by 5 at a time"),
+    ("c", "5 camels and a float of 1,000"),
+    ("-", "5 camels and a float of 0"),
+    ("++++", "5 camels and a float of 20,000"),
+    ("xx", "x by 1 at a time"),
+  ] {
+    expect player.press(keys).contains(words)
+  }
+}
 
 test "k lists its keys, and fits out the caravan that's chosen" {
   var player = Player(game_in_gao())
@@ -693,7 +711,7 @@ test "a town with no branch can't fit out or hold, and can take back a caravan t
   var player = Player(game_with_master())
   move_to(edit player.app.game, :timbuktu)
   expect player.press("kb").contains("isn't in this town")
-  while player.app.game.world.masters[0].merchant.town() != :timbuktu { _ = player.press("r") }
+  player.rest_until_master_reaches(:timbuktu)
 
   before = copy player.app.game
   expect player.press("\r").contains("You have no branch here.")
@@ -705,7 +723,7 @@ test "a town with no branch can't fit out or hold, and can take back a caravan t
 test "with two caravans in town, b takes the one that's chosen, and o holds this branch's" {
   var player = Player(game_with_master())
   move_to(edit player.app.game, :timbuktu)
-  while player.app.game.world.masters[0].merchant.town() != :timbuktu { _ = player.press("r") }
+  player.rest_until_master_reaches(:timbuktu)
   give(edit player.app.game, 100_000)
   expect player.press("mahbk{right}c+\r").contains("2 camels for Gao, with a float of 2,000.")
 
@@ -724,7 +742,7 @@ test "the panel says that a master who can't pay is waiting" {
 
 test "o holds this branch's caravan and lets it go, and the panel gives its takings" {
   var player = Player(game_with_master())
-  bring_nearly_home(edit player.app.game, 26_500)
+  bring_master_nearly_home(edit player.app.game, 26_500)
   expect player.press("ko").contains("will stay once it's home")
   screen = player.press("r".repeat(8))
   expect screen.contains("It has handed over 6,500. Your steward has orders to hold it.")
@@ -738,7 +756,7 @@ test "o holds this branch's caravan and lets it go, and the panel gives its taki
 test "until word can come, the panel has him leaving, and no screen differs if he was raided" {
   var player = Player(game_with_master())
   _ = player.press("r")
-  word = player.app.game.word_of(player.app.game.world.masters[0]) else panic("he was seen to go")
+  word = latest_word(player.app.game)
   cargo = word.cargo else panic("something pays")
   var twin = Player(player.app.game)
   raid_master(edit twin.app.game)
@@ -824,9 +842,9 @@ test "the help has a second page, on hired caravans" {
 
 test "the lenders' warning counts neither a master's purse nor takings that are waiting" {
   var player = Player(game_with_master())
-  bring_nearly_home(edit player.app.game, 500_000)
+  bring_master_nearly_home(edit player.app.game, 500_000)
   move_to(edit player.app.game, :timbuktu)
-  while player.app.game.world.masters[0].merchant.town() != :timbuktu { _ = player.press("r") }
+  player.rest_until_master_reaches(:timbuktu)
   set_debt(edit player.app.game, 39_999)
   expect player.press(each("r", "t\r")).contains("in 1 day, and you'd have only 30,000.")
 }

@@ -48,7 +48,7 @@ pub const stuck_in_gao = "Your Gao caravan is stuck in Gao with 1,000."
 // The player is in Kano, whose caravan is held. Gao's is on the road, and has left takings.
 pub fn game_with_everything() -> Game {
   var game = game_with_master()
-  bring_nearly_home(edit game, 26_500)
+  bring_master_nearly_home(edit game, 26_500)
   move_to(edit game, :kano)
   add_branch(edit game, Branch.new(:kano, game.day()))
   set_caravan(edit game, Caravan.new(30_000, 11))
@@ -129,21 +129,30 @@ pub fn leave_takings(edit game: Game, takings: Cowries) {
   world_of(edit game).place(game.here()).steward.receive(edit giver, 0)
 }
 
-// Puts the first master a day short of Gao, with this purse and no goods.
-pub fn bring_nearly_home(edit game: Game, purse: Cowries) {
-  edit trader = world_of(edit game).masters[0].merchant
-  (trader.caravan, trader.position) = (Caravan.new(purse + 300, 5), :in_town(:timbuktu))
+// Puts a merchant on the road, sure to reach Gao tomorrow with this purse, five camels and no
+// goods.
+fn put_a_day_from_gao(edit trader: Merchant, purse: Cowries) {
+  route = Route { road: gao_to_timbuktu.reversed(), has_guide: true }
+  (trader.caravan, trader.position) = (Caravan.new(purse + route.fee(), 5), :in_town(:timbuktu))
   for ware in wares.supplies { trader.caravan.add(ware, 30) }
-  trader.depart(Route { road: gao_to_timbuktu.reversed(), has_guide: true })
+  trader.depart(route)
 
-  // A storm uses up the only day that he could lose.
-  :on_road(begun) = trader.position else panic("he has left")
+  // A storm uses up the only day that they could lose.
+  :on_road(begun) = trader.position else panic("they have left")
   var trip = begun
   for luck in [journey.Luck.sandstorm, :fair, :fair, :fair, :fair] {
     _ = trip.pass_day(edit trader.caravan, luck)
   }
 
   trader.position = :on_road(trip)
+}
+
+pub fn bring_master_nearly_home(edit game: Game, purse: Cowries) {
+  put_a_day_from_gao(edit world_of(edit game).masters[0].merchant, purse)
+}
+
+pub fn bring_player_nearly_to_gao(edit game: Game, purse: Cowries) {
+  put_a_day_from_gao(edit world_of(edit game).player, purse)
 }
 
 pub fn change_distant_towns(edit game: Game) {

@@ -2,9 +2,10 @@
 import extra/term_ui as ui
 import extra/tui
 import ../app { App }
+import ../atlas { Town }
 import ../caravan { Caravan }
 import ../game { Game, set_debt }
-import ./games { new_game, set_caravan }
+import ./games { first_master, new_game, set_caravan }
 import ../view { day_on_screen }
 import ../wares { Cowries, Ware }
 
@@ -52,6 +53,10 @@ pub fn Player.answer(edit self, keys: Str) -> Text? {
 // Lets days go by in a town, without drawing each of them.
 pub fn Player.skip_days(edit self, days: Int) {
   for _ in 0..days { @app.game.pass_day() }
+}
+
+pub fn Player.rest_until_master_reaches(edit self, town: Town) {
+  while first_master(@app.game).merchant.town() != town { _ = @press("r") }
 }
 
 // Lets the days go by, with no key, until the journey is over.
