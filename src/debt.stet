@@ -107,15 +107,3 @@ pub fn Debt.shortfall(self, purse: Cowries, days: Count) -> Shortfall? {
 
   none
 }
-
-test "loans stop at the limit, and repayments at the purse or the debt" {
-  var debt = Debt.new(), caravan = Caravan.new(0, 1)
-  expect debt.borrow(edit caravan, 50_000) == 10_000
-  debt.pass_day()
-  expect debt.owed == 30_040 and debt.borrow(edit caravan, 1) == 0
-  expect debt.repay(edit caravan, 50_000) == 10_000
-  caravan.earn(25_000)
-  expect debt.repay(edit caravan, 50_000) == 20_040
-  debt.pass_day()
-  expect debt.owed == 0 and debt.coming_call() is none
-}

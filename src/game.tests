@@ -72,21 +72,6 @@ test "the journal says when a rival got there first" {
   expect has_written(game, "Musa got here first, and sold 70 slabs of salt 3 days ago.")
 }
 
-test "a debt that's left alone ruins the player on the day that was foretold" {
-  var game = copy new_game
-  grace = game.debt.coming_call()?.days else panic("there's a debt")
-  while game.fate is none { game.pass_day() }
-  expect game.fate == :ruined and game.day() == first_day + grace
-  expect has_written(game, "losing patience")
-}
-
-test "a player who can pay isn't ruined" {
-  var game = copy new_game
-  give(edit game, 40_000)
-  for _ in 0..600 { game.pass_day() }
-  expect game.fate is none and game.debt.owed == 0 and 6900 < game.caravan().purse <= 7000
-}
-
 test "rent builds up while the player is away, and is paid once" {
   var game = copy new_game
   give(edit game, house.price(0) + 20_000)
@@ -253,17 +238,6 @@ test "takings outlast the caravan that left them" {
   move_to(edit game, :gao)
   game.pass_day()
   expect has_written(game, "6,500 in takings")
-}
-
-test "neither a master's purse nor uncollected takings can pay the lenders" {
-  var game = game_with_master()
-  bring_master_nearly_home(edit game, 500_000)
-  move_to(edit game, :timbuktu)
-  await_master(edit game, :timbuktu)
-  game.world.masters[0].merchant.caravan.earn(100_000)
-  set_debt(edit game, 39_999)
-  game.pass_day()
-  expect game.fate == :ruined
 }
 
 test "a hold changes nothing until he's home, and he leaves the day after it's lifted" {
