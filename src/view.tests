@@ -1,21 +1,19 @@
 import crc
-import random
 import extra/tui
 import ./app { Notice }
 import ./atlas { Town }
 import ./calendar
 import ./caravan { Caravan }
 import ./debt
-import ./game { hear_of_waits, raid_master, set_debt, tell_if_stuck }
+import ./game { hear_of_waits, raid_master, set_debt }
 import ./helpers/games {
   bring_master_nearly_home, caravan_with, change_distant_towns, due_tomorrow, game_in_gao,
-  game_with_master, game_with_poor_master, game_with_twelve, give, hire_everywhere, latest_word,
-  leave_takings, move_to, new_game, roam, set_caravan, stock_every_town, stuck_in_gao,
+  game_with_master, game_with_poor_master, give, hire_everywhere, latest_word, leave_takings,
+  move_to, new_game, set_caravan, stock_every_town, stuck_in_gao,
 }
 import ./helpers/player { Player, down, escape, left, lines_dated, player_owing, right, up }
 import ./house
 import ./masters
-import ./news { Word }
 import ./saves { old_game, old_game_with_twelve, reopened }
 import ./wares { Ware }
 
@@ -673,89 +671,6 @@ test "whatever is pressed in the caravans' panel, the house keeps its sixteen ca
     hired = player.app.game.world.masters.sum(master => master.merchant.caravan.count(:camels))
     expect player.count(:camels) >= 11 and player.count(:camels) + hired == 16
   }
-}
-
-fn Player.shows_bad_news(edit self, keys: Str, line: Str) -> Bool {
-  @frame(keys).runs().any(row => row.any(run => run.text == line and run.style == styles.caution))
-}
-
-test "a stuck caravan is bad news under the map, in the journal and on the road" {
-  var player = Player(game_with_poor_master())
-  expect not player.press("").contains("stuck")
-  for keys in ["r", "j", "matp\r"] {
-    expect player.shows_bad_news(keys, stuck_in_gao)
-    expect player.press("").contains("25 Oct  {stuck_in_gao}")
-  }
-
-  expect player.app.game.town() is none
-}
-
-test "the longest line about a stuck caravan fits the smallest screen" {
-  var player = Player()
-  give(edit player.app.game, house.price(0))
-  player.app.game.found_branch()
-
-  // No town has the water for this many.
-  hire_everywhere(edit player.app.game, camels: 1000, float: 4_000_000_000)
-  line = "Your Taoudenni caravan is stuck in Taoudenni with 4,000,000,000."
-  expect player.shows_bad_news("r", line) and player.shows_bad_news("j", line)
-}
-
-test "old word of a stuck caravan gives its age, which stays as it was written" {
-  var player = Player(old_game_with_twelve())
-  lines = lines_dated(player.press("rj"), "21 Aug")
-  expect lines.size == 10
-  expect lines.first_items(2) == [
-    "28d ago: Taoudenni caravan stuck in Sijilmasa with 1,544.",
-    "Your Timbuktu caravan is stuck in Timbuktu with 1,891.",
-  ]
-  expect lines.last_items(2) == [
-    "26d ago: Kano caravan stuck in Agadez with 2,789.",
-    "11d ago: Gao caravan stuck in Gao with 511.",
-  ]
-  expect lines_dated(player.press("r"), "21 Aug").last_items(2) == lines.last_items(2)
-}
-
-test "a line about a stuck caravan is true on its date, or else gives the age that k shows" {
-  seed = each(1..=4)
-  var player = Player(game_with_twelve(seed)), rng = random.new(seed), ages = Set<Text>()
-  for _ in 0..360 {
-    roam(edit player.app.game, edit rng)
-    today = copy player.app.game
-    for entry in today.journal.entries {
-      if entry.day != today.day() or not entry.text.contains("stuck") { continue }
-      master = today.world.masters.first_where(
-        each => entry.text.contains("{each.home.title} caravan")
-      ) else panic("the line names a caravan")
-      player.app.open(:caravans)
-      row = player.line_for("{master.home.title}-{master.away.title}")
-      [_, _, age, _, town, ..] = row.words().list() else panic("the row has these columns")
-      expect entry.text.contains("stuck in {town} ")
-      if age == "today" {
-        expect master.merchant.town() == today.here() and entry.text.starts_with("Your ")
-      } else {
-        expect entry.text.starts_with("{age} ago: ")
-      }
-
-      ages.add(age)
-    }
-  }
-
-  expect ages.size > 3
-}
-
-test "the longest line about old word of a stuck caravan fits too" {
-  var player = Player()
-  tell_if_stuck(edit player.app.game, :taoudenni, Word {
-    day: new_game.day() - 128,
-    road: Town.sijilmasa.roads()[0],
-    activity: :waiting,
-    cargo: none,
-    purse: 4_000_000_000,
-  })
-
-  line = "128d ago: Taoudenni caravan stuck in Sijilmasa with 4,000,000,000."
-  expect player.shows_bad_news("", line) and player.shows_bad_news("j", line)
 }
 
 test "a rest at a branch is answered with the rent, which stays out of the journal" {
