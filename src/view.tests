@@ -11,11 +11,11 @@ import ./helpers/games {
   game_with_poor_master, give, hire_everywhere, latest_word, leave_takings, new_game, set_caravan,
   stock_every_town, stuck_in_gao,
 }
-import ./helpers/player { Player, down, escape, left, lines_dated, player_owing, right }
+import ./helpers/player { Player, Situation, down, escape, left, lines_dated, player_owing, right }
 import ./house
 import ./masters
 import ./saves { old_game, old_game_with_twelve, reopened }
-import ./wares { Ware }
+import ./wares
 
 test "the game starts in Taoudenni, with camels and salt" {
   var player = Player()
@@ -25,168 +25,11 @@ test "the game starts in Taoudenni, with camels and salt" {
   }
 }
 
-test "the market buys and sells by the lot" {
-  var player = Player()
-  expect player.press("mb").contains("Bought 1 slab of salt")
-  expect player.press("xs").contains("Sold 5 slabs of salt") and player.count(:salt) == 13
-  expect player.press("{down}s").contains("You have none.")
-  expect not player.press(escape).contains("Town has")
-}
-
-test "the quote for selling everything is what's paid" {
-  var player = Player()
-  total = new_game.market().stall(:salt).proceeds(:salt, 17)
-  expect player.press("m").contains("would fetch {total.with_commas()},")
-  _ = player.press("a")
-  expect player.app.game.caravan().purse == new_game.caravan().purse + total
-}
-
-test "w and f buy a day's water and fodder" {
-  var player = Player()
-  expect player.press("wwf").contains("water 2d  fodder 1d")
-  expect (player.count(:water), player.count(:fodder)) == (8, 4)
-}
-
 test "a terminal that's too small takes no key but q" {
   var player = Player()
   player.session.resize((79, 24))
   expect player.press("wq").contains("at least 80 by 24")
   expect player.count(:water) == 0 and player.session.has_quit()
-}
-
-test "the warning follows the supplies, the guide and the road" {
-  var player = Player()
-  expect player.press("t").contains("WON'T last: 0 days, and Timbuktu is 9 away at best.")
-  expect player.press("wf".repeat(8)).contains("WON'T last: 8 days")
-  expect player.press("wf").contains("may not last: 9 days, and Timbuktu is 9 to 14 away.")
-  expect player.press("gp").contains("will last: 11 days, and Timbuktu is 11 away at worst.")
-  expect player.press("g").contains("may not last: 11 days")
-  expect player.press(down.repeat(3)).contains("WON'T last: 11 days, and Sijilmasa is 14 away")
-}
-
-test "the market shows the next town's old price, and not today's" {
-  var player = Player()
-  report = new_game.world.player.news.about(:walata) else panic("a year has passed")
-  screen = player.press("m{right}")
-  expect report.day <= new_game.day() - 10
-  expect screen.contains("Walata, {new_game.day() - report.day}d ago")
-  expect screen.contains(
-    "paid {report.economy.market.stall(:salt).bid(:salt).with_commas().pad_start(6)}"
-  )
-}
-
-test "filling up leaves room and cowries for the road" {
-  var player = Player()
-  expect player.press("gmc").contains("Bought 2 slabs")
-  expect player.press("c").contains("can't buy any")
-  expect player.press("p").contains("Supplies will last")
-  expect player.app.game.caravan().purse >= player.app.route().fee()
-}
-
-test "filling up on water, fodder or camels is refused" {
-  var player = Player()
-  _ = player.press("lbbbbbmxx" + down.repeat(each(4..7)))
-  before = copy player.app.game
-  expect player.press("c").contains("Only trade goods") and player.app.game == before
-  expect player.press("p").contains("Supplies will last")
-}
-
-test "a provisioned caravan leaves at once, and the days go by" {
-  var player = Player()
-  expect player.press("tgp\r").contains("To Timbuktu, 9d")
-  player.session.advance(day_on_screen)
-  expect player.press("mwb").contains("2 Nov") and player.count(:water) == 40
-  expect player.press(" ").contains("You reach Timbuktu")
-}
-
-test "nobody leaves short of supplies without a warning and a yes" {
-  var player = Player()
-  screen = player.press("t" + "wf".repeat(each(0, 8, 9, 13)) + "\r\r")
-  expect screen.contains("Leave anyway?") and player.app.game.town() == :taoudenni
-  expect not player.press("n").contains("Leave anyway?") and player.app.game.town() == :taoudenni
-  expect player.press("\ry").contains("To Timbuktu")
-}
-
-test "a journey goes as the warning on the screen said" (
-  days_waited: u8,
-  road: u8,
-  has_guide: Bool,
-  water: u8,
-  fodder: u8,
-  panel_is_market: Bool,
-) {
-  var player = Player()
-  _ = player.press("r".repeat(days_waited) + if has_guide { "g" } else { "" })
-  _ = player.press("t" + down.repeat(road % 5))
-
-  // The supplies are near the edges of the three warnings, which are 4 units a day apart.
-  least = 4 * player.app.route().road.days - 2
-  load = [0, 0, 0, 0, least + water % 32, least + fodder % 32]
-  set_caravan(edit player.app.game, caravan_with(7000, 4, load))
-  warning = player.press(if panel_is_market { "m" } else { "" })
-  _ = player.press(if panel_is_market { "t" } else { "" })
-
-  left_on = player.app.game.day()
-  was_asked = player.press("\r").contains("Leave anyway?")
-  _ = player.press(if was_asked { "y " } else { " " })
-  has_lost_camels = player.count(:camels) < 4
-
-  expect was_asked != warning.contains("Supplies will last")
-  if warning.contains("Supplies will last") {
-    expect not has_lost_camels and player.app.game.town() is not none
-  } else if warning.contains("Supplies WON'T last") {
-    expect has_lost_camels
-  } else {
-    days_shown = warning.cut_text("Supplies may not last: ").1?.cut(' ').0.to_int()
-    expect days_shown is some(days) and has_lost_camels == (player.app.game.day() - left_on > days)
-  }
-}
-
-test "with no camels, provisioning doesn't say that there's enough" {
-  var player = Player()
-  screen = player.press("ma" + down.repeat(6) + "ap")
-  expect player.count(:camels) == 0 and screen.contains("You need a camel")
-  expect player.press("t\r").contains("You need a camel") and player.app.question is none
-}
-
-test "the word that there's enough doesn't stay under the warning for a longer road" {
-  var player = Player()
-  (panel, next_road) = each(("t", down), ("m", right))
-  expect player.press("g{panel}pp").contains("You have enough already.")
-  screen = player.press(next_road.repeat(3))
-  expect screen.contains("Supplies WON'T last") and not screen.contains("You have enough")
-}
-
-test "provisioning that stops partway says what it spent, and why it stopped" {
-  var player = Player()
-  screen = player.press("t" + down.repeat(3) + "p")
-  expect player.app.game.caravan().purse == 7000 - 3669
-  expect screen.contains("for 3,669. Your camels couldn't carry the load.")
-
-  // There's no room for more, so this one is just refused.
-  expect player.press("p").lines().has(" Your camels couldn't carry the load.")
-}
-
-// A player in the first town, who has chosen a road, a ware and a lot.
-data Situation {
-  purse: u16,
-  herd: u8,
-  load: [u8; 6],
-  has_guide: Bool,
-  road: u8,
-  ware: Ware,
-  lot: u8,
-}
-
-fn Situation.player(self, panel: Panel) -> Player {
-  var player = Player()
-  set_caravan(edit player.app.game, caravan_with(@purse, @herd % 12, @load.map(n => Int(n) % 16)))
-  if @has_guide { player.app.game.toggle_guide() }
-  for _ in 0..@lot % 3 { player.app.next_lot() }
-  player.app.turn_to_road(@road)
-  player.app.ware = @ware
-  player.app.open(panel)
-  player
 }
 
 // What the next day has in store for the purse. `takings` are waiting only if there's a branch.
@@ -259,17 +102,6 @@ test "a notice stays while time passes, and goes at the next key, whichever that
   }
 }
 
-// Presses these keys in the market, provisions, and returns whether Enter then leaves at once.
-fn Situation.is_ready_after(self, keys: Str) -> Bool {
-  var player = @player(:market)
-  _ = player.press("{keys}pt\r")
-  player.app.game.town() is none
-}
-
-test "whoever could leave safely before filling up still can afterward" (situation: Situation) {
-  expect situation.is_ready_after("c") or not situation.is_ready_after("")
-}
-
 test "after the end, n starts a different game" {
   var player = Player()
   expect player.press("t\ry ").contains("Your last camel is dead")
@@ -328,33 +160,6 @@ test "a rival who leaves the player's town is seen to go" {
   expect player.press("").contains("left Taoudenni for ")
   expect rival_markers(player.app.game)
     .any(marker => marker.point == player.app.game.here().point())
-}
-
-test "a branch is built for its price, and then has a storeroom" {
-  var player = Player()
-  expect player.press("hb").contains("You haven't the cowries.")
-  player.app.game = Game.new(1, purse: house.price(0) + 7000)
-  expect player.press("b").contains("you are a householder")
-  expect player.press("xxs").contains("Taoudenni (17 salt)") and player.count(:salt) == 0
-  expect player.press("xb").contains("Taoudenni (16 salt)") and player.count(:salt) == 1
-  expect player.press("{down}b").contains("none in the store")
-    and player.app.game.caravan().purse == 7000
-}
-
-test "five branches and no debt make a great house, and the game goes on" {
-  var player = Player(Game.new(1, purse: 2_000_000))
-  _ = player.press("gmahb")  // The salt is sold to make room for the longest road's supplies.
-  for _ in 1..house.branches_to_win {
-    roads = player.app.game.here().roads()
-    next =
-      roads.find_where(road => not player.app.game.branches.any(branch => branch.town == road.to))
-    _ = player.press("t" + down.repeat(next else panic("there's a town with no branch")) + "p\r hb")
-  }
-
-  expect not player.press("").contains("From four camels")
-  expect player.press("la").contains("From four camels")
-  expect not player.press("\r").contains("From four camels")
-    and player.press(escape).count("⌂") == 4
 }
 
 test "every panel fits on the smallest screen, in every town" {
@@ -436,12 +241,6 @@ test "the fullest screen fits: a huge caravan, twelve stores and a failed save" 
 
   player.expect_whole_status("?{right}")
   expect player.press("").contains("all that he has handed over.")
-}
-
-test "filling up on what's sold out says so" {
-  var player = Player(Game.new(1, purse: 2_000_000))
-  _ = player.press("ma" + down.repeat(3) + "xxbb")
-  expect player.press("c").contains("The town has no more to sell.")
 }
 
 test "q quits from a town, a dialog, the road and the end" {

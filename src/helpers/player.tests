@@ -1,11 +1,11 @@
 // Plays the game by its keys, on a screen of 80 by 24 that needs no terminal.
 import extra/term_ui as ui
 import extra/tui
-import ../app { App }
+import ../app { App, Panel }
 import ../atlas { Town }
 import ../caravan { Caravan }
 import ../game { Game, set_debt }
-import ./games { first_master, new_game, set_caravan }
+import ./games { caravan_with, first_master, new_game, set_caravan }
 import ../view { day_on_screen }
 import ../wares { Cowries, Ware }
 
@@ -84,4 +84,26 @@ pub fn Player.line_for(edit self, road: Str) -> Text {
 // Returns the journal's lines that are on the screen under this date.
 pub fn lines_dated(screen: Str, date: Str) -> List<Text> {
   screen.replace("│", "").lines().filter_map(row => "{try row.trim().strip_prefix("{date}  ")}")
+}
+
+// A player in the first town, who has chosen a road, a ware and a lot.
+pub data Situation {
+  purse: u16,
+  herd: u8,
+  load: [u8; 6],
+  has_guide: Bool,
+  road: u8,
+  ware: Ware,
+  lot: u8,
+}
+
+pub fn Situation.player(self, panel: Panel) -> Player {
+  var player = Player()
+  set_caravan(edit player.app.game, caravan_with(@purse, @herd % 12, @load.map(n => Int(n) % 16)))
+  if @has_guide { player.app.game.toggle_guide() }
+  for _ in 0..@lot % 3 { player.app.next_lot() }
+  player.app.turn_to_road(@road)
+  player.app.ware = @ware
+  player.app.open(panel)
+  player
 }
