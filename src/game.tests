@@ -169,16 +169,6 @@ test "twelve caravans, and the world around them, go as they did before the jour
   expect checksum_of_year(old_game_with_twelve()) == 393924518
 }
 
-// Gives the player word of this many penniless masters, so that tomorrow brings a line for each.
-pub fn hear_of_waits(edit game: Game, count: Size) {
-  for home in Town.all.first_items(count) {
-    game.world.masters.push(
-      Master.new(home.roads()[0], Caravan.new(0, 1), News.new(), game.day() - 1)
-    )
-    game.world.take_leave_of_masters(home)
-  }
-}
-
 // Passes a day, checks where every cowrie went, and returns the takings that reached the player.
 fn Game.pass_audited_day(edit self) -> Int {
   morning = copy self
