@@ -128,12 +128,6 @@ test "steady trading makes a great house, in more than one year and fewer than f
   expect game.day() > first_day + calendar.days_per_year
 }
 
-// Takes a quarter of the first master's goods, as raiders would.
-pub fn raid_master(edit game: Game) {
-  edit caravan = game.world.masters[0].merchant.caravan
-  for ware in wares.goods { caravan.lose(ware, caravan.count(ware) / 4) }
-}
-
 // Roams for a year, and returns a checksum of each day's markets, talk, takings and merchants.
 fn checksum_of_year(start: Game) -> u32 {
   var game = copy start, rng = random.new(1), checksum: u32 = 0
