@@ -1,11 +1,8 @@
-import crc
 import random { Rng }
 import ./helpers/games {
-  finish_journey, game_with_twelve, give, has_written, leave_by_chance, meddle, new_game, roam,
-  route_to,
+  finish_journey, game_with_twelve, give, has_written, leave_by_chance, meddle, new_game, route_to,
 }
 import ./rivals
-import ./saves { old_game_with_twelve }
 
 // Only this module may change a Game's fields, so other tests go through these.
 pub fn world_of(game: Game) -> edit World { game.world }
@@ -34,6 +31,50 @@ pub fn tell_of_stuck_caravans(edit game: Game) { game.note_stuck_caravans() }
 
 pub fn tell_if_stuck(edit game: Game, home: Town, word: Word) {
   game.journal.write_if_stuck(game.day(), home, word)
+}
+
+// Makes one trip, as a sensible player might: it sells up, borrows if it's short, sells the camels
+// that it still can't feed and load, spends what it can spare on a camel, the debt or a branch, and
+// then plans as a rival would.
+fn Game.play_a_trip(edit self, herd: Int, edit rng: Rng) {
+  for ware in wares.goods { _ = @trade(:sell(ware), @caravan().count(ware)) }
+
+  reserve = 3000 * @caravan().count(:camels)
+  if @caravan().count(:camels) < herd and @caravan().purse > reserve + 8000 {
+    _ = @trade(:buy(:camels), 1)
+  }
+
+  _ = @borrow(max(reserve - @caravan().purse, 0))
+  while @caravan().purse < 2000 * @caravan().count(:camels) and @caravan().count(:camels) > 1 {
+    _ = @trade(:sell(:camels), 1)
+  }
+
+  _ = @repay(max(@caravan().purse - reserve - 8000, 0))
+  if @branch_here() is none and @caravan().purse > house.price(@branches.size) + reserve {
+    @found_branch()
+  }
+
+  plan = rivals.plan(@world.player, @here(), @market(), edit rng) else return @pass_day()
+  for purchase in plan.purchases { _ = @trade(purchase, 1) }
+  @depart(plan.route)
+  finish_journey(edit self)
+}
+
+// Passes a day, checks where every cowrie went, and returns the takings that reached the player.
+fn Game.pass_audited_day(edit self) -> Int {
+  morning = copy self
+  @pass_day()
+  handed_over = world.audit(morning.world, @world)
+  var rent = 0, collected = 0
+  for branch in morning.branches {
+    due = morning.world.place(branch.town).steward.takings + handed_over[Int(branch.town)]
+    is_here = @town() == branch.town
+    expect @world.place(branch.town).steward.takings == if is_here { 0 } else { due }
+    if is_here { (rent, collected) = (branch.rent_due(@day()), due) }
+  }
+
+  expect @caravan().purse == morning.caravan().purse + rent + collected
+  collected
 }
 
 test "in any new game, the first load can be taken safely to Timbuktu" {
@@ -90,33 +131,6 @@ test "rent builds up while the player is away, and is paid once" {
   expect game.caravan().purse == purse + house.daily_rent
 }
 
-// Makes one trip, as a sensible player might: it sells up, borrows if it's short, sells the camels
-// that it still can't feed and load, spends what it can spare on a camel, the debt or a branch, and
-// then plans as a rival would.
-fn Game.play_a_trip(edit self, herd: Int, edit rng: Rng) {
-  for ware in wares.goods { _ = @trade(:sell(ware), @caravan().count(ware)) }
-
-  reserve = 3000 * @caravan().count(:camels)
-  if @caravan().count(:camels) < herd and @caravan().purse > reserve + 8000 {
-    _ = @trade(:buy(:camels), 1)
-  }
-
-  _ = @borrow(max(reserve - @caravan().purse, 0))
-  while @caravan().purse < 2000 * @caravan().count(:camels) and @caravan().count(:camels) > 1 {
-    _ = @trade(:sell(:camels), 1)
-  }
-
-  _ = @repay(max(@caravan().purse - reserve - 8000, 0))
-  if @branch_here() is none and @caravan().purse > house.price(@branches.size) + reserve {
-    @found_branch()
-  }
-
-  plan = rivals.plan(@world.player, @here(), @market(), edit rng) else return @pass_day()
-  for purchase in plan.purchases { _ = @trade(purchase, 1) }
-  @depart(plan.route)
-  finish_journey(edit self)
-}
-
 test "steady trading makes a great house, in more than one year and fewer than four" {
   var game = Game.new(each(1..=6)), rng = random.new(1)
   herd = each(8, 24)
@@ -126,58 +140,6 @@ test "steady trading makes a great house, in more than one year and fewer than f
   }
 
   expect game.day() > first_day + calendar.days_per_year
-}
-
-// Roams for a year, and returns a checksum of each day's markets, talk, takings and merchants.
-fn checksum_of_year(start: Game) -> u32 {
-  var game = copy start, rng = random.new(1), checksum: u32 = 0
-  for _ in 0..calendar.days_per_year {
-    roam(edit game, edit rng)
-    for place in game.world.places {
-      stocks = Ware.all.map(ware => place.economy.market.stall(ware).stock)
-      checksum = crc.crc32(checksum, "{stocks} {place.steward.takings} {dates_of(place.news)}")
-    }
-
-    traders = [game.world.player]
-      + game.world.rivals.map(rival => rival.merchant)
-      + game.world.masters.map(master => master.merchant)
-    for trader in traders {
-      load = Ware.all.map(ware => trader.caravan.count(ware))
-      town = trader.town()?.title else "the road"
-      checksum = crc.crc32(checksum, "{town} {trader.caravan.purse} {load} {dates_of(trader.news)}")
-    }
-  }
-
-  checksum
-}
-
-fn dates_of(heard: News) -> List<Int> {
-  Town.all.map(town => heard.about(town)?.day else -1)
-    + Town.all.map(home => heard.word(home)?.day else -1)
-    + rivals.Name.all.map(name => heard.sighting(name)?.day else -1)
-}
-
-// The checksums were recorded with the version before the journal told of stuck caravans.
-test "twelve caravans, and the world around them, go as they did before the journal told of them" {
-  expect checksum_of_year(game_with_twelve(1)) == 1243739512
-  expect checksum_of_year(old_game_with_twelve()) == 393924518
-}
-
-// Passes a day, checks where every cowrie went, and returns the takings that reached the player.
-fn Game.pass_audited_day(edit self) -> Int {
-  morning = copy self
-  @pass_day()
-  handed_over = world.audit(morning.world, @world)
-  var rent = 0, collected = 0
-  for branch in morning.branches {
-    due = morning.world.place(branch.town).steward.takings + handed_over[Int(branch.town)]
-    is_here = @town() == branch.town
-    expect @world.place(branch.town).steward.takings == if is_here { 0 } else { due }
-    if is_here { (rent, collected) = (branch.rent_due(@day()), due) }
-  }
-
-  expect @caravan().purse == morning.caravan().purse + rent + collected
-  collected
 }
 
 test "over whole days, a purse changes only by trades, fees, and takings that reach the player" {

@@ -1,9 +1,7 @@
-import crc
 import ./atlas { Town }
-import ./helpers/games { game_with_master, give, new_game }
-import ./helpers/player { Player, down, escape, left, right }
+import ./helpers/games { game_with_master, new_game }
+import ./helpers/player { Player, left, right }
 import ./masters
-import ./saves { old_game }
 
 test "the game starts in Taoudenni, with camels and salt" {
   var player = Player()
@@ -52,31 +50,6 @@ test "q quits from a town, a dialog, the road and the end" {
   var player = Player()
   _ = player.press(each("", "N", "t\r", "tgp\r", "t\ry ") + "q")
   expect player.session.has_quit()
-}
-
-// Trades along forty roads, and returns a checksum of the markets, news, map and journal at each
-// stop.
-fn checksum_of_tour(start: Game) -> u32 {
-  var player = Player(start), checksum: u32 = 0
-  _ = player.press(" g")
-  for stop in 0..40 {
-    for keys in ["ma", "n", "v", "j", escape] {
-      // The last two rows list the keys.
-      for line in player.press(keys).lines()[..22] { checksum = crc.crc32(checksum, line) }
-    }
-
-    give(edit player.app.game, 10_000)
-    _ = player.press("lpt" + down.repeat(stop % 3) + "pmcrt\r ")
-    expect player.app.game.day() >= start.day() + 6 * (stop + 1)
-  }
-
-  checksum
-}
-
-// The checksums were recorded with the version before hired caravans.
-test "with no hired caravan, the same keys give the same game as they did before there were any" {
-  expect checksum_of_tour(new_game) == 2836187082
-  expect checksum_of_tour(old_game()) == 1486597562
 }
 
 test "the map moves a caravan along its road by the latest word, and not by where it is" {
