@@ -53,6 +53,19 @@ test "a refusal to fit out is on the screen, and changes nothing" {
   expect player.app.game == game_in_gao()
 }
 
+test "k says so if there's no branch here" {
+  var player = Player()
+  expect player.press("k").contains("You have no branch in Taoudenni to fit one out.")
+}
+
+test "lifting a hold and taking a caravan back each have their answer" {
+  var player = Player(game_in_gao())
+  expect player.answer("k{left}cccc\r") == "Fitted out 5 camels for Kano, with a float of 1,000."
+  expect player.answer("oo") == "The caravan from Gao is free to go."
+  expect player.answer("b") == "Took back 5 camels, any load, and a purse of 1,000."
+  expect player.app.game.journal.entries.last()?.text == "You take back your caravan from Gao."
+}
+
 test "a town with no branch can't fit out or hold, and can take back a caravan that's there" {
   var player = Player(game_with_master())
   move_to(edit player.app.game, :timbuktu)

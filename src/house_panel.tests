@@ -26,3 +26,8 @@ test "five branches and no debt make a great house, and the game goes on" {
   expect not player.press("\r").contains("From four camels")
     and player.press(escape).count("⌂") == 4
 }
+
+test "a new player's house is a debtor's" {
+  var player = Player()
+  expect player.press("h").contains("Your house: you are a debtor")
+}

@@ -3,8 +3,8 @@ import ./app { Panel }
 import ./caravan { Caravan }
 import ./game { set_debt, wait_for_lenders }
 import ./helpers/games {
-  bring_master_nearly_home, caravan_with, due_tomorrow, game_with_master, give, move_to,
-  set_caravan, stock_every_town,
+  bring_master_nearly_home, caravan_with, due_tomorrow, game_in_gao, game_with_master, give,
+  move_to, set_caravan, stock_every_town,
 }
 import ./helpers/player { Player, escape, lines_dated, player_owing }
 
@@ -54,6 +54,21 @@ test "the moneylender lends up to the limit, and takes repayments" {
   expect player.press("bbbbb").contains("won't lend you any more")
   expect player.press("p").contains("owe 28,000  15,000 cowries")
   expect player.press("a").contains("owe 13,000  0 cowries")
+}
+
+test "a player who has paid all that they have can't pay more, or a guide" {
+  var player = Player()
+  expect player.answer("la") == "Paid 7,000."
+  expect player.press("").contains("You owe 13,000. In 830 days that will be 40,038")
+  expect player.answer("p") == "You haven't the cowries."
+  expect player.answer("gt\r") == "You haven't the cowries."
+  expect player.app.question is none and player.app.game.town() == :taoudenni
+}
+
+test "with no debt, paying has no answer and changes nothing" {
+  var player = Player(game_in_gao())
+  expect player.press("l").contains("You owe nothing.")
+  expect player.answer("p") is none and player.app.game == game_in_gao()
 }
 
 test "the moneylender gives the very sum that will be called in" {

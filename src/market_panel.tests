@@ -1,6 +1,6 @@
 import ./game { Game }
 import ./helpers/games { new_game }
-import ./helpers/player { Player, Situation, down, escape, right }
+import ./helpers/player { Player, Situation, down, escape, left, right }
 
 // Presses these keys in the market, provisions, and returns whether Enter then leaves at once.
 fn Situation.is_ready_after(self, keys: Str) -> Bool {
@@ -66,4 +66,26 @@ test "filling up on what's sold out says so" {
 
 test "whoever could leave safely before filling up still can afterward" (situation: Situation) {
   expect situation.is_ready_after("c") or not situation.is_ready_after("")
+}
+
+test "the next town's price is green, with the gain, only if it's more than the cost here" {
+  var player = Player()
+  _ = player.press("m")
+  expect player.line_for("│ Salt").ends_with("(+644) paid 883")
+  expect player.style_of("Salt", "883")?.color == styles.good.color  // Its row is highlighted.
+  grain = player.line_for("│ Grain")
+  expect grain.contains(" 584 ") and grain.ends_with(" 0 paid 555")
+  expect player.style_of("Grain", "555") == styles.faint
+
+  expect player.press(left).contains("Tuat, 14d ago")
+  expect player.line_for("│ Salt").contains("(+682)")
+  expect player.line_for("│ Grain").contains("(+235)")
+}
+
+test "water is traded by the day, and x comes round to a lot of one" {
+  var player = Player()
+  expect player.press("m" + down.repeat(4))
+    .contains("Traded by the day: each camel uses a skin a day on the road.")
+  expect player.answer("xb") == "Bought 20 skins of water for 560."
+  expect player.answer("xxb") == "Bought 4 skins of water for 112."
 }

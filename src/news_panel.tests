@@ -23,6 +23,20 @@ test "the news lists every town, with the age of its prices" {
   expect row.contains(" {report.economy.market.stall(:grain).bid(:grain)} ")
 }
 
+test "the news has a low price in cyan, and a high one in green" {
+  var player = Player()
+  _ = player.press("n")
+  expect player.style_of("Taoudenni", "214") == styles.bargain
+  expect player.style_of("Timbuktu", "883") == styles.plain
+  expect player.style_of("Walata", "913") == styles.good
+}
+
+test "a rival is shown as last heard of, or as they are if they're in town" {
+  var player = Player()
+  expect player.press("v").contains("Idris left Timbuktu for Gao 17 days ago, with no cargo.")
+  expect player.press("r").contains("Hadiza is here, with 15 camels.")
+}
+
 test "no screen shows how distant towns and rivals really stand" {
   var player = Player()
   set_caravan(edit player.app.game, Caravan.new(1_000_000, 4))

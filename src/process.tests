@@ -31,6 +31,18 @@ fn expect_on_resuming(expected: Str) {
   expect resumed.wait_for_exit(1s) == 0
 }
 
+test "--help lists the options, and a seed has to be a number" with scenarios {
+  scenarios.run(main.main, autostart: false, () => {
+    help = scenarios.run_command("--help")
+    expect help.exit_code == 0
+    expect help.stdout.contains("--dir FOLDER") and help.stdout.contains("--seed N")
+    expect scenarios.run_command("--seed x") == scenarios.CommandResult {
+      exit_code: 2,
+      stderr: "caravan: --seed has to be an integer (see --help)\n",
+    }
+  })
+}
+
 test "a change outlasts a kill a second later, even under a dialog" with scenarios {
   scenarios.run(main.main, autostart: false, () => {
     first = start_game()

@@ -1,4 +1,4 @@
-// Provisioning, the warning about supplies, and setting out.
+// The roads, provisioning, the warning about supplies, and setting out.
 import ./helpers/games { caravan_with, set_caravan }
 import ./helpers/player { Player, down, right }
 import ./view { day_on_screen }
@@ -87,4 +87,12 @@ test "a journey goes as the warning on the screen said" (
     days_shown = warning.cut_text("Supplies may not last: ").1?.cut(' ').0.to_int()
     expect days_shown is some(days) and has_lost_camels == (player.app.game.day() - left_on > days)
   }
+}
+
+test "a town's price is green only if it's more than the cost here" {
+  var player = Player()
+  _ = player.press("t")
+  expect player.style_of("Tuat", "819") == styles.good
+  _ = player.press(down)  // The chosen row is highlighted.
+  expect player.style_of("Timbuktu", "555") == styles.faint
 }

@@ -72,10 +72,6 @@ fn stay_of(master: Master, rested: Day) -> Stay {
   Stay { home: master.home, town, rested, purse: master.merchant.caravan.purse }
 }
 
-fn Player.shows_bad_news(edit self, keys: Str, line: Str) -> Bool {
-  @frame(keys).runs().any(row => row.any(run => run.text == line and run.style == styles.caution))
-}
-
 test "a master who can't leave gets one line, however long he waits, even after quitting" {
   var game = game_with_poor_master()
   expect not has_written(game, "stuck") and game.rest(1) == [stuck_in_gao]
@@ -265,7 +261,7 @@ test "a stuck caravan is bad news under the map, in the journal and on the road"
   var player = Player(game_with_poor_master())
   expect not player.press("").contains("stuck")
   for keys in ["r", "j", "matp\r"] {
-    expect player.shows_bad_news(keys, stuck_in_gao)
+    expect player.shows(keys, stuck_in_gao, styles.caution)
     expect player.press("").contains("25 Oct  {stuck_in_gao}")
   }
 
@@ -280,7 +276,7 @@ test "the longest line about a stuck caravan fits the smallest screen" {
   // No town has the water for this many.
   hire_everywhere(edit player.app.game, camels: 1000, float: 4_000_000_000)
   line = "Your Taoudenni caravan is stuck in Taoudenni with 4,000,000,000."
-  expect player.shows_bad_news("r", line) and player.shows_bad_news("j", line)
+  expect player.shows("r", line, styles.caution) and player.shows("j", line, styles.caution)
 }
 
 test "the longest line about old word of a stuck caravan fits too" {
@@ -294,7 +290,7 @@ test "the longest line about old word of a stuck caravan fits too" {
   })
 
   line = "128d ago: Taoudenni caravan stuck in Sijilmasa with 4,000,000,000."
-  expect player.shows_bad_news("", line) and player.shows_bad_news("j", line)
+  expect player.shows("", line, styles.caution) and player.shows("j", line, styles.caution)
 }
 
 test "old word of a stuck caravan gives its age, which stays as it was written" {

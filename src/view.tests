@@ -1,6 +1,6 @@
 import ./atlas { Town }
 import ./helpers/games { game_with_master, new_game }
-import ./helpers/player { Player, left, right }
+import ./helpers/player { Player, escape, left, right }
 import ./masters
 
 test "the game starts in Taoudenni, with camels and salt" {
@@ -9,6 +9,28 @@ test "the game starts in Taoudenni, with camels and salt" {
   for text in ["Taoudenni", "1 Nov 1352", "4 camels", "17 salt", "m market", "Ghat"] {
     expect screen.contains(text)
   }
+}
+
+// README.md gives this as its example.
+test "a first journey, key by key" {
+  var player = Player()
+  expect player.press("t")
+    .contains("You have no guide. You may lose the track, and raiders will find you sooner.")
+  expect player.answer("g") == "You hire a guide, to be paid for each journey as you leave."
+  expect player.answer("p") == "Bought water and fodder for 2,802."
+  screen = player.press("\r ")
+  expect screen.contains("Timbuktu  10 Nov 1352") and screen.contains("owe 20,243  3,388 cowries")
+  expect player.answer("ma") == "Sold 17 slabs of salt for 14,025."
+  expect player.press("").contains(" 17,413 cowries")
+  expect player.answer("g") == "You dismiss your guide."
+}
+
+test "Esc closes the question about starting again, and leaves the panel below it open" {
+  var player = Player()
+  expect player.press("tN").contains("Start again?")
+  screen = player.press(escape)
+  expect not screen.contains("Start again?") and screen.contains("Roads from Taoudenni")
+  expect player.app.game == new_game
 }
 
 test "after the end, n starts a different game" {

@@ -42,6 +42,11 @@ pub fn Player.frame(edit self, keys: Str) -> tui.Frame {
 
 pub fn Player.press(edit self, keys: Str) -> Text { @frame(keys).text() }
 
+// Presses the keys, and returns whether just this text is then on the screen in this style.
+pub fn Player.shows(edit self, keys: Str, text: Str, style: tui.Style) -> Bool {
+  @frame(keys).runs().any(row => row.any(run => run.text == text and run.style == style))
+}
+
 // Presses the keys, and returns the answer, which has to have a row of the screen to itself.
 pub fn Player.answer(edit self, keys: Str) -> Text? {
   screen = @press(keys)
@@ -75,10 +80,17 @@ pub fn Player.live_events(self) -> List<tui.Event> {
 
 pub fn Player.count(self, ware: Ware) -> Int { @app.game.caravan().count(ware) }
 
-// Returns the line in `k` for the caravan on this road, with one space between its words.
-pub fn Player.line_for(edit self, road: Str) -> Text {
-  line = @press("").lines().first_where(each => each.contains(road)) else panic("it has no line")
+// Returns the screen's first line that has this text, with one space between its words.
+pub fn Player.line_for(edit self, text: Str) -> Text {
+  line = @press("").lines().first_where(each => each.contains(text)) else panic("it has no line")
   line.replace("│", "").words().list().join(" ")
+}
+
+// Returns the style of a price, in the panel's row that begins with this name.
+pub fn Player.style_of(edit self, name: Str, price: Str) -> tui.Style? {
+  rows = @frame("").runs()
+  row = try rows.first_where(runs => runs.map(run => run.text).join("").starts_with("│ {name}"))
+  row.first_where(run => run.text.words().has(price))?.style
 }
 
 // Returns the journal's lines that are on the screen under this date.
