@@ -5,6 +5,7 @@ import ./debt { Shortfall, sum_called }
 import ./game { Game }
 import ./house
 import ./journey { Route }
+import ./layout
 import ./masters { float_step }
 import ./wares { Count, Cowries, Ware }
 
@@ -27,9 +28,6 @@ pub type Question = leave_unready | rest_unready | start_again
 
 // A key buys or sells this many at once.
 const lots = [1, 5, 25]
-
-// A town's screen has this many rows under the map, for the journal and any answer.
-pub const rows_under_map = 3
 
 // The answer to the last key.
 pub data Notice { text: Text, is_refusal: Bool = false }
@@ -198,40 +196,34 @@ pub fn App.rest(edit self) {
   if @shortfall_at_rest() is none { @rest_anyway() } else { @question = :rest_unready }
 }
 
-// A day's rent is told in the answer, since in the journal it would crowd out the news.
 pub fn App.rest_anyway(edit self) {
   @question = none
-  if @game.branch_here() is some(branch) {
-    @notice = Notice { text: house.rent_line(branch.rent_due(@game.day() + 1)) }
-  }
-
   @pass_day()
 }
 
 // Returns how many of the journal's latest lines are on the screen in a town.
-pub fn App.journal_rows(self) -> Size {
+fn App.journal_rows(self, has_answer: Bool) -> Size {
   match @panel {
-    :closed => if @notice is none { rows_under_map } else { rows_under_map - 1 }
+    :closed => layout.journal_rows_in_town(has_answer)
     :journal => @game.journal.entries.size
     else => 0
   }
 }
 
-// If the day ends a rest or a journey, the answer says when some of its lines are out of sight.
+// The answer gives the rent for a rest. If the day ends a rest or a journey, it also says when some
+// of the lines that those brought are out of sight.
 pub fn App.pass_day(edit self) {
-  days_out = if @game.world.player.position is :on_road(trip) {
-    trip.covered + trip.delayed
-  } else {
-    0
+  began = @game.last_day_in_town()
+  var sentences = List<Text>()
+  if @game.pass_day() is some(rent) { sentences.push(house.rent_line(rent)) }
+
+  is_playing_in_town = @game.town() is not none and @game.fate is none
+  rows = @journal_rows(has_answer: not sentences.is_empty())
+  if is_playing_in_town and not @game.journal.fits_since(began, rows) {
+    sentences.push("More in the journal: press j.")
   }
 
-  began = @game.day() - days_out
-  @game.pass_day()
-  if @game.town() is none or @game.fate is not none { return }
-  if @game.journal.fits_since(began, @journal_rows()) { return }
-
-  more = "More in the journal: press j."
-  @notice = Notice { text: if @notice is some(first) { "{first.text} {more}" } else { more } }
+  if not sentences.is_empty() { @notice = Notice { text: sentences.join(" ") } }
 }
 
 pub fn App.finish_journey(edit self) {

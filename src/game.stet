@@ -132,6 +132,11 @@ pub fn Game.caravan(self) -> Caravan { @world.player.caravan }
 // Returns none on the road.
 pub fn Game.town(self) -> Town? { @world.player.town() }
 
+// Returns the day that the player set out, or today if they're in a town.
+pub fn Game.last_day_in_town(self) -> Day {
+  if @world.player.position is :on_road(trip) { @day() - trip.days_out() } else { @day() }
+}
+
 // This is for what can only be done in a town.
 pub fn Game.here(self) -> Town { @town() else panic("the player is on the road") }
 
@@ -208,8 +213,9 @@ pub spec fn Game.is_solvent_for(self, days: Int) -> Bool {
   @caravan().purse >= sum_called(@debt.owed, days)
 }
 
-// Travels for a day, or rests for one in a town.
-pub fn Game.pass_day(edit self) {
+// Travels for a day, or rests for one in a town. The journal tells of everything but the rent for a
+// day's rest, which would crowd out the news there, and so is returned.
+pub fn Game.pass_day(edit self) -> ignorable Cowries? {
   require @fate is none
 
   claim @day() == (old self).day() + 1 and has_spent_a_day(old @world.player, @world.player)
@@ -234,27 +240,30 @@ pub fn Game.pass_day(edit self) {
   }
 
   before = @caravan()
-  has_traveled = @town() is none
+  var rent_for_rest: Cowries? = none
   if @world.pass_day() is some(stage) {
     @journal.write_stage(@day(), stage, before, @caravan())
     if @town() is not none {
       @note_arrival()
+      if @collect_rent() is some(rent) { @write(house.rent_line(rent)) }
     } else if @caravan().count(:camels) == 0 {
       @fate = :perished
-      return
+      return none
     }
+  } else {
+    rent_for_rest = @collect_rent()
   }
 
-  @collect_rent(is_noted: has_traveled)
   @collect_takings()
   @note_stuck_caravans()
   @charge_interest()
+  rent_for_rest
 }
 
-fn Game.collect_rent(edit self, is_noted: Bool) {
-  at = @branch_index() else return
-  rent = @branches[at].collect_rent(edit @world.player.caravan, @world.day)
-  if is_noted { @write(house.rent_line(rent)) }
+// Returns none unless the player is at one of their branches.
+fn Game.collect_rent(edit self) -> Cowries? {
+  at = try @branch_index()
+  @branches[at].collect_rent(edit @world.player.caravan, @world.day)
 }
 
 fn Game.collect_takings(edit self) {
@@ -419,7 +428,7 @@ pub fn is_warning_honest(edit game: Game, route: Route) -> Bool {
   while game.town() is none and game.fate is none {
     invariant match game.world.player.position {
       :on_road(trip) => trip.route == route
-        and days == trip.covered + trip.delayed
+        and days == trip.days_out()
         and trip.covered < route.road.days
         and route.road.days + trip.delayed <= route.longest()
       :in_town(town) => town == route.road.to and route.road.days <= days <= route.longest()

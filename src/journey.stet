@@ -124,6 +124,8 @@ pub fn set_out(edit caravan: Caravan, route: Route) -> Journey {
   Journey { route }
 }
 
+pub fn Journey.days_out(self) -> Count { @covered + @delayed }
+
 pub fn Journey.has_arrived(self) -> Bool { @covered >= @route.road.days }
 
 // Returns how many camels died for want of water or fodder.

@@ -28,7 +28,7 @@ pub spec fn Merchant.destination(self) -> Town {
 pub fn Merchant.within_earshot(self) -> Town? {
   match @position {
     :in_town(town) => town
-    :on_road(trip) => if trip.covered + trip.delayed == 0 { trip.route.road.from } else { none }
+    :on_road(trip) => if trip.days_out() == 0 { trip.route.road.from } else { none }
   }
 }
 

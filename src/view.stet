@@ -1,12 +1,13 @@
 // What the screen shows, and the keys that open each panel.
 import extra/term_ui as ui
-import ./app { App, Panel, rows_under_map }
+import ./app { App, Panel }
 import ./atlas { Point }
 import ./caravans_panel
 import ./game { Game }
 import ./help_panel
 import ./house_panel
 import ./journal_panel
+import ./layout { min_columns, min_rows }
 import ./lender_panel
 import ./map
 import ./market_panel
@@ -15,13 +16,6 @@ import ./rivals
 import ./roads_panel
 import ./status_bar
 import ./styles
-
-// With less room than this, a price or a warning could be cut off.
-const min_columns = 80
-const min_rows = 24
-
-// The rows above and below the map when no panel is open.
-const rows_around_map = 7
 
 pub const day_on_screen = 300ms
 
@@ -85,9 +79,9 @@ fn confirm_quit(edit app: App) {
 fn screen(edit app: App, columns: Size, rows: Size) {
   status_bar.show(app.game, columns)
   if app.save_failure is some(reason) { ui.text(" Not saved: {reason}", style: styles.danger) }
-  ui.canvas((edit frame) => map.draw(edit frame, scene(app), rows - rows_around_map))
+  ui.canvas((edit frame) => map.draw(edit frame, scene(app), rows - layout.rows_around_map))
   if app.game.fate is some(fate) {
-    journal_panel.latest(app.game, rows_under_map + 2)
+    journal_panel.latest(app.game, layout.journal_rows_at_end)
     if app.notice is not none { notice(app) }
     the_end(edit app, fate)
   } else if app.game.town() is none {
@@ -138,7 +132,7 @@ fn caravan_points(game: Game) -> List<Point> {
 }
 
 fn on_the_road(edit app: App) {
-  journal_panel.latest(app.game, rows_under_map + 1)
+  journal_panel.latest(app.game, layout.journal_rows_on_road)
   if ui.is_pressed(:char(' '), help: "hurry on") { app.finish_journey() }
   offer_quit()
   ui.key_help()
@@ -147,7 +141,7 @@ fn on_the_road(edit app: App) {
 
 fn in_town(edit app: App) {
   match app.panel {
-    :closed => journal_panel.latest(app.game, app.journal_rows())
+    :closed => journal_panel.latest(app.game, layout.journal_rows_in_town(app.notice is not none))
     :market => market_panel.show(edit app)
     :roads => roads_panel.show(edit app)
     :news => news_panel.prices(app.game)
@@ -165,7 +159,8 @@ fn in_town(edit app: App) {
 
   notice(app)
   town_keys(edit app)
-  ui.column(height: :fixed(if app.panel is :closed { 2 } else { 1 }), () => ui.key_help())
+  key_rows = if app.panel is :closed { layout.key_rows_in_town } else { layout.key_rows }
+  ui.column(height: :fixed(key_rows), () => ui.key_help())
   match app.question {
     some(:leave_unready) => roads_panel.confirm_departure(edit app)
     some(:rest_unready) => lender_panel.confirm_rest(edit app)
