@@ -7,8 +7,8 @@ import ./journey { Route }
 import ./market { Market, payment }
 import ./merchant { Merchant, guide_fee }
 import ./news { News, Word }
-import ./rivals { days_of_rest, load_goods, main_cargo, sell_goods }
 import ./steward { Steward }
+import ./trading { days_of_rest, load_goods, main_cargo, sell_goods }
 import ./wares { Cowries, Ware }
 
 // A float is a whole number of these.

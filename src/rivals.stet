@@ -2,11 +2,12 @@
 import random { Rng }
 import ./atlas { Town, is_no_shortcut }
 import ./calendar { Day }
-import ./caravan { Caravan, Trade, has_only_bought, has_only_sold, is_fair_exchange }
+import ./caravan { Caravan, Trade, is_fair_exchange }
 import ./journey { Route }
 import ./market { Market, payment }
 import ./merchant { Merchant, guide_fee }
 import ./news { Cargo, News, Sighting }
+import ./trading { buys_only_a_load, days_of_rest, load_goods, main_cargo, sell_goods }
 import ./wares { Count, Ware }
 
 // `herd` is how many camels they like to keep.
@@ -21,7 +22,6 @@ pub table Name | title: Str | home: Town | herd: Count {
 }
 
 const starting_purse = 60_000
-pub const days_of_rest = 2
 
 // Cowries for each camel. A rival buys another with this much, and sells one with too little to
 // feed the herd on a long road and load it.
@@ -38,74 +38,6 @@ pub fn Rival.new(name: Name) -> Rival {
 
 // What to buy here, and where to take it.
 pub data Plan { route: Route, purchases: List<Trade>, expected_profit: Int }
-
-// Returns the stalls that a rival expects to find in a town: as they were last reported, plus any
-// cargo that's known to have been on its way there since.
-fn expected_market(heard: News, town: Town) -> Market? {
-  report = try heard.about(town)
-  var market = report.economy.market
-  for name in Name.all {
-    allow_for(heard.sighting(name), town, report.day, edit market)
-  }
-
-  for home in Town.all {
-    allow_for(heard.word(home)?.departure(), town, report.day, edit market)
-  }
-
-  market
-}
-
-fn allow_for(sighting: Sighting?, town: Town, reported: Day, edit market: Market) {
-  seen = sighting else return
-  if seen.road.to == town and seen.due() > reported and seen.cargo is some(cargo) {
-    market.stall(cargo.ware).stock += cargo.count
-  }
-}
-
-// Returns the good whose next unit earns the most for its weight, if any earns anything.
-fn best_buy(here: Market, there: Market) -> Ware? {
-  var best: Ware? = none, best_gain = 0
-  for ware in wares.goods {
-    cost = here.stall(ware).ask(ware) else continue
-    gain = (there.stall(ware).bid(ware) - cost) * 100 / ware.kilos
-    if gain > best_gain { (best, best_gain) = (ware, gain) }
-  }
-
-  best
-}
-
-// None of these is a sale, or is of a camel.
-spec fn buys_only_a_load(trades: [Trade]) -> Bool {
-  every trade in trades { trade is :buy(ware) and ware is not :camels }
-}
-
-pub data Loading { purchases: List<Trade> = [], expected_proceeds: Int = 0 }
-
-// Buys goods for as long as the next unit should sell for more in `town`, by what's been heard.
-pub fn load_goods(edit caravan: Caravan, edit here: Market, heard: News, town: Town) -> Loading {
-  claim is_fair_exchange(old caravan, old here, caravan, here)
-  claim has_only_bought(old caravan, old here, caravan, here)
-  claim buys_only_a_load(result.purchases)
-  claim every ware in [Ware.water, :fodder, :camels] {
-    caravan.count(ware) == (old caravan).count(ware)
-  }
-
-  var loading = Loading {}
-
-  // Nobody takes cargo to a town that they've heard nothing of.
-  var there = expected_market(heard, town) else return loading
-  while best_buy(here, there) is some(ware) {
-    invariant is_fair_exchange(old caravan, old here, caravan, here)
-    invariant has_only_bought(old caravan, old here, caravan, here)
-
-    caravan.trade(edit here, :buy(ware)) catch _ { break }
-    loading.purchases.push(:buy(ware))
-    loading.expected_proceeds += there.stall(ware).bid(ware)
-    there.stall(ware).stock += 1
-  }
-
-  loading
-}
 
 // What's carried and what's to be bought make enough for the worst of luck on this route.
 spec fn buys_enough(start: Caravan, purchases: [Trade], route: Route) -> Bool {
@@ -163,31 +95,6 @@ pub fn plan(trader: Merchant, town: Town, market: Market, edit rng: Rng) -> Plan
   }
 
   best
-}
-
-// Returns the good that there's most of in the load.
-pub fn main_cargo(caravan: Caravan) -> Cargo? {
-  ware = try wares.goods.max_by(good => caravan.count(good))
-  if caravan.count(ware) == 0 { none } else { Cargo { ware, count: caravan.count(ware) } }
-}
-
-pub fn sell_goods(edit caravan: Caravan, edit market: Market) {
-  claim is_fair_exchange(old caravan, old market, caravan, market)
-  claim has_only_sold(old caravan, old market, caravan, market)
-  claim every ware in [Ware.water, :fodder, :camels] {
-    caravan.count(ware) == (old caravan).count(ware)
-  }
-
-  var sales = List<Trade>()
-  for ware in wares.goods {
-    invariant every sale in sales {
-      sale is :sell(good) and good is :salt | :grain | :dates | :cloth
-    }
-
-    sales.grow_by(caravan.count(ware), :sell(ware))
-  }
-
-  caravan.trade_all(edit market, sales)
 }
 
 // Sells all of the goods on the day of arrival, and returns the bulk of them.
