@@ -347,6 +347,44 @@ spec fn keeps_takings(was: [Place; 12], now: [Place; 12]) -> Bool {
   }
 }
 
+fn World.move_rivals(edit self) {
+  claim have_rivals_finished(@rivals, @rivals.size) and keeps_takings(old @places, @places)
+  claim before World.move_rival(world, name) {
+    Int(name) == World.move_rival.calls.size and world.rivals[Int(name)] == (old @rivals)[Int(name)]
+  }
+
+  claim every at, rival in @rivals { has_kept_pace((old @rivals)[at].merchant, rival.merchant) }
+  claim invents_nothing(old self, self)
+  spec is_on_time = is_talk_on_time(old @places, old @day)
+    and every rival in old @rivals { rival.merchant.knows_nothing_early(old @day - 1) }
+  claim if is_on_time {
+    is_talk_on_time(@places, @day)
+      and every rival in @rivals { rival.merchant.knows_nothing_early(@day) }
+  }
+
+  for moved, name in rivals.Name.all {
+    // Those who are still to move are as they were.
+    invariant every at, rival in @rivals {
+      if at < moved {
+        has_kept_pace((old @rivals)[at].merchant, rival.merchant)
+      } else {
+        rival == (old @rivals)[at]
+      }
+    }
+
+    // They also know only what they could have known yesterday.
+    invariant if is_on_time {
+      is_talk_on_time(@places, @day) and every at, rival in @rivals {
+        rival.merchant.knows_nothing_early(if at < moved { @day } else { @day - 1 })
+      }
+    }
+
+    invariant have_rivals_finished(@rivals, moved) and keeps_takings(old @places, @places)
+
+    @move_rival(name)
+  }
+}
+
 fn World.move_masters(edit self) {
   claim have_masters_finished(self, @masters.size) and keeps_takings(old @places, @places)
   claim before World.move_master(world, at) {
@@ -440,29 +478,7 @@ pub fn World.pass_day(edit self) -> Stage? {
   @work_towns()
   @welcome_travelers()
   stage = @move_player()
-  for moved, name in rivals.Name.all {
-    invariant every at, rival in @rivals {
-      was = (old @rivals)[at].merchant
-      if at < moved {
-        has_kept_pace(was, rival.merchant)
-      } else {
-        rival.merchant.position == was.position and rival.merchant.caravan == was.caravan
-      }
-    }
-
-    invariant have_rivals_finished(@rivals, moved) and keeps_takings(old @places, @places)
-
-    // The prover can find this for itself, but only by a long search.
-    invariant adds_only_the_truth(old self, self)
-    invariant if (old self).is_news_on_time() {
-      is_talk_on_time(@places, @day) and every at, rival in @rivals {
-        rival.merchant.knows_nothing_early(if at < moved { @day } else { @day - 1 })
-      }
-    }
-
-    @move_rival(name)
-  }
-
+  @move_rivals()
   @move_masters()
   @gossip()
   stage
