@@ -110,7 +110,7 @@ pub proof fn no_profit_on_the_spot(was: Game, now: Game) {
 
 pub fn Game.new(seed: Int, purse: Cowries = starting_purse) -> Game {
   claim result.world.is_news_on_time() and result.world.masters.is_empty()
-  claim never uses News.record except [World.pass_day]
+  claim never uses News.record_report except [World.pass_day]
 
   var caravan = Caravan.new(purse, starting_camels)
   caravan.add(:salt, starting_salt) catch _ { panic("the first load fits") }
@@ -162,7 +162,7 @@ pub fn Game.word_of(self, master: Master) -> Word? {
     return master.word(town, @steward_here(), @day())
   }
 
-  @world.player.news.word(master.home)
+  @world.player.news.master_word(master.home)
 }
 
 // Returns how many of the trades went through.

@@ -175,7 +175,7 @@ test "word of his leaving the other end takes the road's days to come, and his r
     game.pass_day()
   }
 
-  expect game.world.place(:timbuktu).news.word(:gao)?.day == leaves
+  expect game.world.place(:timbuktu).news.master_word(:gao)?.day == leaves
 }
 
 test "word of each day that he waits or is held spreads from that town" {
@@ -186,7 +186,7 @@ test "word of each day that he waits or is held spreads from that town" {
   move_to(edit game, :timbuktu)
   for _ in 0..60 {
     game.pass_day()
-    expect game.world.place(:gao).news.word(:gao)?.day == game.day()
+    expect game.world.place(:gao).news.master_word(:gao)?.day == game.day()
   }
 
   word = latest_word(game)

@@ -20,7 +20,7 @@ const gao = grain_market(300, 130)
 // Returns a master who was fitted out in Gao on day 0, having heard of Timbuktu's stock of grain.
 pub fn master_with(purse: Cowries, grain_heard_of: Int = 100) -> Master {
   var heard = News.new()
-  heard.record(:timbuktu, Report {
+  heard.record_report(:timbuktu, Report {
     day: 0,
     economy: Economy { market: grain_market(grain_heard_of, 160) },
   })
@@ -135,12 +135,12 @@ test "a held master stays, and leaves the day after that's lifted, once he has r
 test "a master allows for another's cargo, unless his news of the town is from after it was due" {
   (left_on, grain) = each((0, 28), (1, 16))
   var master = master_with(20_000), market = gao
-  master.merchant.news.record(:timbuktu, Report {
+  master.merchant.news.record_report(:timbuktu, Report {
     day: 5,
     economy: Economy { market: grain_market(100, 160) },
   })
 
-  master.merchant.news.note_word(:walata, Word {
+  master.merchant.news.record_master_word(:walata, Word {
     day: left_on,
     road: Road { ..gao_to_timbuktu, from: :walata },
     activity: :leaving,

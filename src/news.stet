@@ -11,16 +11,17 @@ pub data Report { day: Day, economy: Economy }
 
 pub data Cargo { ware: Ware, count: Count }
 
-// Someone was seen setting out. `cargo` is the bulk of their load.
-pub data Sighting { day: Day, road: Road, cargo: Cargo? }
+// A rival or a master was seen setting out. `cargo` is the bulk of their load.
+pub data Departure { day: Day, road: Road, cargo: Cargo? }
 
 // Returns the day that they'll arrive if nothing delays them.
-pub fn Sighting.due(self) -> Day { @day + @road.days }
+pub fn Departure.due(self) -> Day { @day + @road.days }
 
 pub type Activity = leaving | resting | waiting | held
 
-// A hired master was seen in the town where `road` starts, which was the next that he'd take.
-// `first_ready` is the day that he was first due to leave it, which word in an older save lacks.
+// How a hired master stood on `day`, in the town where `road` starts, which was the next that he'd
+// take. If he was leaving, read it as a Departure, whose fields it repeats because saves have them
+// here. `first_ready` is the day that he was first due to leave, which word in an older save lacks.
 pub data Word {
   day: Day,
   road: Road,
@@ -39,14 +40,15 @@ pub fn Word.is_of_later_stay(self, waiting: Word) -> Bool {
 }
 
 // Returns none unless he was seen setting out.
-pub fn Word.departure(self) -> Sighting? {
-  if @activity is :leaving { Sighting { day: @day, road: @road, cargo: @cargo } } else { none }
+pub fn Word.departure(self) -> Departure? {
+  if @activity is :leaving { Departure { day: @day, road: @road, cargo: @cargo } } else { none }
 }
 
-// A master is known by the town of his branch.
+// The latest that's been heard: a report of each town, the departure of each rival, and word of
+// each master, who is known by the town of his branch. The fields' names are part of the save.
 pub type News {
   reports: [Report?; 12] = [none; 12],
-  sightings: [Sighting?; 7] = [none; 7],
+  sightings: [Departure?; 7] = [none; 7],
   words: [Word?; 12] = [none; 12],
 }
 
@@ -56,17 +58,17 @@ pub fn News.new() -> News { News {} }
 
 pub fn News.about(self, town: Town) -> Report? { @reports[Int(town)] }
 
-pub fn News.record(edit self, town: Town, report: Report) { @reports[Int(town)] = report }
+pub fn News.record_report(edit self, town: Town, report: Report) { @reports[Int(town)] = report }
 
-pub fn News.sighting(self, name: rivals.Name) -> Sighting? { @sightings[Int(name)] }
+pub fn News.rival_departure(self, name: rivals.Name) -> Departure? { @sightings[Int(name)] }
 
-pub fn News.note(edit self, name: rivals.Name, sighting: Sighting) {
-  @sightings[Int(name)] = sighting
+pub fn News.record_rival_departure(edit self, name: rivals.Name, departure: Departure) {
+  @sightings[Int(name)] = departure
 }
 
-pub fn News.word(self, home: Town) -> Word? { @words[Int(home)] }
+pub fn News.master_word(self, home: Town) -> Word? { @words[Int(home)] }
 
-pub fn News.note_word(edit self, home: Town, word: Word) { @words[Int(home)] = word }
+pub fn News.record_master_word(edit self, home: Town, word: Word) { @words[Int(home)] = word }
 
 spec fn day_of(report: Report?) -> Int {
   if report is some(heard) { heard.day } else { -1 }
@@ -78,10 +80,10 @@ pub spec fn News.could_reach(self, here: Town, day: Int) -> Bool {
     if @about(town) is some(report) { report.day + distance(town, here) <= day }
   }
     and every name: rivals.Name {
-      if @sighting(name) is some(seen) { seen.day + distance(seen.road.from, here) <= day }
+      if @rival_departure(name) is some(seen) { seen.day + distance(seen.road.from, here) <= day }
     }
     and every home: Town {
-      if @word(home) is some(word) { word.day + distance(word.road.from, here) <= day }
+      if @master_word(home) is some(word) { word.day + distance(word.road.from, here) <= day }
     }
 }
 
@@ -94,11 +96,13 @@ pub fn News.hear(edit self, other: News) {
   }
 
   claim every name: rivals.Name {
-    @sighting(name) == (old self).sighting(name) or @sighting(name) == other.sighting(name)
+    @rival_departure(name) == (old self).rival_departure(name)
+      or @rival_departure(name) == other.rival_departure(name)
   }
 
   claim every home: Town {
-    @word(home) == (old self).word(home) or @word(home) == other.word(home)
+    @master_word(home) == (old self).master_word(home)
+      or @master_word(home) == other.master_word(home)
   }
 
   for at in 0..@reports.size {

@@ -53,16 +53,16 @@ fn price_style(price: Int, ware: wares.Ware) -> tui.Style {
 
 pub fn rival_list(game: Game) {
   styles.panel("Word of your rivals", () => {
-    for rival in game.world.rivals { ui.label("{rival.name.title} {word_of(game, rival)}.") }
+    for rival in game.world.rivals { ui.label("{rival.name.title} {whereabouts(game, rival)}.") }
   })
 }
 
-fn word_of(game: Game, rival: Rival) -> Text {
+fn whereabouts(game: Game, rival: Rival) -> Text {
   if rival.merchant.town() == some(game.here()) {
     return "is here, with {wares.Ware.camels.describe(rival.merchant.caravan.count(:camels))}"
   }
 
-  seen = game.world.player.news.sighting(rival.name) else return "hasn't been heard of"
+  seen = game.world.player.news.rival_departure(rival.name) else return "hasn't been heard of"
   load = if seen.cargo is some(cargo) { cargo.ware.describe(cargo.count) } else { "no cargo" }
   "left {seen.road.from.title} for {seen.road.to.title} {calendar.ago(seen.day, game.day())}, with {load}"
 }

@@ -55,8 +55,8 @@ fn checksum_of_year(start: Game) -> u32 {
 
 fn dates_of(heard: News) -> List<Int> {
   Town.all.map(town => heard.about(town)?.day else -1)
-    + Town.all.map(home => heard.word(home)?.day else -1)
-    + rivals.Name.all.map(name => heard.sighting(name)?.day else -1)
+    + Town.all.map(home => heard.master_word(home)?.day else -1)
+    + rivals.Name.all.map(name => heard.rival_departure(name)?.day else -1)
 }
 
 // The checksums were recorded with the version before hired caravans.

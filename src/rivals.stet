@@ -6,7 +6,7 @@ import ./caravan { Caravan, Trade, is_fair_exchange }
 import ./journey { Route }
 import ./market { Market, payment }
 import ./merchant { Merchant, guide_fee }
-import ./news { Cargo, News, Sighting }
+import ./news { Cargo, News, Departure }
 import ./trading { buys_only_a_load, days_of_rest, load_goods, main_cargo, sell_goods }
 import ./wares { Count, Ware }
 
@@ -127,7 +127,7 @@ pub fn Rival.try_to_leave(
   edit market: Market,
   day: Day,
   edit rng: Rng,
-) -> Sighting? {
+) -> Departure? {
   claim is_fair_exchange(old @merchant.caravan, old market, @merchant.caravan, market)
   claim @merchant.caravan.purse
     == old @merchant.caravan.purse
@@ -151,5 +151,5 @@ pub fn Rival.try_to_leave(
   chosen = try plan(@merchant, town, market, edit rng)
   @merchant.caravan.trade_all(edit market, chosen.purchases)
   @merchant.depart(chosen.route) catch _ { panic("the plan left enough for the guide") }
-  Sighting { day, road: chosen.route.road, cargo: main_cargo(@merchant.caravan) }
+  Departure { day, road: chosen.route.road, cargo: main_cargo(@merchant.caravan) }
 }

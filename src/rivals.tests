@@ -15,7 +15,7 @@ fn musa_hearing_of(wanting: Town) -> Rival {
   for town in Town.all {
     var economy = Economy.new(town)
     economy.market.stall(:salt).stock = if town == wanting { 0 } else { 300 }
-    musa.merchant.news.record(town, Report { day: 0, economy })
+    musa.merchant.news.record_report(town, Report { day: 0, economy })
   }
 
   musa
@@ -35,7 +35,7 @@ test "a rival takes salt to wherever they've heard that it's wanted" {
 test "a rival stays away from a town that another is about to flood" {
   var musa = musa_hearing_of(:walata)
   road = Road { from: :ouadane, to: :walata, days: 8, danger: :calm }
-  musa.merchant.news.note(:idris, Sighting {
+  musa.merchant.news.record_rival_departure(:idris, Departure {
     day: 0,
     road,
     cargo: Cargo { ware: :salt, count: 500 },
@@ -48,7 +48,14 @@ test "a rival stays away from a town that a hired master is about to flood" {
   var musa = musa_hearing_of(:walata)
   road = Road { from: :ouadane, to: :walata, days: 8, danger: :calm }
   cargo = Cargo { ware: :salt, count: 500 }
-  musa.merchant.news.note_word(:ouadane, Word { day: 0, road, activity: :leaving, cargo, purse: 0 })
+  musa.merchant.news.record_master_word(:ouadane, Word {
+    day: 0,
+    road,
+    activity: :leaving,
+    cargo,
+    purse: 0,
+  })
+
   expect plan_of(musa)?.route.road.to != :walata
 }
 

@@ -3,7 +3,7 @@ import ./atlas { Town }
 import ./calendar { Day }
 import ./caravan { Caravan, Trade, has_only_bought, has_only_sold, is_fair_exchange }
 import ./market { Market }
-import ./news { Cargo, News, Sighting }
+import ./news { Cargo, News, Departure }
 import ./rivals
 import ./wares { Ware }
 
@@ -16,18 +16,18 @@ fn expected_market(heard: News, town: Town) -> Market? {
   report = try heard.about(town)
   var market = report.economy.market
   for name in rivals.Name.all {
-    allow_for(heard.sighting(name), town, report.day, edit market)
+    allow_for(heard.rival_departure(name), town, report.day, edit market)
   }
 
   for home in Town.all {
-    allow_for(heard.word(home)?.departure(), town, report.day, edit market)
+    allow_for(heard.master_word(home)?.departure(), town, report.day, edit market)
   }
 
   market
 }
 
-fn allow_for(sighting: Sighting?, town: Town, reported: Day, edit market: Market) {
-  seen = sighting else return
+fn allow_for(departure: Departure?, town: Town, reported: Day, edit market: Market) {
+  seen = departure else return
   if seen.road.to == town and seen.due() > reported and seen.cargo is some(cargo) {
     market.stall(cargo.ware).stock += cargo.count
   }

@@ -110,7 +110,7 @@ fn scene(app: App) -> map.Scene {
 // Puts each rival where the news says that they should be by now, and not where they really are.
 fn rival_markers(game: Game) -> List<map.Marker> {
   rivals.Name.all.filter_map(name => {
-    seen = try game.world.player.news.sighting(name)
+    seen = try game.world.player.news.rival_departure(name)
     if game.day() >= seen.due() { return none }
     map.Marker { initial: name.title[..1], point: map.along(seen.road, game.day() - seen.day) }
   })
@@ -121,13 +121,8 @@ fn rival_markers(game: Game) -> List<map.Marker> {
 fn caravan_points(game: Game) -> List<Point> {
   game.world.masters.filter_map(master => {
     word = try game.word_of(master)
-    days_out = if word.activity is :leaving {
-      min(game.day() - word.day, word.road.days)
-    } else {
-      0
-    }
-
-    map.along(word.road, days_out)
+    seen = word.departure() else return word.road.from.point()
+    map.along(seen.road, min(game.day(), seen.due()) - seen.day)
   })
 }
 

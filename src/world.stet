@@ -194,7 +194,7 @@ fn World.close_markets(edit self) {
 
   for town in Town.all {
     edit place = @places[Int(town)]
-    place.news.record(town, Report { day: @day, economy: place.economy })
+    place.news.record_report(town, Report { day: @day, economy: place.economy })
   }
 }
 
@@ -283,8 +283,8 @@ fn World.move_rival(edit self, name: rivals.Name) {
     cargo = rival.sell_up(edit place.economy.market, @day) else return
     place.last_sale = Sale { seller: name, cargo, day: @day }
   } else {
-    sighting = rival.try_to_leave(town, edit place.economy.market, @day, edit rng) else return
-    place.news.note(name, sighting)
+    departure = rival.try_to_leave(town, edit place.economy.market, @day, edit rng) else return
+    place.news.record_rival_departure(name, departure)
   }
 }
 
@@ -319,7 +319,7 @@ fn World.move_master(edit self, at: Size) {
   }
 
   word = master.spend_day_in(town, edit place.economy.market, place.steward, @day) else return
-  place.news.note_word(master.home, word)
+  place.news.record_master_word(master.home, word)
 }
 
 // The first `count` rivals have had their turns, and have the caravans that those left them with.
@@ -437,7 +437,7 @@ pub fn World.take_leave_of_masters(edit self, town: Town) {
 
   for master in @masters {
     if master.merchant.town() != some(town) { continue }
-    @player.news.note_word(master.home, master.word(town, @place(town).steward, @day))
+    @player.news.record_master_word(master.home, master.word(town, @place(town).steward, @day))
   }
 }
 

@@ -68,7 +68,7 @@ test "all news was once true, and has had time to arrive" {
       }
 
       for name in rivals.Name.all {
-        seen = heard.sighting(name) else continue
+        seen = heard.rival_departure(name) else continue
         expect seen.day + days[(seen.road.from, here)] <= world.day
       }
     }
@@ -294,14 +294,14 @@ test "all word of masters was once true, and has had time to arrive" {
 
     for here in Town.all {
       for home in Town.all {
-        word = world.place(here).news.word(home) else continue
+        word = world.place(here).news.master_word(home) else continue
         expect word.day + days[(word.road.from, here)] <= world.day
         expect word == truth[(home, word.day)] and word.activity != :resting
       }
     }
   }
 
-  expect Town.all.all(home => world.player.news.word(home) is not none)
+  expect Town.all.all(home => world.player.news.master_word(home) is not none)
 }
 
 test "no master's move depends on how distant towns, stewards and merchants really stand" {
