@@ -105,19 +105,15 @@ pub fn News.hear(edit self, other: News) {
       or @master_word(home) == other.master_word(home)
   }
 
-  for at in 0..@reports.size {
-    if (other.reports[at]?.day else -1) > (@reports[at]?.day else -1) {
-      @reports[at] = other.reports[at]
-    }
-  }
+  keep_later(edit @reports, other.reports, report => report.day)
+  keep_later(edit @sightings, other.sightings, departure => departure.day)
+  keep_later(edit @words, other.words, word => word.day)
+}
 
-  for at in 0..@sightings.size {
-    if (other.sightings[at]?.day else -1) > (@sightings[at]?.day else -1) {
-      @sightings[at] = other.sightings[at]
-    }
-  }
-
-  for at in 0..@words.size {
-    if (other.words[at]?.day else -1) > (@words[at]?.day else -1) { @words[at] = other.words[at] }
+fn keep_later<T: Plain, n>(edit ours: [T?; n], theirs: [T?; n], date: fn(T) -> Day) {
+  for at in 0..n {
+    heard = theirs[at] else continue
+    if ours[at] is some(known) and date(known) >= date(heard) { continue }
+    ours[at] = heard
   }
 }
