@@ -2,6 +2,7 @@
 import extra/term_ui as ui
 import ./app { App }
 import ./debt { Shortfall }
+import ./questions
 import ./styles
 
 const step = 2000
@@ -35,8 +36,6 @@ pub fn warning(shortfall: Shortfall) {
 pub fn confirm_rest(edit app: App) {
   ui.dialog("rest", "Rest anyway?", width: :fixed(76), children: () => {
     if app.shortfall_at_rest() is some(shortfall) { warning(shortfall) }
-    if ui.is_pressed(:char('y'), help: "rest") { app.rest_anyway() }
-    if ui.is_pressed(:char('n'), help: "not yet") or ui.is_pressed(:escape) { app.question = none }
-    ui.key_help()
+    if questions.is_agreed(edit app, yes: "rest", no: "not yet") { app.rest_anyway() }
   })
 }

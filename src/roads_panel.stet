@@ -7,6 +7,7 @@ import ./caravan { Caravan }
 import ./game { Game }
 import ./journey { Route }
 import ./lender_panel
+import ./questions
 import ./styles { number_cell, number_column }
 import ./wares
 
@@ -52,9 +53,7 @@ pub fn confirm_departure(edit app: App) {
       )
     }
 
-    if ui.is_pressed(:char('y'), help: "leave") { app.depart() }
-    if ui.is_pressed(:char('n'), help: "stay") or ui.is_pressed(:escape) { app.question = none }
-    ui.key_help()
+    if questions.is_agreed(edit app, yes: "leave", no: "stay") { app.depart() }
   })
 }
 

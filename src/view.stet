@@ -12,6 +12,7 @@ import ./lender_panel
 import ./map
 import ./market_panel
 import ./news_panel
+import ./questions
 import ./rivals
 import ./roads_panel
 import ./status_bar
@@ -66,9 +67,10 @@ fn confirm_quit(edit app: App) {
       ui.text("The game has now been saved, so nothing would be lost.", style: styles.good)
     }
 
-    if ui.is_pressed(:char('y'), help: "quit") { ui.quit() }
-    if ui.is_pressed(:char('n'), help: "play on") or ui.is_pressed(:escape) {
-      app.is_asking_to_quit = false
+    match questions.reply(yes: "quit", no: "play on") {
+      some(:yes) => ui.quit()
+      some(:no) => app.is_asking_to_quit = false
+      none => {}
     }
 
     offer_quit("try again")
@@ -181,9 +183,7 @@ fn the_end(edit app: App, fate: game.Fate) {
 fn confirm_new_game(edit app: App) {
   ui.dialog("again", "Start again?", () => {
     ui.text("This game will be gone for good.")
-    if ui.is_pressed(:char('y'), help: "start again") { app.start_again() }
-    if ui.is_pressed(:char('n'), help: "play on") or ui.is_pressed(:escape) { app.question = none }
-    ui.key_help()
+    if questions.is_agreed(edit app, yes: "start again", no: "play on") { app.start_again() }
   })
 }
 
