@@ -54,9 +54,9 @@ pub data App {
 
 pub fn App.open(edit self, panel: Panel) { @panel = panel }
 
-fn App.refuse(edit self, refusal: Refusal) {
-  @notice = Notice { text: refusal.message, is_refusal: true }
-}
+fn App.refuse(edit self, refusal: Refusal) { @refuse_with(refusal.message) }
+
+fn App.refuse_with(edit self, text: Str) { @notice = Notice { text, is_refusal: true } }
 
 pub fn App.lot(self) -> Count { lots[@lot_index] }
 
@@ -114,12 +114,7 @@ pub fn App.provision(edit self) {
     // What was bought before the refusal is kept, and has been paid for.
     spent = purse - @game.caravan().purse
     if spent == 0 { return @refuse(refusal) }
-    @notice = Notice {
-      text: "Bought only some, for {spent.with_commas()}. {refusal.message}",
-      is_refusal: true,
-    }
-
-    return
+    return @refuse_with("Bought only some, for {spent.with_commas()}. {refusal.message}")
   }
 
   cost = purse - @game.caravan().purse
@@ -135,22 +130,15 @@ pub fn App.provision(edit self) {
 // Fills the camels with a good, but leaves enough for the supplies and the guide.
 pub fn App.fill_up(edit self) {
   if not wares.goods.has(@ware) {
-    @notice = Notice {
-      text: "Only trade goods fill the camels. Buy these with b.",
-      is_refusal: true,
-    }
-
-    return
+    return @refuse_with("Only trade goods fill the camels. Buy these with b.")
   }
 
   if @game.market().stall(@ware).stock == 0 { return @refuse(:sold_out) }
 
   count = @game.most_to_spare(@ware, @route())
   if count > 0 { return @trade(:buy(@ware), count) }
-  @notice = Notice {
-    text: "You can't buy any and still afford and carry supplies for {@route().road.to.title}.",
-    is_refusal: true,
-  }
+  town = @route().road.to.title
+  @refuse_with("You can't buy any and still afford and carry supplies for {town}.")
 }
 
 // Neither of these counts rent that's still to be collected.
@@ -238,11 +226,8 @@ pub fn App.start_again(edit self) {
 
 pub fn App.borrow(edit self, wanted: Cowries) {
   amount = @game.borrow(wanted)
-  @notice = if amount == 0 {
-    Notice { text: "They won't lend you any more.", is_refusal: true }
-  } else {
-    Notice { text: "Borrowed {amount.with_commas()}." }
-  }
+  if amount == 0 { return @refuse_with("They won't lend you any more.") }
+  @notice = Notice { text: "Borrowed {amount.with_commas()}." }
 }
 
 pub fn App.repay(edit self, offered: Cowries) {
