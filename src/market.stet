@@ -115,6 +115,14 @@ pub data Market { stalls: [Stall; 7] }
 
 pub fn Market.stall(self, ware: Ware) -> edit Stall { @stalls[Int(ware)] }
 
+// Returns how much more the market `there` pays for a unit than it costs here. It's none if that's
+// no more, or if there's none to buy.
+pub fn Market.margin(self, ware: Ware, there: Market) -> Cowries? {
+  cost = try @stall(ware).ask(ware)
+  price = there.stall(ware).bid(ware)
+  if price > cost { price - cost } else { none }
+}
+
 // These return what a town pays to fill a stall from empty, and what it charges to empty it, a unit
 // at a time at the posted prices.
 spec fn Stall.bids(self, ware: Ware) -> Int {

@@ -22,3 +22,10 @@ test "the second half of a big sale fetches less than the first" {
   expect stall.proceeds(:salt, 1) == stall.bid(:salt)
   expect stall.proceeds(:salt, 100) - first_half < first_half * 3 / 4
 }
+
+test "there's a margin only where a unit can be bought here, and sells for more there" {
+  (stock, stock_there, margin) = each((101, 50, some(223)), (101, 100, none), (0, 0, none))
+  here = Market { stalls: [Stall { stock, need: 100 }; 7] }
+  there = Market { stalls: [Stall { stock: stock_there, need: 100 }; 7] }
+  expect here.margin(:salt, there) == margin
+}

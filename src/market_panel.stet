@@ -61,17 +61,12 @@ fn distant_heading(app: App) -> Text {
 // Shows what the next town was paying, and for a good, how that compares with the cost here.
 fn distant_cell(app: App, ware: Ware) {
   report = app.game.report(app.route().road.to) else return ui.label("")
-  price = report.economy.market.stall(ware).bid(ware)
-  if wares.goods.has(ware)
-      and app.game.market().stall(ware).ask(ware) is some(cost)
-      and price > cost {
-    ui.label(
-      "(+{(price - cost).with_commas()}) paid {price.with_commas().pad_start(6)}",
-      style: styles.good,
-      align: :right,
-    )
+  there = report.economy.market
+  paid = "paid {there.stall(ware).bid(ware).with_commas().pad_start(6)}"
+  if wares.goods.has(ware) and app.game.market().margin(ware, there) is some(margin) {
+    ui.label("(+{margin.with_commas()}) {paid}", style: styles.good, align: :right)
   } else {
-    ui.label("paid {price.with_commas().pad_start(6)}", style: styles.faint, align: :right)
+    ui.label(paid, style: styles.faint, align: :right)
   }
 }
 

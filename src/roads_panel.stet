@@ -74,9 +74,9 @@ fn cell(game: Game, road: Road, column: Size) {
     else => {
       heard = report else return ui.label("")
       ware = wares.goods[column - 5]
-      price = heard.economy.market.stall(ware).bid(ware)
-      is_dearer = game.market().stall(ware).ask(ware) is some(cost) and price > cost
-      number_cell(price, if is_dearer { styles.good } else { styles.faint })
+      there = heard.economy.market
+      is_dearer = game.market().margin(ware, there) is not none
+      number_cell(there.stall(ware).bid(ware), if is_dearer { styles.good } else { styles.faint })
     }
   }
 }

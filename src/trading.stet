@@ -37,8 +37,8 @@ fn allow_for(departure: Departure?, town: Town, reported: Day, edit market: Mark
 fn best_buy(here: Market, there: Market) -> Ware? {
   var best: Ware? = none, best_gain = 0
   for ware in wares.goods {
-    cost = here.stall(ware).ask(ware) else continue
-    gain = (there.stall(ware).bid(ware) - cost) * 100 / ware.kilos
+    margin = here.margin(ware, there) else continue
+    gain = margin * 100 / ware.kilos
     if gain > best_gain { (best, best_gain) = (ware, gain) }
   }
 
