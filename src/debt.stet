@@ -46,64 +46,69 @@ pub fn Debt.pass_day(edit self) { @owed += @owed.ceil_div(interest_divisor) }
 
 pub fn Debt.is_called_in(self) -> Bool { @owed >= foreclosure_level }
 
-// The lenders will call in `sum` after this many days.
-pub data Call { sum: Cowries, days: Count }
-
-// Returns what will come of leaving the debt alone, or none if there is no debt.
-pub fn Debt.coming_call(self) -> Call? {
-  claim (result is none) == (@owed == 0)
-  claim if result is some(call) and @owed < foreclosure_level {
-    call.sum >= foreclosure_level
-      and sum_called(@owed, call.days) == call.sum
-      and sum_called(@owed, call.days - 1) == 0
-  }
-
-  if @owed == 0 { return none }
-
-  var future = copy self, days = 0
-  while not future.is_called_in() {
-    invariant if future.owed < foreclosure_level {
-      every day: Int {
-        sum_called(@owed, day) == sum_called(future.owed, day - days)
-      }
-    } else {
-      @owed >= foreclosure_level
-        or (sum_called(@owed, days) == future.owed and sum_called(@owed, days - 1) == 0)
-    }
-
-    future.pass_day()
-    days += 1
-  }
-
-  Call { sum: future.owed, days }
-}
-
 // Returns the sum that the lenders will call in within this many days, or 0 if they won't.
 pub spec fn sum_called(owed: Int, days: Int) -> Int {
   claim if owed == 0 { result == 0 }
+
+  // A debt grows by at least a cowrie a day.
+  claim if owed > 0 and days >= max(foreclosure_level - owed, 1) { result > 0 }
 
   if days <= 0 { return 0 }
   tomorrow = owed + owed.ceil_div(interest_divisor)
   if tomorrow >= foreclosure_level { tomorrow } else { sum_called(tomorrow, days - 1) }
 }
 
-// The lenders will call in `sum` after this many days, and `purse` won't cover it.
-pub data Shortfall { sum: Cowries, days: Count, purse: Cowries }
+// The lenders will call in `sum` after this many days.
+pub data Call { sum: Cowries, days: Count }
+
+// Returns the call that will come within this many days, including the last, if the debt is left
+// alone. The moneylender's panel and the warnings both go by this.
+fn Debt.call_within(self, days: Count) -> Call? {
+  claim if result is some(call) {
+    call.sum == sum_called(@owed, days)
+      and call.sum >= foreclosure_level
+      and sum_called(@owed, call.days) == call.sum
+      and sum_called(@owed, call.days - 1) == 0
+  } else {
+    sum_called(@owed, days) == 0
+  }
+
+  if @owed == 0 { return none }
+
+  var future = copy self
+  for passed in 0..days {
+    // The same call is coming, and is only nearer.
+    invariant every day: Int {
+      sum_called(@owed, day) == sum_called(future.owed, day - passed)
+    }
+
+    future.pass_day()
+    if future.is_called_in() { return Call { sum: future.owed, days: passed + 1 } }
+  }
+
+  none
+}
+
+// Returns what will come of leaving the debt alone, or none if there is no debt.
+pub fn Debt.coming_call(self) -> Call? {
+  claim (result is none) == (@owed == 0)
+  claim if result is some(call) {
+    call.sum >= foreclosure_level
+      and sum_called(@owed, call.days) == call.sum
+      and sum_called(@owed, call.days - 1) == 0
+  }
+
+  // At a cowrie a day or more, any debt is called in by then.
+  @call_within(days: foreclosure_level)
+}
+
+// A call that `purse` won't cover.
+pub data Shortfall { call: Call, purse: Cowries }
 
 // Returns none if this purse is safe from the lenders for that many days, including the last.
 pub fn Debt.shortfall(self, purse: Cowries, days: Count) -> Shortfall? {
   claim (result is none) == (purse >= sum_called(@owed, days))
 
-  var future = copy self
-  for passed in 0..days {
-    // The same call is coming, and is only nearer.
-    invariant sum_called(future.owed, days - passed) == sum_called(@owed, days)
-
-    future.pass_day()
-    if not future.is_called_in() { continue }
-    if purse >= future.owed { return none }
-    return Shortfall { sum: future.owed, days: passed + 1, purse }
-  }
-
-  none
+  call = try @call_within(days)
+  if purse < call.sum { Shortfall { call, purse } } else { none }
 }

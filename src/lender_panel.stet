@@ -26,9 +26,9 @@ pub fn show(edit app: App) {
 }
 
 pub fn warning(shortfall: Shortfall) {
-  Shortfall { sum, days, purse } = shortfall
+  Shortfall { call, purse } = shortfall
   ui.text(
-    "The lenders will call in {sum.with_commas()} in {days.with_noun("day", "days")}, and you'd have only {purse.with_commas()}.",
+    "The lenders will call in {call.sum.with_commas()} in {call.days.with_noun("day", "days")}, and you'd have only {purse.with_commas()}.",
     style: styles.danger,
   )
 }
