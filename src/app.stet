@@ -26,10 +26,10 @@ pub type Panel =
 // What the player has to say yes to before it's done.
 pub type Question = leave_unready | rest_unready | start_again
 
-// A key buys or sells this many at once.
+// A key trades, stores or fits out this many at once.
 const lots = [1, 5, 25]
 
-// The answer to the last key.
+// The answer to the last key, or to the end of a journey.
 pub data Notice { text: Text, is_refusal: Bool = false }
 
 pub data App {
@@ -42,7 +42,7 @@ pub data App {
   // What the player means to give the next hired caravan.
   hired_camels: Count = 1,
   float: Cowries = float_step,
-  // Which of this town's roads the player means to take.
+  // Which of this town's roads is chosen, to take, to compare prices or to fit out for.
   road_index: Size = 0,
   notice: Notice? = none,
   question: Question? = none,
@@ -141,7 +141,7 @@ pub fn App.fill_up(edit self) {
   @refuse_with("You can't buy any and still afford and carry supplies for {town}.")
 }
 
-// Neither of these counts rent that's still to be collected.
+// Neither of these counts a master's purse, or rent and takings that are still to be collected.
 pub fn App.shortfall_on_road(self) -> Shortfall? {
   @game.debt.shortfall(@game.caravan().purse - @route().fee(), @route().longest())
 }

@@ -1,4 +1,4 @@
-// The player's diary of the road.
+// The player's diary: the road, the house, hired caravans and the lenders.
 import bytes { Bytes }
 import ./atlas { Town }
 import ./calendar { Day }
@@ -7,7 +7,7 @@ import ./journey { Stage }
 import ./news { Word }
 import ./wares
 
-// The screen never shows more than this many.
+// Older lines drop out, since the screen has room for no more.
 const max_entries = 12
 
 pub data Entry { day: Day, text: Text, is_bad: Bool = false }

@@ -1,5 +1,5 @@
-// Crossing the desert: guides, supplies, hazards, and the warning before departure. The player and
-// the rivals all travel through this module.
+// Crossing the desert: guides, supplies, hazards, and the warning before departure. The player, the
+// rivals and the hired masters all travel through this module.
 import bytes { Bytes }
 import random { Rng }
 import ./atlas { Danger, Road }

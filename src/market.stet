@@ -19,7 +19,7 @@ pub fn worth(ware: Ware, stock: Count, need: Need) -> Cowries {
   3 * ware.fair_price * need / (need + 2 * stock)
 }
 
-// The fee is rounded up, and is never zero, so nothing is ever free.
+// The fee is rounded down, plus one cowrie, so nothing is ever free.
 fn fee(value: Cowries) -> Cowries { value * fee_percent / 100 + 1 }
 
 // Returns what the town pays for the next unit.

@@ -1,4 +1,4 @@
-// Someone who leads a caravan, whether that's the player or a rival.
+// Someone who leads a caravan, whether that's the player, a rival or a hired master.
 import random { Rng }
 import ./atlas { Town, is_no_shortcut }
 import ./calendar { Season }
@@ -72,7 +72,7 @@ pub spec fn has_spent_a_day(was: Merchant, now: Merchant) -> Bool {
   }
 }
 
-// The same for a rival, who also trades and sets out in the course of a day.
+// The same for a rival or a master, who also trades and sets out in the course of a day.
 pub spec fn has_kept_pace(was: Merchant, now: Merchant) -> Bool {
   match (was.position, now.position) {
     (:in_town(town), :in_town(next)) => next == town

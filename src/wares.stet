@@ -5,8 +5,8 @@ import bytes { Bytes }
 pub type Cowries = Int where it >= 0
 pub type Count = Int where it >= 0
 
-// A `fair_price` is paid in a town that has just what it needs. A camel uses one skin of water and
-// one bundle of fodder for each day on the road.
+// A ware is worth its `fair_price`, before the brokers' fee, in a town that has just what it needs.
+// A camel uses one skin of water and one bundle of fodder for each day on the road.
 pub table Ware | title: Str | unit: Str | kilos: Int | fair_price: Int {
   salt         | "Salt"     | "slab"    | 30         | 600
   grain        | "Grain"    | "sack"    | 30         | 400

@@ -121,7 +121,7 @@ pub fn World.new(seed: Int, player: Merchant) -> World {
 pub fn World.place(self, town: Town) -> edit Place { @places[Int(town)] }
 
 // Each town and each merchant has its own luck. If they took turns at one generator, what happened
-// in a distant town would shift the numbers that a rival draws, and so sway their choice.
+// in a distant town would shift the numbers that a rival or a master draws, and so sway them.
 type Source = travelers | player | town(Town) | rival(rivals.Name) | master(home: Town)
 
 const sources_per_day = 2 + Town.all.size + rivals.Name.all.size
