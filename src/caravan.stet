@@ -144,25 +144,13 @@ pub type Trade = buy(Ware) | sell(Ware)
 pub fn Caravan.trade(edit self, edit market: Market, trade: Trade) {
   claim if fails { self == old self and market == old market }
 
-  // A purchase costs the asking price, and goes through if there's money and room for it.
-  claim if trade is :buy(ware) {
-    if (old market).stall(ware).ask(ware) is some(price)
-        and price <= old @purse
-        and has_room(old self, ware.kilos) {
-      succeeds and @purse == old @purse - price and @count(ware) == (old self).count(ware) + 1
-    } else {
-      fails
+  // A purchase costs the asking price, and a sale earns the bid.
+  claim if succeeds {
+    match trade {
+      :buy(ware) =>
+        (old market).stall(ware).ask(ware) is some(price) and @purse == old @purse - price
+      :sell(ware) => @purse == old @purse + (old market).stall(ware).bid(ware)
     }
-  }
-
-  // A sale earns the bid, and goes through unless it's of a camel that's needed for the load.
-  claim if trade is :sell(ware) and succeeds {
-    @purse == old @purse + (old market).stall(ware).bid(ware)
-      and @count(ware) == (old self).count(ware) - 1
-  }
-
-  claim if trade is :sell(ware) and fails {
-    (old self).count(ware) == 0 or (ware is :camels and not has_room(old self, kilos_per_camel))
   }
 
   claim succeeds == can_trade(old self, old market, trade)

@@ -24,7 +24,6 @@ fn fee(value: Cowries) -> Cowries { value * fee_percent / 100 + 1 }
 
 // Returns what the town pays for the next unit.
 pub fn Stall.bid(self, ware: Ware) -> Cowries {
-  claim result <= worth(ware, @stock, @need)
   claim result == 0 or 100 * result < 95 * worth(ware, @stock, @need)
   claim 100 * (result + 1) >= 95 * worth(ware, @stock, @need)
 
@@ -36,7 +35,6 @@ pub fn Stall.bid(self, ware: Ware) -> Cowries {
 // same on its way out as on its way in, so one that's sold straight back loses just the fees.
 pub fn Stall.ask(self, ware: Ware) -> Cowries? {
   claim (result is none) == (@stock == 0)
-  claim if result is some(price) { price > worth(ware, @stock - 1, @need) }
   claim if result is some(price) {
     100 * (price - 1) <= 105 * worth(ware, @stock - 1, @need) < 100 * price
   }
