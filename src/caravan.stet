@@ -250,9 +250,11 @@ pub fn Caravan.trade_all(edit self, edit market: Market, trades: [Trade]) {
 
   for trade in trades {
     invariant is_fair_exchange(old self, old market, self, market)
+
+    // Prices add up only while no ware goes both ways, so it has to be all purchases,
     invariant if is_buying { has_only_bought(old self, old market, self, market) }
 
-    // Prices add up only while no ware goes both ways.
+    // or all sales.
     invariant if is_selling { has_only_sold(old self, old market, self, market) }
 
     @trade(edit market, trade) catch _ {}

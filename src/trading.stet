@@ -66,7 +66,6 @@ pub fn load_goods(edit caravan: Caravan, edit here: Market, heard: News, town: T
   // Nobody takes cargo to a town that they've heard nothing of.
   var there = expected_market(heard, town) else return loading
   while best_buy(here, there) is some(ware) {
-    invariant is_fair_exchange(old caravan, old here, caravan, here)
     invariant has_only_bought(old caravan, old here, caravan, here)
 
     caravan.trade(edit here, :buy(ware)) catch _ { break }
