@@ -36,10 +36,10 @@ None.
   and need, as the trade goods are.
 - Brokers take 5% of each unit that's bought or sold, rounded down, plus one cowrie. So cheap water
   and fodder can bear 10% or more.
-- Camels use water and fodder only on the road. Resting in a town costs nothing but interest.
+- Resting in a town costs nothing but interest.
 - Provisioning that runs out of cowries, room or the town's stock keeps what it has bought, and says
   what that cost. With no camels it's refused.
-- A guide stays on until dismissed, and is paid at each departure.
+- A guide stays on until dismissed, and is paid again at each departure.
 - Storms and straying add at most 1, 2 or 3 days on a calm, wild or harsh road, and 3 more without a
   guide. Storms are twice as likely in the hot season.
 - Raiders take a quarter of each trade good, rounded down, and never cowries, camels or supplies.
@@ -51,42 +51,41 @@ None.
   only with supplies that are sure to last. The map and the news show them as last heard of.
 
 ### The debt and the house
-- The debt grows by about 4% a month, and by at least a cowrie a day. Loans stop at 30,000. At
-  40,000 it's taken from the purse, and the game is lost if the purse can't cover it, whatever the
-  camels and goods are worth. The journal gives the sum either way.
+- The debt grows by about 4% a month, and by at least a cowrie a day. Loans stop at 30,000. When
+  it's called in, only the purse counts, whatever the camels and goods are worth. The journal gives
+  the sum, whether or not I can pay it.
 - Leaving needs a yes if the lenders would call in the debt within the road's worst number of days,
-  counting the day of arrival, and the purse less the guide's fee is below that sum. So does resting,
-  for one day and with no fee. Rent and takings that haven't been collected don't count, and can't
-  pay the lenders, and nor can a master's purse.
+  counting the day of arrival, and the purse less the guide's fee is below that sum. So does
+  resting, for one day and with no fee. Rent and takings that haven't been collected don't count,
+  and can't pay the lenders, and nor can a master's purse.
 - The question before leaving gives that sum, the days, the purse and the supply warning, and speaks
   of dying camels only if supplies aren't sure to last. One yes answers both dangers.
 - Branches cost 30,000, 60,000 and so on, and can't be sold. Stored goods don't spoil. Play goes on
   after a win.
-- Rent is paid only when I'm in that town. The rent for a day's rest is the answer to that key, even
-  if the day ruins me, and isn't in the journal. Rent that I collect on arrival is.
+- The rent for a day's rest is the answer to that key, even if the day ruins me, and isn't in the
+  journal. Rent that I collect on arrival is.
 
 ### Hired caravans
 - Each branch may have one, on a road from its town. It takes at least one of my camels and a float
-  in whole thousands, of at least 1,000. I keep at least one camel, and enough for my load. A refusal
-  says why, and changes nothing.
-- A master goes to and fro, first leaving the day after he's fitted out. At each departure he pays a
-  guide, and as much again as his wage, buys supplies for the worst days, and then loads as a rival
-  would. He leaves even if nothing pays. If he can't have the fees and all of the supplies, he buys
-  nothing, and tries again each day. He sells all his goods on arrival, and leaves two days later. He
-  never buys or sells camels, or borrows.
+  in whole thousands, of at least 1,000. I keep at least one camel, and enough for my load. A
+  refusal says why, and changes nothing.
+- A master first leaves the day after he's fitted out. At each departure he pays a guide, and as
+  much again as his wage, buys supplies for the worst days, and then loads as a rival would. He
+  leaves even if nothing pays. If he can't have the fees and all of the supplies, he buys nothing,
+  and tries again each day. He sells all his goods on arrival, and leaves two days later. He never
+  buys or sells camels, or borrows.
 - Masters act after the rivals, in the order that their branches were opened.
-- Each time a master has come home and sold, he leaves what he has above the float with the steward.
-  It's collected with the rent, even if the caravan has since been taken back. The journal gives it
-  separately, on a day of rest too.
-- A hold is ordered or lifted only at the caravan's branch, and keeps it there from the day that it's
-  home. Once that's lifted he leaves the next day, but not before his two days of rest are up.
+- A master hands over once he has come home and sold. His takings are collected with the rent, even
+  if the caravan has since been taken back. The journal gives them separately, on a day of rest too.
+- A hold is ordered or lifted only at the caravan's branch, and keeps it there from the day that
+  it's home. Once that's lifted he leaves the next day, but not before his two days of rest are up.
 - A caravan can be taken back in any town where it and I both are. The branch's next one starts with
   no hold and nothing handed over, and word of the last is never shown as word of it.
-- A master starts with my news, and swaps news in towns. Word of each departure, and of each day that
-  he waits or is held, spreads from that town. Whoever hears of his cargo allows for it. His arrival
-  and his rest aren't news, but I remember how he stood when I left a town that he was in.
-- A caravan's `&` stays on the map once he's due, beside the town where the latest word had him or had
-  him going. His float, date and sum handed over are shown only at his branch.
+- A master starts with my news, and swaps news in towns. Word of each departure, and of each day
+  that he waits or is held, spreads from that town. Whoever hears of his cargo allows for it. His
+  arrival and his rest aren't news, but I remember how he stood when I left a town that he was in.
+- A caravan's `&` stays on the map once he's due, beside the town where the latest word had him or
+  had him going. His float, date and sum handed over are shown only at his branch.
 - When a day has passed and my latest word of a master is that he's waiting, the journal says as bad
   news that he's stuck, with his branch, that town and his purse.
   - The line is dated the day that I'm told. Older word begins with its age on that date, as in
@@ -109,10 +108,10 @@ None.
 - A line of the status bar that's too long for the terminal takes a second row, from the map.
 
 ### Saving
-- A folder has one saved game, and only one copy of the program may have it open. It's saved within a
-  second of each change, and on the way out, even if nothing has changed. Each time, a file that's
-  gone is written again. One that isn't exactly what this run last read or wrote makes the save fail,
-  with the reason "the saved game was changed from outside".
+- A folder has one saved game, and only one copy of the program may have it open. It's saved within
+  a second of each change, and on the way out, even if nothing has changed. Each time, a file that's
+  gone is written again. One that isn't exactly what this run last read or wrote makes the save
+  fail, with the reason "the saved game was changed from outside".
 - If the folder is removed, saves fail until there's one of that name again. A second copy can start
   a game there, and the folder then goes to whichever copy saves first.
 - `q` saves first. If that fails, it gives the reason and asks "Quit without saving?", on top of
