@@ -5,9 +5,9 @@ import ../app { App, Panel }
 import ../atlas { Town }
 import ../caravan { Caravan }
 import ../game { Game, set_debt }
-import ./games { caravan_with, first_master, new_game, set_caravan }
 import ../view { day_on_screen }
 import ../wares { Cowries, Ware }
+import ./games { caravan_with, first_master, new_game, set_caravan }
 
 pub const up = "\x1b[A"
 pub const down = "\x1b[B"
